@@ -1,0 +1,45 @@
+# Notes
+
+## Open questions
+The brief leaves these open. Each has the answer that the app gives today.
+
+- **Does a shot solve a bench while a piece is still circling?** No. A loop leaks light on every lap, and that light could reach the target late.
+- **May a solution lose light?** Yes. Three equal pieces can't be made by halving without throwing some away.
+- **Which counts first in the ranking, shots or parts?** Shots. So another shot could never improve a solver's place, and their first solution is final.
+- **Do two pieces on the same path merge or interfere?** No. They stay two pieces, and each counts at the target.
+- **May a setter close a puzzle early?** Yes, though it cuts short anyone who is still playing. They can't extend it.
+- **What stops a player from trying layouts elsewhere?** Nothing. They can work a shot out on paper, in a second account, or on a copy in their own workshop. Only shots fired at the puzzle count.
+- **Should staff be able to take down a published puzzle?** They can't today. They can disable its setter's account.
+
+## Rules that must always hold
+### The light
+1. Energy delivered, lost and still circling adds up to exactly the original pulse.
+2. A shot solves a bench just when at least as many pieces as the setter asked for reach the target, all on the same tick and equally strong, and none is caught in a loop.
+
+### Setting
+3. A bench is published only if its setter's own layout solves it, with the parts that players will get.
+4. Only its setter can see, change, delete or publish a draft.
+5. A published bench and its setter's layout never change, and are never removed.
+6. A puzzle closes when its time is up, or earlier if its setter closes it. It never opens again.
+
+### Playing
+7. Nobody fires a shot with more parts than were supplied, or with a part off the bench or on a square that's taken.
+8. Nobody fires at their own puzzle, at one that they've solved, or at one whose time is up.
+9. Every shot counts once, against the person who fired it, and can't be changed or taken back.
+10. Nobody sees another person's layout, or how many parts it has, until the puzzle closes. That goes for the setter, staff and admins too.
+11. Solvers are ranked by fewest shots, and then by fewest parts. Those who tie on both share a place.
+
+### Who may see and do what
+| Person | Sees | Does |
+|-|-|-|
+| A visitor | The sign-in page | Joins or signs in |
+| A member | Every published bench, how many have tried and solved it, and their own drafts and shots. Once a puzzle closes, its ranking, each player's last layout and the setter's | Sets puzzles, and plays other people's |
+| Staff and admins | The same, and the list of accounts | The same, and invite or disable people. Admins give roles |
+
+## Other rules
+- A bench is 4 to 12 squares each way. Its setter supplies up to 12 mirrors, 6 splitters and 8 delay blocks, and asks for 2 to 8 pieces at the target.
+- Light crosses one square each tick. Mirrors and splitters work on both faces. A splitter passes half and reflects half. A delay block holds light for 1 to 6 extra ticks, as the setter chooses for the whole bench.
+- The target takes light from any side. Light is lost at an obstacle, at the laser, or one square past the edge.
+- A piece is caught in a loop when it's about to leave a part in a direction in which it has left that part before. It's followed no further, and its energy counts as still circling.
+- Every part on the bench counts as used, even one that no light touches.
+- A puzzle stays open for an hour, a day, three days, a week or a month of 30 days.
