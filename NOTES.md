@@ -43,3 +43,4 @@ The brief leaves these open. Each has the answer that the app gives today.
 - A piece is caught in a loop when it's about to leave a part in a direction in which it has left that part before. It's followed no further, and its energy counts as still circling.
 - Every part on the bench counts as used, even one that no light touches.
 - A puzzle stays open for an hour, a day, three days, a week or a month of 30 days.
+- A setter keeps up to 50 drafts.

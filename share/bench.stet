@@ -1,0 +1,49 @@
+// A bench is the part of a puzzle that its setter builds, and that every player starts from.
+import ./grid { Cell, Heading }
+
+pub const min_side = 4
+pub const max_side = 12
+
+pub type Side = Int where min_side <= it <= max_side, "Choose from 4 to 12 squares."
+pub type MirrorCount = Int where 0 <= it <= 12, "Supply up to 12 mirrors."
+pub type SplitterCount = Int where 0 <= it <= 6, "Supply up to 6 splitters."
+pub type DelayCount = Int where 0 <= it <= 8, "Supply up to 8 delay blocks."
+pub type DelayTicks = Int where 1 <= it <= 6, "Choose from 1 to 6 ticks."
+pub type Goal = Int where 2 <= it <= 8, "Ask for 2 to 8 pieces."
+
+// The parts that the setter supplies.
+pub data Stock { mirrors: MirrorCount, splitters: SplitterCount, delays: DelayCount }
+
+pub data Bench {
+  width: Side,
+  height: Side,
+  laser: Cell,
+  aim: Heading,
+  target: Cell,
+  obstacles: List<Cell>,
+  stock: Stock,
+  delay_ticks: DelayTicks,  // how long each delay block holds the light
+  goal: Goal,               // how many pieces have to reach the target together
+}
+  where have_own_squares([laser, target] + obstacles, width, height),
+    "The laser, the target and each obstacle need a square of their own on the bench."
+
+fn have_own_squares(cells: [Cell], width: Int, height: Int) -> Bool {
+  cells.all(cell => 0 <= cell.column < width and 0 <= cell.row < height)
+    and Set.of(cells).size == cells.size
+}
+
+// What a new draft starts from.
+pub fn Bench.blank() -> Bench {
+  Bench {
+    width: 9,
+    height: 7,
+    laser: Cell(0, 3),
+    aim: :east,
+    target: Cell(7, 3),
+    obstacles: [],
+    stock: Stock { mirrors: 4, splitters: 1, delays: 1 },
+    delay_ticks: 2,
+    goal: 2,
+  }
+}

@@ -1,0 +1,24 @@
+// A setter's drafts, and the form that starts a new one.
+import ../../src/drafts
+import ./layout { Shell }
+
+view WorkshopScreen() at "/workshop" in Shell {
+  live my_drafts = await Server.drafts.list()
+
+  <title>"Workshop"</title>
+  <header>
+    <hgroup>
+      <h1>"Workshop"</h1>
+      <p>"Build a bench, solve it yourself, and then publish it. Only you can see a draft."</p>
+    </hgroup>
+    <form class="row" on.submit={_ = await Server.drafts.create(form)}>
+      <div>
+        <input name="title" aria-label="Title" placeholder="Title of a new bench" required/>
+      </div>
+      <button class="primary">"Start building"</button>
+    </form>
+  </header>
+  <ul class="tiles">
+    for draft in @my_drafts { <li class="tile"><h3>{draft.title}</h3></li> }
+  </ul>
+}
