@@ -29,8 +29,7 @@ pub data Bench {
     "The laser, the target and each obstacle need a square of their own on the bench."
 
 fn have_own_squares(cells: [Cell], width: Int, height: Int) -> Bool {
-  cells.all(cell => 0 <= cell.column < width and 0 <= cell.row < height)
-    and Set.of(cells).size == cells.size
+  cells.all(cell => cell.is_within(width, height)) and Set.of(cells).size == cells.size
 }
 
 // What a new draft starts from.
@@ -46,4 +45,11 @@ pub fn Bench.blank() -> Bench {
     delay_ticks: 2,
     goal: 2,
   }
+}
+
+pub fn Bench.has(self, cell: Cell) -> Bool { cell.is_within(@width, @height) }
+
+// Whether a part may go on this square.
+pub fn Bench.is_free(self, cell: Cell) -> Bool {
+  @has(cell) and cell != @laser and cell != @target and not @obstacles.has(cell)
 }
