@@ -37,7 +37,7 @@ The brief leaves these open. Each has the answer that the app gives today.
 | Staff and admins | The same, and the list of accounts | The same, and invite or disable people. Admins give roles |
 
 ## Other rules
-- A bench is 4 to 12 squares each way. Its setter supplies up to 12 mirrors, 6 splitters and 8 delay blocks, and asks for 2 to 8 pieces at the target.
+- A bench is 4 to 12 squares each way. Its setter supplies up to 12 mirrors, 5 splitters and 8 delay blocks, and asks for 2 to 8 pieces at the target.
 - Light crosses one square each tick. Mirrors and splitters work on both faces. A splitter passes half and reflects half. A delay block holds light for 1 to 6 extra ticks, as the setter chooses for the whole bench.
 - The target takes light from any side. Light is lost at an obstacle, at the laser, or one square past the edge.
 - A piece is caught in a loop when it's about to leave a part in a direction in which it has left that part before. It's followed no further, and its energy counts as still circling.
