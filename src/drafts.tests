@@ -23,3 +23,13 @@ test "a setter keeps up to 50 drafts" {
     _ = joined("bo").send(Server.drafts.create("Mine"))
   })
 }
+
+test "a draft's tile draws its laser and its target in their squares" with test_tabs {
+  play(() => {
+    ann = joined("ann")
+    _ = ann.send(Server.drafts.create("Detour"))
+    tab = ann.open_tab("/workshop")
+    expect tab.count(css(`[transform="translate(20 140)"] .laser`)) == 1
+    expect tab.texts(css(`[transform="translate(300 140)"] .target`)) == ["2"]
+  })
+}

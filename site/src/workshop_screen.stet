@@ -1,6 +1,7 @@
 // A setter's drafts, and the form that starts a new one.
 import ../../src/drafts
 import ./layout { Shell }
+import ./tile { Tile }
 
 view WorkshopScreen() at "/workshop" in Shell {
   live my_drafts = await Server.drafts.list()
@@ -18,7 +19,12 @@ view WorkshopScreen() at "/workshop" in Shell {
       <button class="primary">"Start building"</button>
     </form>
   </header>
+  if @my_drafts.is_empty() {
+    <p class="empty">"You have no drafts. Give a bench a title to begin."</p>
+  }
   <ul class="tiles">
-    for draft in @my_drafts { <li class="tile"><h3>{draft.title}</h3></li> }
+    for draft in @my_drafts {
+      <Tile title={draft.title} href="/workshop/{draft.id}" bench={draft.bench}/>
+    }
   </ul>
 }

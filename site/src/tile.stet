@@ -1,0 +1,13 @@
+// A bench in a list, which links to its own screen.
+import ../../share/bench { Bench }
+import ./picture { BenchPicture }
+
+pub view Tile(title: Str, href: Href, bench: Bench, children: view()) {
+  <li class="tile">
+    <div class="thumbnail"><BenchPicture bench={bench} layout={[]}/></div>
+    <div class="caption">
+      <h3><a href={href}>{title}</a></h3>
+      children()
+    </div>
+  </li>
+}
