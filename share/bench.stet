@@ -3,15 +3,20 @@ import ./grid { Cell, Heading }
 
 pub const min_side = 4
 pub const max_side = 12
+pub const max_mirrors = 12
+pub const max_delays = 8
+pub const max_delay_ticks = 6
+pub const max_goal = 8
+
+// Five tangled splitters can make nearly 2,000 pieces, and a sixth makes four times as many.
+pub const max_splitters = 5
 
 pub type Side = Int where min_side <= it <= max_side, "Choose from 4 to 12 squares."
-pub type MirrorCount = Int where 0 <= it <= 12, "Supply up to 12 mirrors."
-pub type DelayCount = Int where 0 <= it <= 8, "Supply up to 8 delay blocks."
-pub type DelayTicks = Int where 1 <= it <= 6, "Choose from 1 to 6 ticks."
-pub type Goal = Int where 2 <= it <= 8, "Ask for 2 to 8 pieces."
-
-// Five tangled splitters can make over a thousand pieces, and a sixth makes five times as many.
-pub type SplitterCount = Int where 0 <= it <= 5, "Supply up to 5 splitters."
+pub type MirrorCount = Int where 0 <= it <= max_mirrors, "Supply up to 12 mirrors."
+pub type SplitterCount = Int where 0 <= it <= max_splitters, "Supply up to 5 splitters."
+pub type DelayCount = Int where 0 <= it <= max_delays, "Supply up to 8 delay blocks."
+pub type DelayTicks = Int where 1 <= it <= max_delay_ticks, "Choose from 1 to 6 ticks."
+pub type Goal = Int where 2 <= it <= max_goal, "Ask for 2 to 8 pieces."
 
 // The parts that the setter supplies.
 pub data Stock { mirrors: MirrorCount, splitters: SplitterCount, delays: DelayCount }

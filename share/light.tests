@@ -3,7 +3,7 @@ import ./sketch
 
 // Each piece's fate, its tick, and how many such pieces would make a pulse.
 fn endings(picture: Str, delay_ticks: bench.DelayTicks = 2) -> List<(Fate, Int, Int)> {
-  (sketched, layout) = sketch.read(picture, delay_ticks: delay_ticks)
+  parts.Setup { bench: sketched, layout } = sketch.read(picture, delay_ticks: delay_ticks)
   fire(sketched, layout).map(piece => (piece.fate, piece.tick, pulse / piece.energy))
 }
 
@@ -62,7 +62,7 @@ test "a piece that only crosses its own path isn't in a loop" {
 
 // A search for the layout that makes the most pieces found this one.
 test "the worst known tangle is followed to its end" {
-  (tangle, layout) = sketch.read(`
+  parts.Setup { bench: tangle, layout } = sketch.read(`
     . . / . \ . .
     . . N \ . . .
     . . . . . . .
@@ -121,7 +121,8 @@ test "crowded benches agree with a plain model, and every halving is exact" {
   var loops = 0
   for seed in 0..3000 {
     rows = crowded_rows(u64(seed))
-    (crowded, layout) = sketch.read(rows.map(row => row.join(" ")).join("\n"), delay_ticks: 3)
+    parts.Setup { bench: crowded, layout } =
+      sketch.read(rows.map(row => row.join(" ")).join("\n"), delay_ticks: 3)
     ray = Ray { x: crowded.laser.column, y: crowded.laser.row, dx: 1, dy: 0 }
     expected = model(rows, ray, [], 0, 1).map(((fate, tick, share)) => (fate, tick, pulse / share))
     pieces = fire(crowded, layout)

@@ -10,7 +10,7 @@ pub const detour = `
   `
 
 fn outcome_of(picture: Str, goal: Goal = 2, delay_ticks: bench.DelayTicks = 2) -> Outcome {
-  (sketched, layout) = sketch.read(picture, goal, delay_ticks)
+  parts.Setup { bench: sketched, layout } = sketch.read(picture, goal, delay_ticks)
   Outcome.of(sketched, layout)
 }
 
@@ -74,7 +74,7 @@ test "a loop spoils a shot whose arrivals are perfect" {
 }
 
 test "a layout that doesn't fit solves nothing" {
-  (sketched, layout) = sketch.read(detour)
+  parts.Setup { bench: sketched, layout } = sketch.read(detour)
   spare = Part { cell: grid.Cell(0, 3), kind: :mirror, slant: :rising }
   expect solves(sketched, layout) and not solves(sketched, layout + [spare])
 }

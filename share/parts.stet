@@ -59,3 +59,7 @@ pub fn misfit(bench: Bench, layout: [Part]) -> Text? {
 
   none
 }
+
+// A bench, with a layout that's allowed on it.
+pub data Setup { bench: Bench, layout: List<Part> }
+  where misfit(bench, layout) is none, "Those parts don't fit on that bench."

@@ -2,7 +2,7 @@ import ./sketch
 
 // This bench supplies two mirrors, a splitter and no delay block.
 fn misfit_of(placed: [(Kind, Int, Int)]) -> Text? {
-  (bench, _) = sketch.read(`
+  Setup { bench, .. } = sketch.read(`
     > Z . T .
     . # . . .
     . / / . .

@@ -5,10 +5,10 @@
 //     #         an obstacle                 D      a delay block
 import ./bench { Bench, DelayTicks, Goal, Stock }
 import ./grid { Cell, Heading }
-import ./parts { Kind, Part, Slant }
+import ./parts { Kind, Part, Setup, Slant }
 
 // The bench supplies just the parts in the picture. This panics if the picture isn't of a bench.
-pub fn read(picture: Str, goal: Goal = 2, delay_ticks: DelayTicks = 2) -> (Bench, List<Part>) {
+pub fn read(picture: Str, goal: Goal = 2, delay_ticks: DelayTicks = 2) -> Setup {
   squares = squares_of(picture)
   (corner, _) = squares[squares.size - 1]
   layout = squares.filter_map(((cell, mark)) => {
@@ -33,7 +33,7 @@ pub fn read(picture: Str, goal: Goal = 2, delay_ticks: DelayTicks = 2) -> (Bench
     goal,
   }
 
-  (sketched, layout)
+  Setup { bench: sketched, layout }
 }
 
 fn squares_of(picture: Str) -> List<(Cell, u8)> {
