@@ -1,20 +1,32 @@
 // A setter's benches, before they're published.
-import calls
+import calls { Seen }
 import server/backend { Tx, User }
 import server/private_rows { Private }
 import ../share/bench { Bench }
+import ../share/parts { Setup }
 import ./access
 import ./state { Draft, State }
 
 pub type Title = state.Title
+pub type Note = state.Note
 
-pub data OwnDraft { key id: Text, title: Title, bench: Bench }
+// All that a setter chooses about a draft.
+pub data Design { title: Title, note: Note, setup: Setup }
+
+pub data OwnDraft { key id: Text, design: Design }
 
 const max_drafts = 50
 
+pub fn Design.of(draft: Draft) -> Design {
+  Design { title: draft.title, note: draft.note, setup: draft.setup }
+}
+
 export query list(user: User, db: State) -> List<OwnDraft> {
-  access.drafts(db, user)
-    .map(((id, draft)) => OwnDraft { id, title: draft.title, bench: draft.bench })
+  access.drafts(db, user).map(((id, draft)) => OwnDraft { id, design: Design.of(draft) })
+}
+
+export query one(user: User, db: State, id: Text) -> Design {
+  Design.of(access.draft(db, user, id))
 }
 
 export mutation create(edit db: State, edit tx: Tx, title: Title) -> Text {
@@ -23,6 +35,26 @@ export mutation create(edit db: State, edit tx: Tx, title: Title) -> Text {
   }
 
   id = tx.new_id()
-  db.drafts.insert((tx.user_id, id), Private(tx.user_id, Draft { title, bench: Bench.blank() }))
+  draft = Draft { title, note: "", setup: Setup { bench: Bench.blank(), layout: [] } }
+  db.drafts.insert((tx.user_id, id), Private(tx.user_id, draft))
   id
+}
+
+// `seen` is the draft that these changes began from, so one tab can't undo another's work unasked.
+export mutation save(
+  user: User,
+  edit db: State,
+  edit tx: Tx,
+  id: Text,
+  seen: Seen<Design>,
+  design: Design,
+) {
+  seen.check_unchanged(Design.of(access.draft(db, user, id)))
+  draft = Draft { title: design.title, note: design.note, setup: design.setup }
+  db.drafts.put((tx.user_id, id), Private(tx.user_id, draft))
+}
+
+export mutation delete(user: User, edit db: State, edit tx: Tx, id: Text, seen: Seen<Design>) {
+  seen.check_unchanged(Design.of(access.draft(db, user, id)))
+  db.drafts.remove((tx.user_id, id))
 }

@@ -1,9 +1,28 @@
 import test_tabs { css }
-import server/scenarios
-import ./account { joined }
+import server/scenarios { TestClient, kill, start }
+import ../share/outcome { detour }
+import ../share/sketch
+import ./account { joined, signed_in }
 import ./main { play }
 
 with scenarios
+
+// Saves a draft of the picture, and returns its id.
+pub fn drafted(setter: TestClient, picture: Str, title: Title = "Detour") -> Text {
+  id = setter.send(Server.drafts.create(title))
+  design = Design { title, note: "", setup: with_spares(sketch.read(picture)) }
+  setter.send(Server.drafts.save(id, seen_draft(setter, id), design))
+  id
+}
+
+pub fn with_spares(take setup: Setup) -> Setup {
+  setup.bench.stock = bench.Stock { mirrors: 5, splitters: 2, delays: 1 }
+  setup
+}
+
+pub fn seen_draft(setter: TestClient, id: Str) -> Seen<Design> {
+  Seen.of(setter.send(Server.drafts.one(id)))
+}
 
 test "the workshop lists a setter's own drafts, newest first" with test_tabs {
   play(() => {
@@ -31,5 +50,40 @@ test "a draft's tile draws its laser and its target in their squares" with test_
     tab = ann.open_tab("/workshop")
     expect tab.count(css(`[transform="translate(20 140)"] .laser`)) == 1
     expect tab.texts(css(`[transform="translate(300 140)"] .target`)) == ["2"]
+  })
+}
+
+test "a saved draft outlasts a restart" {
+  play(() => {
+    ann = joined("ann")
+    id = drafted(ann, detour)
+    kill()
+    start([])
+    expect ann.send(Server.drafts.one(id)).setup == with_spares(sketch.read(detour))
+  })
+}
+
+test "nobody else can read, save or delete a draft" {
+  play(() => {
+    (ann, other) = (joined("ann"), signed_in("admin"))
+    id = drafted(ann, detour)
+    seen = seen_draft(ann, id)
+    expect other.send(Server.drafts.one(id)) fails e and e.kind is :not_found
+    expect other.send(Server.drafts.save(id, seen, seen.value)) fails e and e.kind is :not_found
+    expect other.send(Server.drafts.delete(id, seen)) fails e and e.kind is :not_found
+    ann.send(Server.drafts.delete(id, seen))
+    expect ann.send(Server.drafts.list()).is_empty()
+  })
+}
+
+test "a draft that has changed since it was seen isn't overwritten or deleted" {
+  play(() => {
+    ann = joined("ann")
+    id = drafted(ann, detour)
+    seen = seen_draft(ann, id)
+    ann.send(Server.drafts.save(id, seen, Design { ..seen.value, title: "Renamed" }))
+    expect ann.send(Server.drafts.save(id, seen, seen.value)) fails e
+      and e.code == "changed_elsewhere"
+    expect ann.send(Server.drafts.delete(id, seen)) fails e and e.code == "changed_elsewhere"
   })
 }

@@ -4,7 +4,7 @@ import server/members
 import server/private_rows { Private }
 import server/saved_state
 import server/store
-import ../share/bench { Bench }
+import ../share/parts { Setup }
 import ./roles { Role }
 
 // A form shows the message that follows each `where`.
@@ -14,7 +14,10 @@ pub type UserName = Text
 pub type Title = Text
   where not it.is_blank() and it.char_count() <= 60, "Enter a title of up to 60 characters."
 
-pub data Draft { title: Title, bench: Bench }
+pub type Note = Text where it.char_count() <= 300, "Keep the note to 300 characters."
+
+// A bench that's being built, with its setter's own layout. The note is for its players.
+pub data Draft { title: Title, note: Note, setup: Setup }
 
 pub type State {
   // By user id. Show these to others, and not email addresses.

@@ -1,5 +1,7 @@
 // These tests break each rule in `State.rules` on purpose. The mutations never do, so nothing else
 // would notice if a rule were weakened or removed. The same works for a rule that you add.
+import ../share/outcome { detour }
+import ../share/sketch
 
 // Returns whether the rules let `user_id` make this edit.
 fn is_allowed(user_id: Str, role: Int = 0, make_edit: fn(edit State)) -> Bool {
@@ -17,7 +19,7 @@ test "only staff can set someone else's name" {
 }
 
 test "only its setter can change a draft" {
-  draft = Draft { title: "Detour", bench: Bench.blank() }
+  draft = Draft { title: "Detour", note: "", setup: sketch.read(detour) }
   expect is_allowed("ann", db => db.drafts.put(("ann", "1"), Private("ann", draft)))
   expect not is_allowed("bo", db => db.drafts.put(("ann", "1"), Private(each("ann", "bo"), draft)))
 }

@@ -23,8 +23,8 @@ view WorkshopScreen() at "/workshop" in Shell {
     <p class="empty">"You have no drafts. Give a bench a title to begin."</p>
   }
   <ul class="tiles">
-    for draft in @my_drafts {
-      <Tile title={draft.title} href="/workshop/{draft.id}" bench={draft.bench}/>
+    for own in @my_drafts {
+      <Tile title={own.design.title} href="/workshop/{own.id}" bench={own.design.setup.bench}/>
     }
   </ul>
 }
