@@ -17,3 +17,18 @@ fieldset[name=code] { display: contents }
 .account-link { --gap: .5rem; color: inherit; text-decoration: none }
 .short-form { max-width: 28rem }
 .tiles { display: grid; grid-template-columns: repeat(auto-fill, minmax(15rem, 1fr)); gap: 1.1rem; padding: 0; list-style: none }
+
+/* A screen with a bench has it in a console, with cards down the side. */
+.screen { display: grid; grid-template-columns: minmax(0, 1fr); gap: 1rem; outline: none }
+.screen > header { display: flex; flex-wrap: wrap; align-items: center; gap: .6rem }
+.screen > header hgroup { margin-inline-end: auto; overflow-wrap: anywhere }
+.workbench { display: grid; grid-template-columns: minmax(0, 1fr) 23rem; align-items: start; gap: 1rem }
+.workbench > aside { display: grid; grid-template-columns: minmax(0, 1fr); gap: 1rem }
+.workbench .card { --gap: .7rem; padding: 1rem }
+.workbench h2 { font-size: 1rem }
+.console { display: grid; gap: .3rem; padding: .9rem; border-radius: 1rem; background: var(--night); color: #eef0ff }
+
+@media (max-width: 58rem) {
+  .workbench { grid-template-columns: minmax(0, 1fr) }
+  .console { padding: .5rem }
+}

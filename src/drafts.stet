@@ -49,12 +49,22 @@ export mutation save(
   seen: Seen<Design>,
   design: Design,
 ) {
-  seen.check_unchanged(Design.of(access.draft(db, user, id)))
+  _ = as_seen(db, user, id, seen)
   draft = Draft { title: design.title, note: design.note, setup: design.setup }
   db.drafts.put((tx.user_id, id), Private(tx.user_id, draft))
 }
 
 export mutation delete(user: User, edit db: State, edit tx: Tx, id: Text, seen: Seen<Design>) {
-  seen.check_unchanged(Design.of(access.draft(db, user, id)))
+  _ = as_seen(db, user, id, seen)
   db.drafts.remove((tx.user_id, id))
+}
+
+// Returns the user's draft, and refuses if it isn't the one that they were looking at.
+pub fn as_seen(db: State, user: User, id: Str, seen: Seen<Design>) -> Draft {
+  draft = access.draft(db, user, id)
+  seen.check_unchanged(
+    Design.of(draft),
+    message: "This draft has been changed in another tab or on another device.",
+  )
+  draft
 }

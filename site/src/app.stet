@@ -4,6 +4,7 @@ import calls { CallError }
 import site
 import ./layout { Plain }
 import ./account_screen
+import ./draft_screen
 import ./lobby_screen
 import ./people_screen
 import ./reset_screens

@@ -1,4 +1,5 @@
 // A setter's drafts, and the form that starts a new one.
+import router
 import ../../src/drafts
 import ./layout { Shell }
 import ./tile { Tile }
@@ -12,7 +13,13 @@ view WorkshopScreen() at "/workshop" in Shell {
       <h1>"Workshop"</h1>
       <p>"Build a bench, solve it yourself, and then publish it. Only you can see a draft."</p>
     </hgroup>
-    <form class="row" on.submit={_ = await Server.drafts.create(form)}>
+    <form
+      class="row"
+      on.submit={
+        id = await Server.drafts.create(form)
+        router.push("/workshop/{id}")
+      }
+    >
       <div>
         <input name="title" aria-label="Title" placeholder="Title of a new bench" required/>
       </div>

@@ -1,0 +1,108 @@
+// Where a setter builds a bench. Each change is saved as it's made.
+import calls { Seen }
+import router
+import widgets/dialog
+import ../../src/drafts { Design }
+import ./board { Board, Squares }
+import ./dial_panel { DialPanel }
+import ./editor { editor }
+import ./layout { Shell }
+import ./toolbar { Toolbar }
+
+view DraftScreen(id: Text) at "/workshop/{id}" in Shell {
+  live stored = await Server.drafts.one(id)
+  var title = @stored.title
+  var note = @stored.note
+  live work = editor(@stored.setup, :setter, on.change: save())
+  live design = Design { title: @title, note: @note, setup: @work.setup }
+
+  // What this tab last loaded or saved. It differs from what's stored if another tab has saved.
+  var saved = @stored
+  var problem: Text? = none
+
+  action save() {
+    queue if running
+
+    sent = @design
+    if sent == @saved { return }
+    await Server.drafts.save(id, Seen.of(@saved), sent) catch error {
+      @problem = error.message
+      return
+    }
+
+    @saved = sent
+    @problem = none
+  }
+
+  fn keep_mine() {
+    @saved = @stored
+    @problem = none
+    save()
+  }
+
+  fn use_stored() {
+    (@title, @note, @saved) = (@stored.title, @stored.note, @stored)
+    @problem = none
+    @work.load(@stored.setup)
+  }
+
+  fn delete() {
+    if await dialog.confirm("Delete “{@title}”?", accept: "Delete", is_destructive: true) {
+      await Server.drafts.delete(id, Seen.of(@saved))
+      router.replace("/workshop")
+    }
+  }
+
+  <title>{@title}</title>
+  <div class="screen" on.keydown={toolbar.press_key(@work, event)}>
+    <header>
+      <hgroup>
+        <h1>{@title}</h1>
+        <p>
+          if @design == @saved { "Draft saved. Only you can see it." } else { "Not saved yet." }
+        </p>
+      </hgroup>
+      <button class="ghost" on.click={await delete()}>"Delete draft"</button>
+    </header>
+    if @problem is some(problem) {
+      <div class="alert warning row" role="alert">
+        <p>{problem}</p>
+        <button class="end" on.click={keep_mine()}>"Save this version"</button>
+        <button on.click={use_stored()}>"Load the saved version"</button>
+      </div>
+    }
+    <div class="workbench">
+      <div class="console dark">
+        <Toolbar work={@work}/>
+        <Board setup={@work.setup}>
+          view cover() { <Squares work={@work}/> }
+        </Board>
+      </div>
+      <aside>
+        <DialPanel work={@work}/>
+        <section class="card stack">
+          <label>
+            "Title"
+            <input
+              value={@title}
+              on.change={
+                @title = value
+                save()
+              }
+            />
+          </label>
+          <label>
+            "Note for players"
+            <textarea
+              value={@note}
+              on.change={
+                @note = value
+                save()
+              }
+            ></textarea>
+          </label>
+        </section>
+      </aside>
+    </div>
+  </div>
+}

@@ -1,0 +1,98 @@
+// Scenes in which a setter builds a bench on the page.
+import test_tabs { BrowserTab, css }
+import server/scenarios { wait }
+import ./account { joined }
+import ./drafts
+import ./main { play }
+
+with scenarios, test_tabs
+
+// Picks a tool, and clicks each of the squares, as in "B1 B1 C2".
+pub fn place(tab: BrowserTab, tool: Str, squares: Str) {
+  tab.click(tool)
+  for name in squares.words() { tab.click(css(`.squares [aria-label^="` + name + `:"]`)) }
+}
+
+fn start_building(tab: BrowserTab) {
+  tab.type("Title", "Detour")
+  tab.click("Start building")
+}
+
+test "what a setter builds is still there after a reload" {
+  play(() => {
+    tab = joined("ann").open_tab("/workshop")
+    start_building(tab)
+    place(tab, "Obstacle", "C2")
+    place(tab, "Laser", "B1 B1")
+    place(tab, "Splitter", "B3 B3 D3")
+    tab.click("More rows")
+    tab.type("Note for players", "Mind the gap.")
+    tab.click("More ticks per delay block")
+    tab.reload()
+    for square in ["C2: obstacle", "B1: laser, aimed south", "B3: falling splitter", "I8: empty"] {
+      expect tab.is_visible(square)
+    }
+
+    expect tab.texts(css("output")) == ["2", "3", "9", "8", "4", "2", "1"]
+    expect tab.texts(css(".spare")) == ["4 left", "0 left", "1 left"]
+    expect tab.value("Note for players") == "Mind the gap."
+  })
+}
+
+test "a bench can be built with the keyboard, and a step undone" {
+  play(() => {
+    tab = joined("ann").open_tab("/workshop")
+    start_building(tab)
+    tab.press("d")
+    tab.focus("A1: empty")
+    for key in ["right", "down", "enter"] { tab.press(key) }
+    expect tab.is_visible("B2: delay block")
+    tab.press("ctrl+z")
+    expect tab.is_visible("B2: empty")
+    tab.click("Redo")
+    tab.drag("B2: delay block", "E5: empty")
+    expect tab.is_visible("B2: empty") and tab.is_visible("E5: delay block")
+  })
+}
+
+test "changes are all saved, though the network is slow and the setter has moved on" {
+  play(() => {
+    ann = joined("ann")
+    tab = ann.open_tab("/workshop")
+    start_building(tab)
+    tab.set_network(each(:late_request(3s), :lost_reply(1)))
+    place(tab, "Mirror", "A1 B1 C1")
+    tab.click("Puzzles")
+    wait(1m)
+    expect ann.send(Server.drafts.list())[0].design.setup.layout.size == 3
+  })
+}
+
+test "one device doesn't overwrite another's work until the setter says so" {
+  play(() => {
+    ann = joined("ann")
+    laptop = ann.open_tab("/workshop")
+    start_building(laptop)
+    phone = ann.open_tab(laptop.address(), browser: "phone")
+    place(laptop, "Mirror", "A1")
+    place(phone, "Mirror", "B2")
+    expect phone.is_visible("This draft has been changed in another tab or on another device.")
+
+    wait(2s)
+    (choice, kept) = each(("Save this version", "B2"), ("Load the saved version", "A1"))
+    phone.click(choice)
+    layout = ann.send(Server.drafts.list())[0].design.setup.layout
+    expect layout.map(part => part.cell.label()) == [kept]
+    expect phone.is_visible("{kept}: rising mirror") and not phone.is_visible(choice)
+  })
+}
+
+test "a setter deletes a draft" {
+  play(() => {
+    tab = joined("ann").open_tab("/workshop")
+    start_building(tab)
+    tab.click("Delete draft")
+    tab.click("Delete")
+    expect tab.is_visible("You have no drafts. Give a bench a title to begin.")
+  })
+}
