@@ -2,19 +2,28 @@
 import calls { Seen }
 import router
 import widgets/dialog
+import ../../share/outcome { Outcome }
 import ../../src/drafts { Design }
-import ./board { Board, Squares }
+import ./console { BenchConsole }
 import ./dial_panel { DialPanel }
 import ./editor { editor }
 import ./layout { Shell }
-import ./toolbar { Toolbar }
+import ./playback { playback }
+import ./report { Report }
+import ./toolbar
 
 view DraftScreen(id: Text) at "/workshop/{id}" in Shell {
   live stored = await Server.drafts.one(id)
   var title = @stored.title
   var note = @stored.note
-  live work = editor(@stored.setup, :setter, on.change: save())
+  live work = editor(@stored.setup, :setter, on.change: {
+    @film.finish()
+    save()
+  })
+
   live design = Design { title: @title, note: @note, setup: @work.setup }
+  live shot = Outcome.of(@work.setup.bench, @work.setup.layout)
+  live film = playback(@shot.pieces)
 
   // What this tab last loaded or saved. It differs from what's stored if another tab has saved.
   var saved = @stored
@@ -72,13 +81,9 @@ view DraftScreen(id: Text) at "/workshop/{id}" in Shell {
       </div>
     }
     <div class="workbench">
-      <div class="console dark">
-        <Toolbar work={@work}/>
-        <Board setup={@work.setup}>
-          view cover() { <Squares work={@work}/> }
-        </Board>
-      </div>
+      <BenchConsole work={@work} pieces={@shot.pieces} film={@film}/>
       <aside>
+        <Report title="Your layout" shot={@shot} goal={@work.setup.bench.goal} film={@film}/>
         <DialPanel work={@work}/>
         <section class="card stack">
           <label>
