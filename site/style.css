@@ -27,7 +27,7 @@ fieldset[name=code] { display: contents }
 .workbench .card { --gap: .7rem; padding: 1rem }
 .workbench h2 { font-size: 1rem }
 .console { display: grid; gap: .3rem; padding: .9rem; border-radius: 1rem; background: var(--night); color: #eef0ff }
-.console .hint { color: #8f97c0; font-size: .8rem; text-align: center }
+.console .hint { max-width: none; color: #8f97c0; font-size: .8rem; text-align: center }
 .console .stale { opacity: .3 }
 
 @media (max-width: 58rem) {

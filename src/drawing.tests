@@ -70,7 +70,7 @@ test "a replay runs from the laser to the end" {
 test "a loop and each loss are marked where they happen" {
   play(() => {
     tab = tab_showing(looped)
-    expect tab.texts(css(`[transform="translate(100 100)"] .loop-mark`)) == ["loop"]
+    expect tab.count(css(`[transform="translate(100 100)"] .loop-mark`)) == 1
     expect tab.count(css(`[transform="translate(100 -20)"] .loss-mark`)) == 1
     expect tab.count(css(`[transform="translate(60 100)"] .loss-mark`)) == 1
   })

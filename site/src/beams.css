@@ -13,11 +13,10 @@
 
 .glow { fill: var(--delivered); opacity: .55; filter: blur(4px) }
 .loss-mark { fill: none; stroke: var(--lost); stroke-width: 1.6; stroke-linecap: round }
-.loop-mark circle { fill: none; stroke: var(--circling); stroke-width: 2; stroke-dasharray: 7 4.5 }
-.loop-mark text { fill: var(--circling); stroke: var(--night); stroke-width: 4; paint-order: stroke; font-size: 10px; font-weight: 700; text-anchor: middle }
+.loop-mark { fill: #fb923c33; stroke: var(--circling); stroke-width: 2; stroke-dasharray: 7 4.5 }
 
 @media (prefers-reduced-motion: no-preference) {
-  .loop-mark circle { animation: circle 5s linear infinite }
+  .loop-mark { animation: circle 5s linear infinite }
 }
 
 @keyframes circle { to { rotate: 1turn } }

@@ -44,10 +44,7 @@ pub view Beams(pieces: [Piece], film: playback) {
 view EndMark(fate: Fate) {
   match fate {
     :delivered => <circle class="glow" r="21"/>
-    :circling => <g class="loop-mark">
-      <circle r="22"/>
-      <text y="-26">"loop"</text>
-    </g>
+    :circling => <circle class="loop-mark" r="22"/>
     :lost(:off_the_edge) => <path class="loss-mark" d="M-4 -4 4 4M-4 4 4 -4"/>
     :lost(_) => <rect class="loss-mark" x="-19" y="-19" width="38" height="38" rx="5"/>
   }

@@ -4,15 +4,8 @@ import ./dials { Dial }
 import ./editor { editor }
 
 pub view DialPanel(work: editor) {
-  <section class="card dials">
-    <h2>"The bench"</h2>
-    for dial in [Dial.goal, Dial.delay_ticks, Dial.width, Dial.height] key dial {
-      <Stepper work={work} dial={dial}/>
-    }
-    <h2>"Parts for players"</h2>
-    for dial in [Dial.mirrors, Dial.splitters, Dial.delays] key dial {
-      <Stepper work={work} dial={dial}/>
-    }
+  <section class="card dials" aria-label="Settings">
+    for dial in Dial.all key dial { <Stepper work={work} dial={dial}/> }
   </section>
 }
 

@@ -80,11 +80,11 @@ view DraftScreen(id: Text) at "/workshop/{id}" in Shell {
         <button on.click={use_stored()}>"Load the saved version"</button>
       </div>
     }
+    <DialPanel work={@work}/>
     <div class="workbench">
       <BenchConsole work={@work} pieces={@shot.pieces} film={@film}/>
       <aside>
         <Report title="Your layout" shot={@shot} goal={@work.setup.bench.goal} film={@film}/>
-        <DialPanel work={@work}/>
         <section class="card stack">
           <label>
             "Title"
