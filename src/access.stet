@@ -3,7 +3,7 @@
 import calls
 import server/backend { User }
 import server/private_rows { Private }
-import ./state { Draft, State }
+import ./state { Draft, Puzzle, State }
 
 // Returns none if the row is someone else's.
 pub fn own<T>(user: User, stored: Private<T>) -> read T? {
@@ -26,4 +26,9 @@ pub fn draft(db: State, user: User, id: Str) -> Draft {
   }
 
   fail calls.not_found("You have no such draft. It may have been published or deleted.")
+}
+
+// Every member may see a published bench.
+pub fn puzzle(db: State, id: Str) -> Puzzle {
+  db.puzzles.get(id) else fail calls.not_found("There's no such puzzle.")
 }

@@ -1,9 +1,12 @@
 import server/access_test { Customer }
 import server/scenarios { anonymous }
 import server/two_worlds
+import ../share/outcome { detour }
 import ./account { joined, signed_in }
+import ./drafts { drafted }
 import ./main { play }
 import ./people { invited }
+import ./puzzles { published }
 
 // This fails if a user can see or change what's another's, or use what's only for staff. It finds
 // each export by itself, so keep it when you replace the example. If the app is meant to share
@@ -13,6 +16,8 @@ test "each route keeps users apart" with scenarios {
   access_test.run(play, set_up_users, [
     :shared("/_calls/account/join"),
     :shared("/_calls/reset/*"),
+    :shared("/_calls/puzzles/open"),
+    :shared("/_calls/puzzles/one"),
   ])
 }
 
@@ -45,6 +50,7 @@ fn set_up_users(name: Str) -> Customer {
   expect signed_out.post("/_calls/sign_out", "").status() == 204
   ((clerk, _), (leaver, leaver_id)) =
     (invited("clerk-{name}", :staff), invited("left-{name}", :staff))
+  _ = (drafted(user, detour, "{name}'s draft"), published(user))
   Customer {
     people: [user],
     staff: [copy admin, copy clerk],  // They may see every user's data.

@@ -4,8 +4,10 @@ import server/members
 import server/private_rows { Private }
 import server/saved_state
 import server/store
-import ../share/parts { Setup }
+import ../share/bench { Bench }
+import ../share/parts { Part, Setup }
 import ./roles { Role }
+import ./rules
 
 // A form shows the message that follows each `where`.
 pub type UserName = Text
@@ -19,11 +21,33 @@ pub type Note = Text where it.char_count() <= 300, "Keep the note to 300 charact
 // A bench that's being built, with its setter's own layout. The note is for its players.
 pub data Draft { title: Title, note: Note, setup: Setup }
 
+pub data Puzzle {
+  setter_id: Text,
+  title: Title,
+  note: Note,
+  bench: Bench,
+  closes_at: Moment,
+  is_closed: Bool = false,
+}
+
+pub data PuzzleIndexes { open: store.Index<Moment> }
+
+pub PuzzleIndexes is store.Indexes<Text, Puzzle> {
+  fn add_keys(edit self, _id: Text, puzzle: Puzzle) {
+    if not puzzle.is_closed { @open.add(puzzle.closes_at) }
+  }
+}
+
+pub data Layout { parts: List<Part> }
+
 pub type State {
   // By user id. Show these to others, and not email addresses.
   pub names: store.Table<Text, UserName> = store.Table(),
   // By the setter's id and then the draft's.
   pub drafts: store.Table<(Text, Text), Private<Draft>> = store.Table(),
+  pub puzzles: store.Table<Text, Puzzle, store.InMemory, PuzzleIndexes> = store.Table(),
+  // Each setter's own layout, by the puzzle's id.
+  pub solutions: store.Table<Text, Private<Layout>> = store.Table(),
 }
 
 pub State is store.Tables
@@ -50,7 +74,7 @@ pub State is saved_state.Stored {
   // nothing is saved. To add a rule, copy one of these, and test it in state.tests.
   fn rules(before: State, after: State, edit tx: saved_state.Tx) {
     // A new table won't compile until it's listed here. Give it a rule, or write `name: _`.
-    State { names, drafts } = after
+    State { names, drafts: _, puzzles: _, solutions: _ } = after
 
     only_own_name = names.all_changes(before.names, (member_id, _, _) => member_id == tx.user_id)
     tx.guard_rule(
@@ -58,10 +82,20 @@ pub State is saved_state.Stored {
       only_own_name or tx.role >= Role.staff.rank(),
     )
 
-    only_own_drafts = drafts.all_changes(before.drafts, (key, _, draft) => {
-      key.0 == tx.user_id and (draft is none or draft?.owner == tx.user_id)
-    })
+    kept_drafts = tx.keeps_rule(
+      "only its setter can change a draft",
+      rules.only_own_drafts(before, after, tx.user_id),
+    )
+    proved require kept_drafts
 
-    tx.guard_rule("only its setter can change a draft", only_own_drafts)
+    kept_solved = tx.keeps_rule(
+      "a bench is published only if its setter's layout solves it",
+      rules.solved_by_setter(before, after, tx.user_id),
+    )
+    proved require kept_solved
+
+    kept_fixed =
+      tx.keeps_rule("a published bench never changes", rules.puzzles_are_fixed(before, after))
+    proved require kept_fixed
   }
 }

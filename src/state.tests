@@ -3,9 +3,27 @@
 import ../share/outcome { detour }
 import ../share/sketch
 
-// Returns whether the rules let `user_id` make this edit.
+fn solution() -> Layout { Layout { parts: sketch.read(detour).layout } }
+
+fn puzzle_by(setter_id: Str) -> Puzzle {
+  Puzzle {
+    setter_id,
+    title: "Detour",
+    note: "",
+    bench: sketch.read(detour).bench,
+    closes_at: Moment.epoch() + 1h,
+  }
+}
+
+fn force_publish(edit db: State, id: Str, setter_id: Str, layout: Layout) {
+  db.puzzles.put(id, puzzle_by(setter_id))
+  db.solutions.put(id, Private(setter_id, layout))
+}
+
+// Returns whether the rules let `user_id` make this edit, when Ann has published the puzzle "p".
 fn is_allowed(user_id: Str, role: Int = 0, make_edit: fn(edit State)) -> Bool {
-  before = State {}
+  var before = State {}
+  force_publish(edit before, "p", "ann", solution())
   var after = copy before, tx = saved_state.fake_tx(user_id, Moment.epoch(), role)
   make_edit(edit after)
   saved_state.run_rules(before, after, edit tx)
@@ -22,4 +40,19 @@ test "only its setter can change a draft" {
   draft = Draft { title: "Detour", note: "", setup: sketch.read(detour) }
   expect is_allowed("ann", db => db.drafts.put(("ann", "1"), Private("ann", draft)))
   expect not is_allowed("bo", db => db.drafts.put(("ann", "1"), Private(each("ann", "bo"), draft)))
+}
+
+test "a bench is published only if its setter's layout solves it" {
+  expect is_allowed("bo", db => force_publish(edit db, "q", "bo", solution()))
+  expect not is_allowed("bo", db => force_publish(edit db, "q", "ann", solution()))
+  expect not is_allowed("bo", db => force_publish(edit db, "q", "bo", Layout { parts: [] }))
+  expect not is_allowed("bo", db => db.puzzles.put("q", puzzle_by("bo")))
+}
+
+test "a published bench never changes" {
+  var harder = puzzle_by("ann")
+  harder.bench.goal = 3
+  expect not is_allowed("ann", db => db.puzzles.put("p", harder))
+  expect not is_allowed("ann", db => db.puzzles.remove("p"))
+  expect not is_allowed("ann", db => db.solutions.put("p", Private("ann", Layout { parts: [] })))
 }

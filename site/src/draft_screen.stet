@@ -9,6 +9,7 @@ import ./dial_panel { DialPanel }
 import ./editor { editor }
 import ./layout { Shell }
 import ./playback { playback }
+import ./publish_dialog { PublishDialog }
 import ./report { Report }
 import ./toolbar
 
@@ -28,12 +29,15 @@ view DraftScreen(id: Text) at "/workshop/{id}" in Shell {
   // What this tab last loaded or saved. It differs from what's stored if another tab has saved.
   var saved = @stored
   var problem: Text? = none
+  var is_publishing = false
 
   action save() {
     queue if running
 
     sent = @design
     if sent == @saved { return }
+
+    // allow(unchecked-edit): this is the tab's own copy, which no refresh changes.
     await Server.drafts.save(id, Seen.of(@saved), sent) catch error {
       @problem = error.message
       return
@@ -57,6 +61,7 @@ view DraftScreen(id: Text) at "/workshop/{id}" in Shell {
 
   fn delete() {
     if await dialog.confirm("Delete “{@title}”?", accept: "Delete", is_destructive: true) {
+      // allow(unchecked-edit): this is the tab's own copy, which no refresh changes.
       await Server.drafts.delete(id, Seen.of(@saved))
       router.replace("/workshop")
     }
@@ -69,10 +74,26 @@ view DraftScreen(id: Text) at "/workshop/{id}" in Shell {
         <h1>{@title}</h1>
         <p>
           if @design == @saved { "Draft saved. Only you can see it." } else { "Not saved yet." }
+          if @shot.verdict is not :solved { " Solve it yourself to publish it." }
         </p>
       </hgroup>
       <button class="ghost" on.click={await delete()}>"Delete draft"</button>
+      <button
+        class="primary"
+        disabled={@shot.verdict is not :solved}
+        on.click={@is_publishing = true}
+      >
+        "Publish"
+      </button>
     </header>
+    if @is_publishing {
+      <PublishDialog
+        draft_id={id}
+        design={@design}
+        is_saved={@design == @saved}
+        on.close={@is_publishing = false}
+      />
+    }
     if @problem is some(problem) {
       <div class="alert warning row" role="alert">
         <p>{problem}</p>

@@ -1,7 +1,29 @@
-// The first screen.
+// The first screen, which lists the puzzles.
+import widgets/relative_time { RelativeTime }
+import ../../src/puzzles { Posting }
 import ./layout { Shell }
+import ./tile { Tile }
 
 view LobbyScreen() at "/" in Shell {
-  <h1>"Puzzles"</h1>
-  <p class="empty">"No puzzle is open right now."</p>
+  live open = await Server.puzzles.open()
+
+  <header>
+    <hgroup>
+      <h1>"Open puzzles"</h1>
+      <p>"Split one pulse, and bring its pieces to the target together. Every shot counts."</p>
+    </hgroup>
+    <a class="button" href="/workshop">"Set a puzzle"</a>
+  </header>
+  if @open.is_empty() { <p class="empty">"No puzzle is open right now."</p> }
+  <ul class="tiles open-puzzles">
+    for puzzle in @open { <PuzzleTile puzzle={puzzle}/> }
+  </ul>
+}
+
+view PuzzleTile(puzzle: Posting) {
+  <Tile title={puzzle.title} href="/puzzles/{puzzle.id}" bench={puzzle.bench}>
+    <small class="muted">
+      "By {puzzle.setter} · closes " <RelativeTime at={puzzle.closes_at}/>
+    </small>
+  </Tile>
 }

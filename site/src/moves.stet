@@ -83,15 +83,14 @@ fn place_target(setup: Setup, cell: Cell) -> Setup {
 
 // Fills the bare squares of the rectangle that has these corners.
 fn build_wall(setup: Setup, from: Cell, to: Cell) -> Setup {
-  var next = setup
+  var obstacles = setup.bench.obstacles
   for row in min(from.row, to.row)..=max(from.row, to.row) {
     for column in min(from.column, to.column)..=max(from.column, to.column) {
-      cell = Cell(column, row)
-      if is_bare(next, cell) { next = place_obstacle(next, cell) }
+      if is_bare(setup, Cell(column, row)) { obstacles.push(Cell(column, row)) }
     }
   }
 
-  next
+  Setup { ..setup, bench: Bench { ..setup.bench, obstacles } }
 }
 
 fn is_bare(setup: Setup, cell: Cell) -> Bool {

@@ -1,0 +1,63 @@
+import test_tabs { css }
+import server/scenarios { TestClient, anonymous }
+import ../share/outcome { detour }
+import ./account { joined }
+import ./drafts { drafted, seen_draft }
+import ./main { play }
+
+with scenarios
+
+// Publishes the detour, and returns its id.
+pub fn published(
+  setter: TestClient,
+  title: state.Title = "Detour",
+  open_for: Term = :hour,
+) -> Text {
+  id = drafted(setter, detour, title)
+  setter.send(Server.puzzles.publish(id, seen_draft(setter, id), open_for))
+}
+
+test "a bench isn't published until its setter's layout solves it" with test_tabs {
+  play(() => {
+    ann = joined("ann")
+    id = drafted(ann, detour.replace("D", "."))
+    expect ann.send(Server.puzzles.publish(id, seen_draft(ann, id), :day)) fails e
+      and e.message == "Your own layout has to solve the bench before you can publish it."
+
+    tab = ann.open_tab("/workshop/{id}")
+    expect tab.is_disabled("Publish")
+    for target in ["Delay", "C1: empty", "Publish", "Publish now"] { tab.click(target) }
+    expect tab.address() == "/puzzles/{ann.send(Server.puzzles.open())[0].id}"
+    expect ann.send(Server.drafts.list()).is_empty()
+  })
+}
+
+test "a draft is published once, by its setter, and only as they saw it" {
+  play(() => {
+    ann = joined("ann")
+    id = drafted(ann, detour)
+    seen = seen_draft(ann, id)
+    expect joined("bo").send(Server.puzzles.publish(id, seen, :day)) fails e
+      and e.kind is :not_found
+    ann.send(Server.drafts.save(id, seen, Design { ..seen.value, note: "New" }))
+    expect ann.send(Server.puzzles.publish(id, seen, :day)) fails e
+      and e.code == "changed_elsewhere"
+
+    publishing = Server.puzzles.publish(id, seen_draft(ann, id), :day)
+    _ = ann.send(publishing)
+    expect ann.send(publishing) fails e and e.kind is :not_found
+  })
+}
+
+test "members see the open puzzles, with the one that closes soonest first" with test_tabs {
+  play(() => {
+    (ann, bo) = (joined("ann"), joined("bo"))
+    expect bo.open_tab("/").has_text(css(".empty"), "No puzzle is open right now.")
+    _ = published(ann, "Slow", :three_days)
+    _ = published(bo, "Quick", :hour)
+    tab = bo.open_tab("/")
+    expect tab.texts(css(".tile h3")) == ["Quick", "Slow"]
+    expect tab.is_visible("By ann · closes in 2 days")  // What's left is rounded down.
+    expect anonymous().send(Server.puzzles.open()) fails e and e.kind is :signed_out
+  })
+}
