@@ -25,6 +25,9 @@ pub fn part_at(layout: [Part], cell: Cell) -> Part? {
   layout.first_where(part => part.cell == cell)
 }
 
+// Whether two layouts have the same parts, in whatever order they were placed.
+pub fn are_same(a: [Part], b: [Part]) -> Bool { a.size == b.size and a.all(part => b.has(part)) }
+
 // Returns why this layout isn't allowed on this bench, or none if it is.
 pub fn misfit(bench: Bench, layout: [Part]) -> Text? {
   spec is_within_stock = layout.count(part => part.kind == :mirror) <= bench.stock.mirrors

@@ -3,7 +3,10 @@
 import calls
 import server/backend { User }
 import server/private_rows { Private }
-import ./state { Draft, Puzzle, State }
+import ../share/parts { Part }
+import ./state { Attempt, Draft, Layout, Puzzle, State }
+
+const max_shots = 200
 
 // Returns none if the row is someone else's.
 pub fn own<T>(user: User, stored: Private<T>) -> read T? {
@@ -31,4 +34,37 @@ pub fn draft(db: State, user: User, id: Str) -> Draft {
 // Every member may see a published bench.
 pub fn puzzle(db: State, id: Str) -> Puzzle {
   db.puzzles.get(id) else fail calls.not_found("There's no such puzzle.")
+}
+
+// Returns why this player may not fire at the puzzle, or none if they may.
+pub fn shot_refusal(saved: Puzzle, attempt: Attempt, player_id: Str, now: Moment) -> Text? {
+  // `State.rules` would hold if every shot were refused, so this says just when one is.
+  spec is_open = not saved.is_closed and now < saved.closes_at
+  spec is_playing = player_id != saved.setter_id and not attempt.is_solved and attempt.shots < 200
+  claim (result is none) == (is_open and is_playing)
+
+  if saved.is_closed or now >= saved.closes_at { return "This puzzle has closed." }
+  if saved.setter_id == player_id { return "You can't play your own puzzle." }
+  if attempt.is_solved { return "You've solved this puzzle, so your score is final." }
+  if attempt.shots >= max_shots {
+    return "You've fired all {max_shots} of your shots at this puzzle."
+  }
+
+  none
+}
+
+// Returns a shot's layout, or none if there's no such shot that the user may see.
+pub fn shot(db: State, user: User, puzzle_id: Str, player_id: Str, number: Int) -> List<Part>? {
+  claim (result is not none)
+    == (db.shots.row((puzzle_id, player_id, number)) is some(stored)
+      and (stored.owner == user.id or db.puzzles.row(puzzle_id)?.is_closed == true))
+
+  layout(db, user, puzzle_id, try db.shots.get((puzzle_id, player_id, number)))
+}
+
+// A layout is its owner's secret until its puzzle closes, whatever the user's role.
+fn layout(db: State, user: User, puzzle_id: Str, stored: Private<Layout>) -> List<Part>? {
+  is_revealed = db.puzzles.get(puzzle_id)?.is_closed == true
+  reader = private_rows.read_as(if is_revealed { stored.owner } else { user.id })
+  stored.read(reader)?.parts
 }

@@ -7,6 +7,7 @@ import ./drafts { drafted }
 import ./main { play }
 import ./people { invited }
 import ./puzzles { published }
+import ./shots { stray }
 
 // This fails if a user can see or change what's another's, or use what's only for staff. It finds
 // each export by itself, so keep it when you replace the example. If the app is meant to share
@@ -18,6 +19,7 @@ test "each route keeps users apart" with scenarios {
     :shared("/_calls/reset/*"),
     :shared("/_calls/puzzles/open"),
     :shared("/_calls/puzzles/one"),
+    :shared_input("/_calls/shots/*", "id"),
   ])
 }
 
@@ -51,6 +53,7 @@ fn set_up_users(name: Str) -> Customer {
   ((clerk, _), (leaver, leaver_id)) =
     (invited("clerk-{name}", :staff), invited("left-{name}", :staff))
   _ = (drafted(user, detour, "{name}'s draft"), published(user))
+  user.send(Server.shots.fire(published(admin), stray(0)))
   Customer {
     people: [user],
     staff: [copy admin, copy clerk],  // They may see every user's data.

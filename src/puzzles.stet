@@ -8,7 +8,10 @@ import ../share/term { Term }
 import ./access
 import ./account
 import ./drafts { Design }
-import ./state { Layout, Puzzle, State }
+import ./state { Attempt, Layout, Puzzle, State }
+
+// Where the user stands with a puzzle. The numbers are their shots.
+pub type Standing = setter | untried | trying(Int) | solved(Int)
 
 pub data Posting {
   key id: Text,
@@ -18,9 +21,12 @@ pub data Posting {
   bench: Bench,
   closes_at: Moment,
   is_closed: Bool,
+  players: Int,
+  solvers: Int,
+  standing: Standing,
 }
 
-fn posting(db: State, id: Str, puzzle: Puzzle) -> Posting {
+fn posting(db: State, user: User, id: Str, puzzle: Puzzle) -> Posting {
   Posting {
     id,
     title: puzzle.title,
@@ -29,16 +35,24 @@ fn posting(db: State, id: Str, puzzle: Puzzle) -> Posting {
     bench: puzzle.bench,
     closes_at: puzzle.closes_at,
     is_closed: puzzle.is_closed,
+    players: db.attempts.count_under(id),
+    solvers: db.attempts.count_by(it => it.solved, id),
+    standing: if puzzle.setter_id == user.id { :setter } else { standing(db.attempt(id, user.id)) },
   }
 }
 
-// Those that close soonest come first.
-export query open(_user: User, db: State) -> List<Posting> {
-  db.puzzles.all_by(it => it.open).map(row => posting(db, row.key(), row.value()))
+fn standing(attempt: Attempt) -> Standing {
+  if attempt.is_solved { return :solved(attempt.shots) }
+  if attempt.shots > 0 { :trying(attempt.shots) } else { :untried }
 }
 
-export query one(_user: User, db: State, id: Text) -> Posting {
-  posting(db, id, access.puzzle(db, id))
+// Those that close soonest come first.
+export query open(user: User, db: State) -> List<Posting> {
+  db.puzzles.all_by(it => it.open).map(row => posting(db, user, row.key(), row.value()))
+}
+
+export query one(user: User, db: State, id: Text) -> Posting {
+  posting(db, user, id, access.puzzle(db, id))
 }
 
 // Turns a draft into a puzzle, and returns the puzzle's id.

@@ -1,6 +1,7 @@
 // The tests behind `State.rules`. Each compares the State before a change with the State after it.
 import server/private_rows { Private }
 import ../share/outcome
+import ../share/parts
 import ./state { Puzzle, State }
 
 pub fn only_own_drafts(before: State, after: State, user_id: Str) -> Bool {
@@ -26,4 +27,39 @@ pub fn puzzles_are_fixed(before: State, after: State) -> Bool {
       puzzle = new_puzzle else return false
       was == Puzzle { ..puzzle, closes_at: was.closes_at, is_closed: was.is_closed }
     })
+}
+
+// A shot is its player's own, in time and within the supply. It's counted, and it never changes.
+pub fn shots_are_fair(before: State, after: State, user_id: Str, now: Moment) -> Bool {
+  after.shots.all_changes(before.shots, (key, old_shot, new_shot) => {
+    (puzzle_id, player_id, number) = key
+    puzzle = before.puzzles.get(puzzle_id) else return false
+    stored = new_shot else return false
+    layout = stored.read(private_rows.read_as(player_id)) else return false
+    is_player = player_id == user_id and player_id != puzzle.setter_id
+    is_in_time = not puzzle.is_closed and now < puzzle.closes_at
+    is_counted = before.attempt(puzzle_id, player_id).shots != number
+      and after.attempt(puzzle_id, player_id).shots == number
+    old_shot is none
+      and is_player
+      and is_in_time
+      and is_counted
+      and parts.misfit(puzzle.bench, layout.parts) is none
+  })
+}
+
+// A score changes only by one new shot, which decides whether it's solved. Then it's final.
+pub fn scores_follow_shots(before: State, after: State) -> Bool {
+  after.attempts.all_changes(before.attempts, (key, _, new_attempt) => {
+    (puzzle_id, player_id) = key
+    was = before.attempt(puzzle_id, player_id)
+    attempt = new_attempt else return false
+    puzzle = before.puzzles.get(puzzle_id) else return false
+    stored = after.shots.get((puzzle_id, player_id, attempt.shots)) else return false
+    layout = stored.read(private_rows.read_as(player_id)) else return false
+    not was.is_solved
+      and attempt.shots == was.shots + 1
+      and not before.shots.has((puzzle_id, player_id, attempt.shots))
+      and attempt.is_solved == outcome.solves(puzzle.bench, layout.parts)
+  })
 }

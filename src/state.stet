@@ -40,6 +40,17 @@ pub PuzzleIndexes is store.Indexes<Text, Puzzle> {
 
 pub data Layout { parts: List<Part> }
 
+// How one player is doing at one puzzle. If it's solved, their last shot solved it.
+pub data Attempt { shots: Int = 0, is_solved: Bool = false }
+
+pub data AttemptIndexes { solved: store.Index<Text> }
+
+pub AttemptIndexes is store.Indexes<(Text, Text), Attempt> {
+  fn add_keys(edit self, key: (Text, Text), attempt: Attempt) {
+    if attempt.is_solved { @solved.add(key.0) }
+  }
+}
+
 pub type State {
   // By user id. Show these to others, and not email addresses.
   pub names: store.Table<Text, UserName> = store.Table(),
@@ -48,9 +59,17 @@ pub type State {
   pub puzzles: store.Table<Text, Puzzle, store.InMemory, PuzzleIndexes> = store.Table(),
   // Each setter's own layout, by the puzzle's id.
   pub solutions: store.Table<Text, Private<Layout>> = store.Table(),
+  // By the puzzle's id and then the player's.
+  pub attempts: store.Table<(Text, Text), Attempt, store.InMemory, AttemptIndexes> = store.Table(),
+  // By the same two ids, and then the shot's number, from 1.
+  pub shots: store.Table<(Text, Text, Int), Private<Layout>> = store.Table(),
 }
 
 pub State is store.Tables
+
+pub fn State.attempt(self, puzzle_id: Str, player_id: Str) -> Attempt {
+  @attempts.get((puzzle_id, player_id)) else Attempt {}
+}
 
 pub const database = saved_state.Database<State>.new()
 
@@ -74,7 +93,7 @@ pub State is saved_state.Stored {
   // nothing is saved. To add a rule, copy one of these, and test it in state.tests.
   fn rules(before: State, after: State, edit tx: saved_state.Tx) {
     // A new table won't compile until it's listed here. Give it a rule, or write `name: _`.
-    State { names, drafts: _, puzzles: _, solutions: _ } = after
+    State { names, drafts: _, puzzles: _, solutions: _, attempts: _, shots: _ } = after
 
     only_own_name = names.all_changes(before.names, (member_id, _, _) => member_id == tx.user_id)
     tx.guard_rule(
@@ -97,5 +116,13 @@ pub State is saved_state.Stored {
     kept_fixed =
       tx.keeps_rule("a published bench never changes", rules.puzzles_are_fixed(before, after))
     proved require kept_fixed
+
+    kept_fair =
+      tx.keeps_rule("a shot is fair", rules.shots_are_fair(before, after, tx.user_id, tx.now))
+    proved require kept_fair
+
+    kept_counted =
+      tx.keeps_rule("a score follows from the shots", rules.scores_follow_shots(before, after))
+    proved require kept_counted
   }
 }

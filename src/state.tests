@@ -20,11 +20,27 @@ fn force_publish(edit db: State, id: Str, setter_id: Str, layout: Layout) {
   db.solutions.put(id, Private(setter_id, layout))
 }
 
-// Returns whether the rules let `user_id` make this edit, when Ann has published the puzzle "p".
-fn is_allowed(user_id: Str, role: Int = 0, make_edit: fn(edit State)) -> Bool {
+fn force_shot(
+  edit db: State,
+  player_id: Str,
+  number: Int,
+  layout: Layout,
+  is_solved: Bool = false,
+) {
+  db.shots.put(("p", player_id, number), Private(player_id, layout))
+  db.attempts.put(("p", player_id), Attempt { shots: number, is_solved })
+}
+
+const miss = Layout { parts: [] }
+
+// Returns whether the rules let `user_id` make this edit. Ann's puzzle "p" is open for an hour. Bo
+// has missed it once, and Cy has solved it.
+fn is_allowed(user_id: Str, role: Int = 0, at: Duration = 0s, make_edit: fn(edit State)) -> Bool {
   var before = State {}
   force_publish(edit before, "p", "ann", solution())
-  var after = copy before, tx = saved_state.fake_tx(user_id, Moment.epoch(), role)
+  force_shot(edit before, "bo", 1, miss)
+  force_shot(edit before, "cy", 1, solution(), is_solved: true)
+  var after = copy before, tx = saved_state.fake_tx(user_id, Moment.epoch() + at, role)
   make_edit(edit after)
   saved_state.run_rules(before, after, edit tx)
   tx.broken_rule is none  // It's an Error, whose text() is the rule's message, or else its name.
@@ -55,4 +71,35 @@ test "a published bench never changes" {
   expect not is_allowed("ann", db => db.puzzles.put("p", harder))
   expect not is_allowed("ann", db => db.puzzles.remove("p"))
   expect not is_allowed("ann", db => db.solutions.put("p", Private("ann", Layout { parts: [] })))
+}
+
+test "a shot is its player's own, in time and within the supply" {
+  expect is_allowed("bo", db => force_shot(edit db, "bo", 2, miss))
+  expect not is_allowed("di", db => force_shot(edit db, "bo", 2, miss))
+  expect not is_allowed("ann", db => force_shot(edit db, "ann", 1, miss))
+  expect not is_allowed("bo", at: 1h, db => force_shot(edit db, "bo", 2, miss))
+  doubled = Layout { parts: solution().parts + solution().parts }
+  expect not is_allowed("bo", db => force_shot(edit db, "bo", 2, doubled))
+}
+
+test "a shot is counted, and never changed or taken back" {
+  expect not is_allowed(
+    "bo",
+    db => db.shots.put(("p", "bo", each(1, 2)), Private("bo", solution())),
+  )
+  expect not is_allowed("bo", db => db.shots.remove(("p", "bo", 1)))
+  expect not is_allowed("bo", db => db.attempts.remove(("p", "bo")))
+  expect not is_allowed("bo", db => force_shot(edit db, "bo", each(0, 3), miss))
+}
+
+test "a puzzle is solved just by a shot that solves it, and that's final" {
+  expect is_allowed("bo", db => force_shot(edit db, "bo", 2, solution(), is_solved: true))
+  expect not is_allowed("bo", db => force_shot(edit db, "bo", 2, solution()))
+  expect not is_allowed("bo", db => force_shot(edit db, "bo", 2, miss, is_solved: true))
+  expect not is_allowed("bo", db => db.attempts.put(("p", "bo"), Attempt {
+    shots: 1,
+    is_solved: true,
+  }))
+
+  expect not is_allowed("cy", db => force_shot(edit db, "cy", 2, miss))
 }

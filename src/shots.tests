@@ -1,0 +1,89 @@
+import tasks
+import server/scenarios { anonymous, wait }
+import ../share/grid { Cell }
+import ../share/outcome { detour }
+import ../share/sketch
+import ./account { joined }
+import ./main { play }
+import ./puzzles { published }
+
+with scenarios
+
+// This solves the detour with four parts.
+pub fn solution() -> List<Part> { sketch.read(detour).layout }
+
+// A mirror in the detour's bottom row, where no light goes.
+pub fn stray(column: Int) -> List<Part> {
+  [Part { cell: Cell(column, 3), kind: :mirror, slant: :rising }]
+}
+
+test "each shot counts against its player, until one solves the puzzle" {
+  play(() => {
+    (ann, bo, cy) = (joined("ann"), joined("bo"), joined("cy"))
+    id = published(ann)
+    cy.send(Server.shots.fire(id, stray(1)))
+    bo.send(Server.shots.fire(id, stray(0)))
+    bo.send(Server.shots.fire(id, solution()))
+    expect bo.send(Server.shots.fire(id, stray(1))) fails e
+      and e.message == "You've solved this puzzle, so your score is final."
+
+    expect bo.send(Server.shots.mine(id)).map(shot => shot.layout) == [stray(0), solution()]
+    expect bo.send(Server.puzzles.one(id)).standing is :solved(2)
+    expect cy.send(Server.puzzles.one(id)).standing is :trying(1)
+    posting = ann.send(Server.puzzles.one(id))
+    expect posting.standing is :setter and posting.players == 2 and posting.solvers == 1
+  })
+}
+
+test "a layout that doesn't fit, or has been fired before, is refused and costs nothing" {
+  play(() => {
+    (id, bo) = (published(joined("ann")), joined("bo"))
+    bo.send(Server.shots.fire(id, stray(0) + stray(1)))
+    expect bo.send(Server.shots.fire(id, stray(1) + stray(0))) fails e
+      and e.message == "You've already fired that layout, as shot 1."
+    expect bo.send(Server.shots.fire(id, stray(5))) fails e
+      and e.message == "A mirror is off the bench."
+    extra = Part { cell: Cell(0, 3), kind: :delay, slant: :rising }
+    expect bo.send(Server.shots.fire(id, solution() + [extra])) fails e
+      and e.message == "That uses more delay blocks than this bench supplies."
+    expect bo.send(Server.puzzles.one(id)).standing is :trying(1)
+  })
+}
+
+test "a setter, a visitor and a latecomer can't fire" {
+  play(() => {
+    (ann, bo) = (joined("ann"), joined("bo"))
+    id = published(ann)
+    firing = Server.shots.fire(id, solution())
+    expect ann.send(firing) fails e and e.message == "You can't play your own puzzle."
+    expect anonymous().send(firing) fails e and e.kind is :signed_out
+    wait(59m)
+    bo.send(Server.shots.fire(id, []))
+    wait(1m)
+    expect bo.send(firing) fails e and e.message == "This puzzle has closed."
+  })
+}
+
+test "shots that are fired at once are each counted, and none follows a solution" {
+  play(() => {
+    simulate(only: [], () => {
+      (id, bo) = (published(joined("ann")), joined("bo"))
+      layouts = [stray(0), stray(1), solution(), solution() + stray(2)]
+      replies = tasks.map_index(4, i => bo.post_call(Server.shots.fire(id, layouts[i])))
+      fired = bo.send(Server.shots.mine(id))
+      expect fired.size == replies.count(reply => reply.status() == 200)
+      expect fired.find_where(shot => shot.layout.size > 1) == fired.size - 1
+      expect bo.send(Server.puzzles.one(id)).standing == :solved(fired.size)
+    })
+  })
+}
+
+test "a shot counts once, even if the server crashes or its disk fails" {
+  play(() => {
+    (id, bo) = (published(joined("ann")), joined("bo"))
+    same_call = bo.with_header("idempotency-key", "first-shot")
+    _ = simulate(() => same_call.post_call(Server.shots.fire(id, stray(0))))
+    same_call.send(Server.shots.fire(id, stray(0)))
+    expect bo.send(Server.puzzles.one(id)).standing is :trying(1)
+  })
+}
