@@ -1,7 +1,9 @@
 // Squares and directions.
+import json { Json }
 
 // Columns count from the left and rows from the top, both from 0. A cell may be off the bench.
 pub data Cell { column: Int, row: Int }
+pub Cell is Json
 
 pub table Heading | columns: Int | rows: Int {
   east            | 1            | 0

@@ -1,4 +1,5 @@
 // The parts that people place on a bench. A list of them is a layout.
+import json { Json }
 import ./bench { Bench, Stock }
 import ./grid { Cell }
 
@@ -12,6 +13,10 @@ pub table Kind | noun: Str {
 pub type Slant = rising | falling
 
 pub data Part { cell: Cell, kind: Kind, slant: Slant }
+
+pub Kind is Json
+pub Slant is Json
+pub Part is Json
 
 pub table supplied(stock: Stock, kind: Kind) -> Int {
   _ | :mirror   => stock.mirrors

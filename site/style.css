@@ -26,6 +26,9 @@ fieldset[name=code] { display: contents }
 .workbench > aside { display: grid; grid-template-columns: minmax(0, 1fr); gap: 1rem }
 .workbench .card { --gap: .7rem; padding: 1rem }
 .workbench h2 { font-size: 1rem }
+.fire { min-height: 2.9rem; font-size: 1.05rem }
+.score { border-color: var(--delivered) }
+.screen > blockquote { margin: 0; overflow-wrap: anywhere }
 .console { display: grid; gap: .3rem; padding: .9rem; border-radius: 1rem; background: var(--night); color: #eef0ff }
 .console .hint { max-width: none; color: #8f97c0; font-size: .8rem; text-align: center }
 .console .stale { opacity: .3 }

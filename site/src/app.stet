@@ -7,6 +7,7 @@ import ./account_screen
 import ./draft_screen
 import ./lobby_screen
 import ./people_screen
+import ./puzzle_screen
 import ./reset_screens
 import ./sign_in { SignInForm }
 import ./workshop_screen

@@ -2,6 +2,7 @@
 import widgets/relative_time { RelativeTime }
 import ../../src/puzzles { Posting }
 import ./layout { Shell }
+import ./puzzle_heading { turnout }
 import ./tile { Tile }
 
 view LobbyScreen() at "/" in Shell {
@@ -25,5 +26,16 @@ view PuzzleTile(puzzle: Posting) {
     <small class="muted">
       "By {puzzle.setter} · closes " <RelativeTime at={puzzle.closes_at}/>
     </small>
+    <small class="muted">{turnout(puzzle)}</small>
+    match puzzle.standing {
+      :setter => <span class="badge primary">"Your puzzle"</span>
+      :untried => <span class="badge">"Not tried"</span>
+      :trying(shots) => <span class="badge warning">
+        "{shots.with_noun("shot", "shots")} fired"
+      </span>
+      :solved(shots) => <span class="badge success">
+        "Solved in {shots.with_noun("shot", "shots")}"
+      </span>
+    }
   </Tile>
 }

@@ -1,0 +1,95 @@
+// Scenes in which someone plays an open puzzle on the page.
+import test_tabs { BrowserTab, css }
+import server/scenarios { becomes_true, wait }
+import ./account { joined }
+import ./main { play }
+import ./puzzles { published }
+import ./shots { solution, stray }
+import ./workshop { place }
+
+with scenarios, test_tabs
+
+fn place_all_but_the_delay(tab: BrowserTab) {
+  place(tab, "Splitter", "B1 B1")
+  place(tab, "Mirror", "B2 B2 E2")
+}
+
+test "a player misses, reads why, and solves the puzzle with their second shot" {
+  play(() => {
+    _ = published(joined("ann"))
+    tab = joined("bo").open_tab("/")
+    tab.click("Detour")
+    place_all_but_the_delay(tab)
+    expect tab.texts(css(".spare")) == ["3 left", "3 left", "1 left"]
+    expect tab.count(css(".beam")) == 0 and tab.count(css(".report")) == 0
+
+    tab.click("Fire shot 1")
+    expect tab.is_visible("Pause")
+    wait(2s)
+    expect tab.is_visible("The first piece arrived on tick 4, and the last on tick 6.")
+    expect tab.count(css(".beam")) == 5 and tab.is_disabled("Fire shot 2")
+
+    // The page mustn't give away that this would solve it.
+    place(tab, "Delay", "C1")
+    expect tab.is_visible("Shot 1, before your changes") and tab.count(css(".stale .beam")) == 5
+    expect not tab.is_visible("All beams at once!")
+
+    tab.click("Fire shot 2")
+    expect tab.is_visible("All beams at once!")
+      and tab.is_visible("Solved in 2 shots, with 4 parts")
+    expect tab.count(css(".fire")) == 0
+    expect tab.texts(css(".shot > *"))
+      == ["Shot 2", "All beams at once!", "4 parts", "Shot 1", "Out of step", "3 parts"]
+  })
+}
+
+test "parts that haven't been fired outlast a reload, and an earlier shot can be put back" {
+  play(() => {
+    (id, bo) = (published(joined("ann")), joined("bo"))
+    for column in [0, 1] { bo.send(Server.shots.fire(id, stray(column))) }
+    tab = bo.open_tab("/puzzles/{id}")
+    place(tab, "Delay", "C1 D1")
+    expect tab.is_visible("You have no delay blocks left.")
+    tab.reload()
+    expect tab.is_visible("C1: delay block") and tab.is_visible("B4: rising mirror")
+    tab.click(css(".shot:last-child"))
+    expect tab.is_visible("A4: rising mirror") and tab.is_visible("C1: empty")
+    expect tab.texts(css(".report h2")) == ["Shot 1"]
+  })
+}
+
+test "a tool's key works as soon as the puzzle is open" {
+  play(() => {
+    tab = joined("bo").open_tab("/puzzles/{published(joined("ann"))}")
+    tab.press("s")
+    expect tab.attribute("Splitter", "aria-pressed") == "true"
+  })
+}
+
+test "a shot counts once, whatever the network does" {
+  play(() => {
+    (id, bo) = (published(joined("ann")), joined("bo"))
+    tab = bo.open_tab("/puzzles/{id}")
+    place_all_but_the_delay(tab)
+    tab.set_network(each(:lost_request(1), :lost_reply(1), :repeat(5s)))
+    tab.click("Fire shot 1")
+    wait(45s)
+    expect bo.send(Server.shots.mine(id)).size == 1 and tab.is_visible("Fire shot 2")
+  })
+}
+
+test "the list shows how each person stands, and keeps up with other players" {
+  play(() => {
+    (ann, bo, cy) = (joined("ann"), joined("bo"), joined("cy"))
+    ids = [published(ann), published(ann), published(ann), published(bo)]
+    for id in ids[..2] { bo.send(Server.shots.fire(id, stray(0))) }
+    bo.send(Server.shots.fire(ids[0], solution()))
+    tab = bo.open_tab("/")
+    expect tab.texts(css(".tile .badge"))
+      == ["Solved in 2 shots", "1 shot fired", "Not tried", "Your puzzle"]
+
+    cy.send(Server.shots.fire(ids[0], stray(0)))
+    expect becomes_true(5s, () => tab.is_visible("Solved by 1 of 2 players"))
+    expect tab.is_visible("Solved by 0 of 1 player") and tab.is_visible("No shots fired")
+  })
+}
