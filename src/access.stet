@@ -36,6 +36,15 @@ pub fn puzzle(db: State, id: Str) -> Puzzle {
   db.puzzles.get(id) else fail calls.not_found("There's no such puzzle.")
 }
 
+pub fn puzzle_to_close(db: State, user_id: Str, id: Str) -> Puzzle {
+  saved = puzzle(db, id)
+  if saved.setter_id != user_id {
+    fail calls.forbidden("Only its setter can close a puzzle early.")
+  }
+
+  saved
+}
+
 // Returns why this player may not fire at the puzzle, or none if they may.
 pub fn shot_refusal(saved: Puzzle, attempt: Attempt, player_id: Str, now: Moment) -> Text? {
   // `State.rules` would hold if every shot were refused, so this says just when one is.

@@ -18,6 +18,7 @@ test "each route keeps users apart" with scenarios {
     :shared("/_calls/account/join"),
     :shared("/_calls/reset/*"),
     :shared("/_calls/puzzles/open"),
+    :shared("/_calls/puzzles/closed"),
     :shared("/_calls/puzzles/one"),
     :shared_input("/_calls/shots/*", "id"),
   ])

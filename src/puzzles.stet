@@ -26,6 +26,11 @@ pub data Posting {
   standing: Standing,
 }
 
+// `next` is the cursor for the following page, if there is one.
+pub data PostingPage { postings: List<Posting>, next: Text? }
+
+const page_size = 12
+
 fn posting(db: State, user: User, id: Str, puzzle: Puzzle) -> Posting {
   Posting {
     id,
@@ -49,6 +54,13 @@ fn standing(attempt: Attempt) -> Standing {
 // Those that close soonest come first.
 export query open(user: User, db: State) -> List<Posting> {
   db.puzzles.all_by(it => it.open).map(row => posting(db, user, row.key(), row.value()))
+}
+
+// The last to close comes first.
+export query closed(user: User, db: State, cursor: Text?) -> PostingPage {
+  newest_first = db.puzzles.all_by(it => it.closed).reversed()
+  page = newest_first.page(cursor else "", page_size, (id, puzzle) => posting(db, user, id, puzzle))
+  PostingPage { postings: page.items, next: page.next }
 }
 
 export query one(user: User, db: State, id: Text) -> Posting {

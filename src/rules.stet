@@ -29,6 +29,15 @@ pub fn puzzles_are_fixed(before: State, after: State) -> Bool {
     })
 }
 
+pub fn closes_once(before: State, after: State, user_id: Str, now: Moment) -> Bool {
+  after.puzzles.all_changes(before.puzzles, (_, old_puzzle, new_puzzle) => {
+    (some(was), some(puzzle)) = (old_puzzle, new_puzzle) else return true
+    if puzzle.is_closed == was.is_closed { return puzzle.closes_at == was.closes_at }
+    may_close = user_id == was.setter_id or now >= was.closes_at
+    puzzle.is_closed and may_close and puzzle.closes_at == min(was.closes_at, now)
+  })
+}
+
 // A shot is its player's own, in time and within the supply. It's counted, and it never changes.
 pub fn shots_are_fair(before: State, after: State, user_id: Str, now: Moment) -> Bool {
   after.shots.all_changes(before.shots, (key, old_shot, new_shot) => {

@@ -30,11 +30,16 @@ pub data Puzzle {
   is_closed: Bool = false,
 }
 
-pub data PuzzleIndexes { open: store.Index<Moment> }
+pub data PuzzleIndexes { open: store.Index<Moment>, closed: store.Index<Moment>, due: store.Due }
 
 pub PuzzleIndexes is store.Indexes<Text, Puzzle> {
   fn add_keys(edit self, _id: Text, puzzle: Puzzle) {
-    if not puzzle.is_closed { @open.add(puzzle.closes_at) }
+    if puzzle.is_closed {
+      @closed.add(puzzle.closes_at)
+    } else {
+      @open.add(puzzle.closes_at)
+      @due.add(puzzle.closes_at)
+    }
   }
 }
 
@@ -116,6 +121,12 @@ pub State is saved_state.Stored {
     kept_fixed =
       tx.keeps_rule("a published bench never changes", rules.puzzles_are_fixed(before, after))
     proved require kept_fixed
+
+    kept_closing = tx.keeps_rule(
+      "a puzzle closes once, on time or by its setter",
+      rules.closes_once(before, after, tx.user_id, tx.now),
+    )
+    proved require kept_closing
 
     kept_fair =
       tx.keeps_rule("a shot is fair", rules.shots_are_fair(before, after, tx.user_id, tx.now))

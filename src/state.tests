@@ -15,6 +15,10 @@ fn puzzle_by(setter_id: Str) -> Puzzle {
   }
 }
 
+fn closed_at(at: Duration) -> Puzzle {
+  Puzzle { ..puzzle_by("ann"), closes_at: Moment.epoch() + at, is_closed: true }
+}
+
 fn force_publish(edit db: State, id: Str, setter_id: Str, layout: Layout) {
   db.puzzles.put(id, puzzle_by(setter_id))
   db.solutions.put(id, Private(setter_id, layout))
@@ -34,10 +38,11 @@ fn force_shot(
 const miss = Layout { parts: [] }
 
 // Returns whether the rules let `user_id` make this edit. Ann's puzzle "p" is open for an hour. Bo
-// has missed it once, and Cy has solved it.
+// has missed it once, and Cy has solved it. Her puzzle "old" has closed.
 fn is_allowed(user_id: Str, role: Int = 0, at: Duration = 0s, make_edit: fn(edit State)) -> Bool {
   var before = State {}
   force_publish(edit before, "p", "ann", solution())
+  before.puzzles.put("old", closed_at(1h))
   force_shot(edit before, "bo", 1, miss)
   force_shot(edit before, "cy", 1, solution(), is_solved: true)
   var after = copy before, tx = saved_state.fake_tx(user_id, Moment.epoch() + at, role)
@@ -71,6 +76,15 @@ test "a published bench never changes" {
   expect not is_allowed("ann", db => db.puzzles.put("p", harder))
   expect not is_allowed("ann", db => db.puzzles.remove("p"))
   expect not is_allowed("ann", db => db.solutions.put("p", Private("ann", Layout { parts: [] })))
+}
+
+test "a puzzle closes once, on time or by its setter" {
+  expect is_allowed("ann", at: 5m, db => db.puzzles.put("p", closed_at(5m)))
+  expect is_allowed("", at: 2h, db => db.puzzles.put("p", closed_at(1h)))
+  expect not is_allowed(each("bo", ""), at: 5m, db => db.puzzles.put("p", closed_at(5m)))
+  expect not is_allowed("ann", at: 1h, db => db.puzzles.put("old", puzzle_by("ann")))
+  extended = Puzzle { ..closed_at(2h), is_closed: false }
+  expect not is_allowed("ann", db => db.puzzles.put("p", extended))
 }
 
 test "a shot is its player's own, in time and within the supply" {

@@ -1,12 +1,13 @@
 // The first screen, which lists the puzzles.
 import widgets/relative_time { RelativeTime }
-import ../../src/puzzles { Posting }
+import ../../src/puzzles { Posting, PostingPage }
 import ./layout { Shell }
 import ./puzzle_heading { turnout }
 import ./tile { Tile }
 
 view LobbyScreen() at "/" in Shell {
   live open = await Server.puzzles.open()
+  live closed = await Server.puzzles.closed(none)
 
   <header>
     <hgroup>
@@ -16,15 +17,36 @@ view LobbyScreen() at "/" in Shell {
     <a class="button" href="/workshop">"Set a puzzle"</a>
   </header>
   if @open.is_empty() { <p class="empty">"No puzzle is open right now."</p> }
-  <ul class="tiles open-puzzles">
+  <ul class="tiles">
     for puzzle in @open { <PuzzleTile puzzle={puzzle}/> }
   </ul>
+  if not @closed.postings.is_empty() {
+    <h2>"Closed puzzles"</h2>
+    <ClosedPuzzles page={@closed}/>
+  }
+}
+
+view ArchiveScreen(cursor: Text? = none) at "/puzzles" in Shell {
+  live closed = await Server.puzzles.closed(cursor)
+
+  <title>"Closed puzzles"</title>
+  <h1>"Closed puzzles"</h1>
+  <ClosedPuzzles page={@closed}/>
+}
+
+view ClosedPuzzles(page: PostingPage) {
+  <ul class="tiles closed-puzzles">
+    for puzzle in page.postings { <PuzzleTile puzzle={puzzle}/> }
+  </ul>
+  if page.next is some(next) { <p><a href="/puzzles?cursor={next}">"Older puzzles"</a></p> }
 }
 
 view PuzzleTile(puzzle: Posting) {
   <Tile title={puzzle.title} href="/puzzles/{puzzle.id}" bench={puzzle.bench}>
     <small class="muted">
-      "By {puzzle.setter} · closes " <RelativeTime at={puzzle.closes_at}/>
+      "By {puzzle.setter} · "
+      if puzzle.is_closed { "closed " } else { "closes " }
+      <RelativeTime at={puzzle.closes_at} is_past={puzzle.is_closed}/>
     </small>
     <small class="muted">{turnout(puzzle)}</small>
     match puzzle.standing {
