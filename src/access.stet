@@ -71,6 +71,15 @@ pub fn shot(db: State, user: User, puzzle_id: Str, player_id: Str, number: Int) 
   layout(db, user, puzzle_id, try db.shots.get((puzzle_id, player_id, number)))
 }
 
+// Returns the setter's layout, or none if the user may not see it.
+pub fn solution(db: State, user: User, puzzle_id: Str) -> List<Part>? {
+  claim (result is not none)
+    == (db.solutions.row(puzzle_id) is some(stored)
+      and (stored.owner == user.id or db.puzzles.row(puzzle_id)?.is_closed == true))
+
+  layout(db, user, puzzle_id, try db.solutions.get(puzzle_id))
+}
+
 // A layout is its owner's secret until its puzzle closes, whatever the user's role.
 fn layout(db: State, user: User, puzzle_id: Str, stored: Private<Layout>) -> List<Part>? {
   is_revealed = db.puzzles.get(puzzle_id)?.is_closed == true

@@ -2,16 +2,16 @@ import server/access_test { Customer }
 import server/scenarios { anonymous }
 import server/two_worlds
 import ../share/outcome { detour }
+import ../share/sketch
 import ./account { joined, signed_in }
-import ./drafts { drafted }
+import ./drafts { drafted, seen_draft }
 import ./main { play }
 import ./people { invited }
 import ./puzzles { published }
 import ./shots { stray }
 
 // This fails if a user can see or change what's another's, or use what's only for staff. It finds
-// each export by itself, so keep it when you replace the example. If the app is meant to share
-// something, list that here.
+// each export by itself. What the app is meant to share is listed here.
 test "each route keeps users apart" with scenarios {
   set_time_limit(5m)
   access_test.run(play, set_up_users, [
@@ -20,13 +20,12 @@ test "each route keeps users apart" with scenarios {
     :shared("/_calls/puzzles/open"),
     :shared("/_calls/puzzles/closed"),
     :shared("/_calls/puzzles/one"),
-    :shared_input("/_calls/shots/*", "id"),
+    :shared_input("/_calls/shots/* /_calls/results/of", "id"),
   ])
 }
 
 // The test above lets a `:shared` route send anything. This one plays a scene twice, changing only
-// a secret, and fails if any route then sends an outsider something different. Copy it for each
-// thing that your app hides, such as a private title or a bid.
+// a secret, and fails if any route then sends an outsider something different.
 test "only staff can tell what a member's email address is" with scenarios {
   set_time_limit(5m)
   two_worlds.run(play, worlds => {
@@ -37,6 +36,45 @@ test "only staff can tell what a member's email address is" with scenarios {
       () => admin.post_call(Server.people.invite("Ann", "ann@example.com", :member)),
       () => admin.post_call(Server.people.invite("Ann", "amy@example.com", :member)),
     )
+  })
+}
+
+test "while a puzzle is open, nobody else can tell how a player solved it" with scenarios {
+  set_time_limit(5m)
+  two_worlds.run(play, except: ["POST /_calls/closing/close_early"], worlds => {
+    (ann, bo, cy) = (joined("ann"), joined("bo"), joined("cy"))
+    id = published(ann)
+    _ = worlds.secretly_either(
+      owner: bo,
+      outsiders: [ann, copy cy, signed_in("admin"), anonymous()],
+      () => bo.post_call(Server.shots.fire(id, shots.solution())),
+      () => bo.post_call(Server.shots.fire(id, shots.solution() + stray(0))),
+    )
+    cy.send(Server.shots.fire(id, shots.solution()))
+  })
+}
+
+test "while a puzzle is open, nobody else can tell how its setter solved it" with scenarios {
+  set_time_limit(5m)
+  two_worlds.run(play, worlds => {
+    (ann, bo) = (joined("ann"), joined("bo"))
+    draft_id = drafted(ann, detour)
+    seen = seen_draft(ann, draft_id)
+    other = drafts.Design {
+      ..seen.value,
+      setup: drafts.with_spares(sketch.read(detour.replace(". D", "D ."))),
+    }
+
+    _ = worlds.secretly_either(
+      owner: ann,
+      outsiders: [copy bo, signed_in("admin"), anonymous()],
+      () => ann.post_call(Server.drafts.save(draft_id, seen, seen.value)),
+      () => ann.post_call(Server.drafts.save(draft_id, seen, other)),
+    )
+    expect bo.send(Server.drafts.save(draft_id, seen, other)) fails _
+    expect bo.send(Server.puzzles.publish(draft_id, seen, :day)) fails _
+    id = ann.send(Server.puzzles.publish(draft_id, seen_draft(ann, draft_id), :day))
+    bo.send(Server.shots.fire(id, shots.solution()))
   })
 }
 

@@ -8,6 +8,7 @@ import ./drafts
 import ./people
 import ./puzzles
 import ./reset
+import ./results
 import ./shots
 import ./state { database }
 
@@ -26,6 +27,7 @@ pub fn add(edit router: backend.Router) {
   people.add_routes(edit router)
   puzzles.add_routes(edit router)
   reset.add_routes(edit router)
+  results.add_routes(edit router)
   shots.add_routes(edit router)
   backend.add_sign_out(edit router, database)
   router.background(() => account_mail.send_codes(database))

@@ -1,0 +1,48 @@
+import server/scenarios { TestClient, wait }
+import ./account { joined, signed_in }
+import ./main { play }
+import ./puzzles { published }
+import ./shots { solution, stray }
+
+with scenarios
+
+// Has five people play, in an order that isn't their ranking's. Returns Bo's client.
+pub fn contest(id: Str) -> TestClient {
+  bo = joined("bo")
+  fire_each(joined("flo"), id, [stray(0)])
+  fire_each(joined("ed"), id, [stray(0), solution() + stray(0)])
+  fire_each(bo, id, [stray(0), solution()])
+  fire_each(joined("cy"), id, [stray(1), solution()])
+  fire_each(joined("di"), id, [solution() + stray(0) + stray(1)])
+  bo
+}
+
+fn fire_each(player: TestClient, id: Str, layouts: [List<Part>]) {
+  for layout in layouts { player.send(Server.shots.fire(id, layout)) }
+}
+
+test "solvers are ranked by shots and then parts, and a tie shares a place" {
+  play(() => {
+    id = published(joined("ann"))
+    bo = contest(id)
+    wait(1h)
+    results = bo.send(Server.results.of(id))
+    expect results.entries.map(it => "{it.place else 0} {it.player} {it.shots} {it.layout.size}")
+      == ["1 di 1 6", "2 bo 2 4", "2 cy 2 4", "4 ed 2 5", "0 flo 1 1"]
+    expect results.solution == solution() and results.entries[4].layout == stray(0)
+  })
+}
+
+test "until a puzzle closes, nobody gets a layout but their own" {
+  play(() => {
+    (ann, admin) = (joined("ann"), signed_in("admin"))
+    id = published(ann)
+    bo = contest(id)
+    expect ann.send(Server.results.of(id)) == Results { solution: solution(), entries: [] }
+    for other in [bo, copy admin] {
+      expect other.send(Server.results.of(id)) == Results { solution: none, entries: [] }
+    }
+
+    for other in [ann, admin] { expect other.send(Server.shots.mine(id)).is_empty() }
+  })
+}
