@@ -1,0 +1,75 @@
+// A puzzle that has closed, or an open one as its setter sees it. No shot counts here, so the light
+// follows each change.
+import widgets/dialog
+import ../../share/outcome { Outcome }
+import ../../share/parts { Part, Setup }
+import ../../src/closing
+import ../../src/puzzles { Posting }
+import ../../src/results { Results }
+import ./console { BenchConsole }
+import ./editor { editor }
+import ./playback { playback }
+import ./puzzle_heading { PuzzleHeading }
+import ./ranking_table { RankingTable }
+import ./report { Report }
+import ./toolbar
+
+// Someone's layout, and what to call it.
+data Exhibit { title: Text, layout: List<Part> }
+
+pub view Review(puzzle: Posting, revealed: Results) {
+  var exhibit = first_exhibit(puzzle, revealed)
+  live work = editor(Setup { bench: puzzle.bench, layout: @exhibit.layout }, :player, on.change: @film.finish())
+  live shot = Outcome.of(puzzle.bench, @work.setup.layout)
+  live film = playback(@shot.pieces)
+  live title = if @work.setup.layout == @exhibit.layout { @exhibit.title } else { "Practice" }
+
+  fn show(name: Str, layout: [Part]) {
+    @exhibit = Exhibit { title: "{name}'s layout", layout }
+    @work.load(Setup { bench: puzzle.bench, layout })
+    @film.replay()
+  }
+
+  <div class="screen" on.keydown={toolbar.press_key(@work, event)}>
+    <PuzzleHeading puzzle={puzzle}>
+      if revealed.solution is some(solution) {
+        <button on.click={show(puzzle.setter, solution)}>"Show the setter's layout"</button>
+      }
+    </PuzzleHeading>
+    <div class="workbench">
+      <BenchConsole work={@work} pieces={@shot.pieces} film={@film}/>
+      <aside>
+        if puzzle.is_closed {
+          <RankingTable entries={revealed.entries} on.pick={show(value.player, value.layout)}/>
+        } else {
+          <StillOpen id={puzzle.id}/>
+        }
+        <Report title={@title} shot={@shot} goal={puzzle.bench.goal} film={@film}/>
+      </aside>
+    </div>
+  </div>
+}
+
+// Someone who didn't play gets a bare bench, so that they can try it before they see an answer.
+fn first_exhibit(puzzle: Posting, revealed: Results) -> Exhibit {
+  played = revealed.entries.first_where(entry => entry.is_mine)?.layout
+  match if puzzle.standing is :setter { revealed.solution } else { played } {
+    some(layout) => Exhibit { title: "Your layout", layout }
+    none => Exhibit { title: "Practice", layout: [] }
+  }
+}
+
+view StillOpen(id: Text) {
+  fn close_early() {
+    detail = "Nobody will be able to fire again, and everyone will see the layouts. This can't be undone."
+    if await dialog.confirm("Close this puzzle now?", detail, accept: "Close it", is_destructive: true) {
+      await Server.closing.close_early(id)
+    }
+  }
+
+  <section class="card stack">
+    <h2>"Your puzzle is open"</h2>
+    <p class="muted">"Players' layouts are private until it closes, even from you. Moving parts here changes nothing for them."</p>
+    <button on.click={await close_early()}>"Close early"</button>
+  </section>
+}

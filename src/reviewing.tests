@@ -1,0 +1,62 @@
+// Scenes in which people look at a puzzle that has closed.
+import test_tabs { css }
+import server/scenarios { becomes_true, wait }
+import ./account { joined }
+import ./main { play }
+import ./puzzles { published }
+import ./results { contest }
+import ./workshop { place }
+import ./closing
+import ./shots
+
+with scenarios, test_tabs
+
+test "when the setter closes a puzzle, a player's screen turns into the ranking" {
+  play(() => {
+    ann = joined("ann")
+    id = published(ann)
+    tab = contest(id).open_tab("/puzzles/{id}")
+    expect tab.has_text(css(".byline"), "Solved by 4 of 5 players")
+    for hidden in ["Ranking", "Show the setter's layout", "Close early"] {
+      expect not tab.is_visible(hidden)
+    }
+
+    setter = ann.open_tab("/puzzles/{id}")
+    setter.click("Close early")
+    setter.click("Close it")
+    expect becomes_true(5s, () => tab.is_visible("Ranking"))
+    expect tab.texts(css(".ranking td")).join("|")
+      == "1|di|1|6|2|bo (you)|2|4|2|cy|2|4|4|ed|2|5|Unsolved|flo|1|1"
+
+    wait(2s)
+    tab.click("di")
+    expect tab.is_visible("di's layout") and tab.is_visible("B4: rising mirror")
+    tab.click("Show the setter's layout")
+    expect tab.is_visible("ann's layout") and tab.is_visible("B4: empty")
+  })
+}
+
+test "someone who missed a puzzle can practice on it, without being shown the answer" {
+  play(() => {
+    id = published(joined("ann"))
+    wait(61m)
+    tab = joined("bo").open_tab("/puzzles/{id}")
+    expect tab.is_visible("Nobody fired a shot.") and tab.is_visible("B1: empty")
+    place(tab, "Splitter", "B1")
+    expect tab.texts(css(".energy dd")) == ["1/2", "1/2", "0"] and tab.count(css(".fire")) == 0
+  })
+}
+
+test "a shot that's overtaken by the closing is refused, and the player is told" {
+  play(() => {
+    (ann, bo) = (joined("ann"), joined("bo"))
+    id = published(ann)
+    tab = bo.open_tab("/puzzles/{id}")
+    place(tab, "Splitter", "B1")
+    tab.set_network(:late_request(2s))
+    tab.click("Fire shot 1")
+    ann.send(Server.closing.close_early(id))
+    expect becomes_true(10s, () => tab.is_visible("This puzzle has closed."))
+    expect bo.send(Server.shots.mine(id)).is_empty()
+  })
+}
