@@ -5,11 +5,12 @@ import site
 import ./layout { Plain }
 import ./account_screen
 import ./draft_screen
+import ./learn_screen
 import ./lobby_screen
 import ./people_screen
 import ./puzzle_screen
 import ./reset_screens
-import ./sign_in { SignInForm }
+import ./welcome { Welcome }
 import ./workshop_screen
 
 // The page's settings, which an ordinary app leaves as they are.
@@ -20,7 +21,7 @@ const config = site.Config {}
 view ErrorPage(error: CallError) at else in Plain {
   // If a session has just ended, the layout is already offering a sign-in.
   if error.kind is :signed_out and not Server.session_ended {
-    <SignInForm/>
+    <Welcome/>
   } else {
     <h1>{error.message}</h1>
     <a href="/">"Go to the puzzles"</a>

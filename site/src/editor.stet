@@ -43,6 +43,12 @@ pub helper editor(first: Setup, hand: Hand, on.change) {
     on.change()
   }
 
+  pub fn start_over(next: Setup) {
+    @history.clear()
+    @setup = next
+    on.change()
+  }
+
   pub fn step_back() {
     if @history.undo(edit @setup) { on.change() }
   }

@@ -24,7 +24,7 @@ pub view Layout(children: view()) {
 }
 
 // Goes around the screens that need no account.
-pub view Plain(children: view()) in Layout { <main class="flow narrow">children()</main> }
+pub view Plain(children: view()) in Layout { <main class="flow">children()</main> }
 
 // Goes around the screens that need an account.
 pub view Shell(children: view()) in Layout {
@@ -42,6 +42,9 @@ pub view Shell(children: view()) in Layout {
         </a>
         <a href="/workshop" aria-current={if @section == "workshop" { "page" }}>
           <Icon name={icons.pencil_ruler}/>"Workshop"
+        </a>
+        <a href="/learn" aria-current={if @section == "learn" { "page" }}>
+          <Icon name={icons.lightbulb}/>"Learn"
         </a>
       </nav>
       <div class="row">

@@ -16,7 +16,12 @@ view LobbyScreen() at "/" in Shell {
     </hgroup>
     <a class="button" href="/workshop">"Set a puzzle"</a>
   </header>
-  if @open.is_empty() { <p class="empty">"No puzzle is open right now."</p> }
+  if @open.is_empty() {
+    <div class="empty">
+      <p>"No puzzle is open right now."</p>
+      <a class="button primary" href="/learn">"Learn to play"</a>
+    </div>
+  }
   <ul class="tiles">
     for puzzle in @open { <PuzzleTile puzzle={puzzle}/> }
   </ul>

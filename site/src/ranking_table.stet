@@ -1,6 +1,6 @@
 // A closed puzzle's solvers in order, and then those who didn't solve it.
-import extra/data_table
 import fields
+import extra/data_table
 import ../../src/results { Entry }
 
 data Row { index: Int, place: Int?, player: Text, shots: Int, parts: Int }
@@ -23,17 +23,27 @@ pub view RankingTable(entries: [Entry], on.pick: Entry) {
 
   <section class="card stack">
     <h2>"Ranking"</h2>
-    <data_table.Table table={@table} label="Ranking" empty="Nobody fired a shot." cards={false} class="ranking">
+    <data_table.Table
+      table={@table}
+      label="Ranking"
+      empty="Nobody fired a shot."
+      cards={false}
+      class="ranking"
+    >
       view cell(row, field) {
         match field {
           "place" => <Place place={row.place}/>
-          "player" => <button class="plain row-link player" on.click={on.pick(entries[row.index])}>{row.player}</button>
+          "player" => <button class="plain row-link player" on.click={on.pick(entries[row.index])}>
+            {row.player}
+          </button>
           else => "{@table.cell_text(row, field)}"
         }
       }
     </data_table.Table>
     if @table.page_count > 1 { <data_table.Footer table={@table}/> }
-    if not entries.is_empty() { <small class="muted">"Pick a player to see their last shot."</small> }
+    if not entries.is_empty() {
+      <small class="muted">"Pick a player to see their last shot."</small>
+    }
   </section>
 }
 

@@ -19,7 +19,11 @@ data Exhibit { title: Text, layout: List<Part> }
 
 pub view Review(puzzle: Posting, revealed: Results) {
   var exhibit = first_exhibit(puzzle, revealed)
-  live work = editor(Setup { bench: puzzle.bench, layout: @exhibit.layout }, :player, on.change: @film.finish())
+  live work = editor(
+    Setup { bench: puzzle.bench, layout: @exhibit.layout },
+    :player,
+    on.change: @film.finish(),
+  )
   live shot = Outcome.of(puzzle.bench, @work.setup.layout)
   live film = playback(@shot.pieces)
   live title = if @work.setup.layout == @exhibit.layout { @exhibit.title } else { "Practice" }
@@ -61,15 +65,23 @@ fn first_exhibit(puzzle: Posting, revealed: Results) -> Exhibit {
 
 view StillOpen(id: Text) {
   fn close_early() {
-    detail = "Nobody will be able to fire again, and everyone will see the layouts. This can't be undone."
-    if await dialog.confirm("Close this puzzle now?", detail, accept: "Close it", is_destructive: true) {
+    detail =
+      "Nobody will be able to fire again, and everyone will see the layouts. This can't be undone."
+    if await dialog.confirm(
+      "Close this puzzle now?",
+      detail,
+      accept: "Close it",
+      is_destructive: true,
+    ) {
       await Server.closing.close_early(id)
     }
   }
 
   <section class="card stack">
     <h2>"Your puzzle is open"</h2>
-    <p class="muted">"Players' layouts are private until it closes, even from you. Moving parts here changes nothing for them."</p>
+    <p class="muted">
+      "Players' layouts are private until it closes, even from you. Moving parts here changes nothing for them."
+    </p>
     <button on.click={await close_early()}>"Close early"</button>
   </section>
 }
