@@ -15,6 +15,7 @@
 fieldset[name=code] { display: contents }
 
 .account-link { --gap: .5rem; color: inherit; text-decoration: none }
+.outside { max-width: 68rem; margin-inline: auto; padding: clamp(1rem, 4vw, 2.5rem) }
 .short-form { max-width: 28rem }
 .tiles { display: grid; grid-template-columns: repeat(auto-fill, minmax(15rem, 1fr)); gap: 1.1rem; padding: 0; list-style: none }
 
@@ -25,10 +26,10 @@ fieldset[name=code] { display: contents }
 .workbench { display: grid; grid-template-columns: minmax(0, 1fr) 23rem; align-items: start; gap: 1rem }
 .workbench > aside { display: grid; grid-template-columns: minmax(0, 1fr); gap: 1rem }
 .workbench .card { --gap: .7rem; padding: 1rem }
-.workbench h2 { font-size: 1rem }
-.fire { min-height: 2.9rem; font-size: 1.05rem }
+.workbench h2 { font-size: 1rem; overflow-wrap: anywhere }
+.fire { align-self: center; min-height: 2.9rem; font-size: 1rem }
 .score { border-color: var(--delivered) }
-.screen > blockquote { margin: 0; overflow-wrap: anywhere }
+.screen > blockquote { margin: 0; padding-inline-start: .7rem; border-inline-start: 3px solid var(--primary); color: inherit; overflow-wrap: anywhere }
 .console { display: grid; gap: .3rem; padding: .9rem; border-radius: 1rem; background: var(--night); color: #eef0ff }
 .console .hint { max-width: none; color: #8f97c0; font-size: .8rem; text-align: center }
 .console .stale { opacity: .3 }

@@ -111,6 +111,7 @@ test "the report follows the setter's changes, and says what's wrong" {
   play(() => {
     tab = tab_showing(detour)
     expect tab.is_visible("2 pieces arrived on tick 6, each with 1/2 of the pulse.")
+    expect tab.texts(css(".energy dd")) == ["All", "0", "0"]
     tab.click("Splitter")
     tab.click("C1: empty")
     expect tab.is_visible("They arrived together, but range from 1/4 to 1/2 of the pulse.")

@@ -1,4 +1,4 @@
-.board { position: relative; width: 100%; min-width: min(100%, 20rem); margin-inline: auto; direction: ltr; user-select: none }
+.board { position: relative; width: 100%; min-width: min(100%, 16rem); margin-inline: auto; direction: ltr; user-select: none }
 .cover { position: absolute }
 text { fill: #8189b3; font-size: 8.5px; text-anchor: middle; dominant-baseline: central }
 .squares { display: grid; grid-auto-rows: 1fr; height: 100% }

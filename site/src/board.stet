@@ -10,7 +10,7 @@ pub view Board(setup: Setup, children: view(), cover: view()) {
   live width = F64(setup.bench.width * square + 2 * margin)
   live height = F64(setup.bench.height * square + 2 * margin)
 
-  <div class="board" style.max-width="{66.0 * @width / @height}vh">
+  <div class="board" style.max-width="{58.0 * @width / @height}vh">
     <BenchPicture bench={setup.bench} layout={setup.layout}>
       <Axes bench={setup.bench}/>
       children()

@@ -6,10 +6,17 @@ import ./editor { editor }
 import ./playback { PlaybackBar, playback }
 import ./toolbar { Toolbar }
 
-// `is_stale` says that the parts have been moved since the shot was fired.
-pub view BenchConsole(work: editor, pieces: [Piece], film: playback, is_stale: Bool = false) {
+// `is_stale` says that the parts have been moved since the shot was fired. The children go at
+// the end of the toolbar.
+pub view BenchConsole(
+  work: editor,
+  pieces: [Piece],
+  film: playback,
+  is_stale: Bool = false,
+  children: view(),
+) {
   <div class="console dark">
-    <Toolbar work={work}/>
+    <Toolbar work={work}>children()</Toolbar>
     <Board setup={work.setup}>
       <g class.stale={is_stale}><Beams pieces={pieces} film={film}/></g>
       view cover() { <Squares work={work}/> }

@@ -24,7 +24,7 @@ pub view Layout(children: view()) {
 }
 
 // Goes around the screens that need no account.
-pub view Plain(children: view()) in Layout { <main class="flow">children()</main> }
+pub view Plain(children: view()) in Layout { <main class="flow outside">children()</main> }
 
 // Goes around the screens that need an account.
 pub view Shell(children: view()) in Layout {

@@ -42,7 +42,13 @@ pub view Play(puzzle: Posting, fired: List<Shot>) {
   <div class="screen" on.keydown={toolbar.press_key(@work, event)}>
     <PuzzleHeading puzzle={puzzle}/>
     <div class="workbench">
-      <BenchConsole work={@work} pieces={@pieces} film={@film} is_stale={@matching is none}/>
+      <BenchConsole work={@work} pieces={@pieces} film={@film} is_stale={@matching is none}>
+        if puzzle.standing is not :solved(_) {
+          <button class="primary fire" disabled={@matching is not none} on.click={await fire()}>
+            <Icon name={icons.zap}/>"Fire shot {fired.size + 1}"
+          </button>
+        }
+      </BenchConsole>
       <aside>
         if puzzle.standing is :solved(_) and fired.last() is some(winner) {
           <Score winner={winner}/>
@@ -53,9 +59,6 @@ pub view Play(puzzle: Posting, fired: List<Shot>) {
               <strong>"{puzzle.bench.goal} pieces"</strong>
               " to the target on the same tick, with equal strength."
             </p>
-            <button class="primary fire" disabled={@matching is not none} on.click={await fire()}>
-              <Icon name={icons.zap}/>"Fire shot {fired.size + 1}"
-            </button>
             <small class="muted">
               if @matching is none {
                 "The fewest shots win, and then the fewest parts."

@@ -4,3 +4,5 @@
 .place-1 { background: #fcd34d; color: #422006 }
 .place-2 { background: #d4d9e4; color: #1e293b }
 .place-3 { background: #f0b98c; color: #431407 }
+.ranking :global(:is(th, td):not(:first-child)) { padding-inline-start: .4rem }
+.ranking :global(:is(th, td):not(:last-child)) { padding-inline-end: .2rem }

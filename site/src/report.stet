@@ -51,11 +51,16 @@ view EnergyAccount(energy: Energy) {
       <span class="circling" style.width="{percent(energy.circling)}%"></span>
     </div>
     <dl>
-      <div class="delivered"><dt>"Delivered"</dt><dd>{fraction(energy.delivered)}</dd></div>
-      <div class="lost"><dt>"Lost"</dt><dd>{fraction(energy.lost)}</dd></div>
-      <div class="circling"><dt>"Still circling"</dt><dd>{fraction(energy.circling)}</dd></div>
+      <div class="delivered"><dt>"Energy delivered"</dt><dd>{share(energy.delivered)}</dd></div>
+      <div class="lost"><dt>"Lost"</dt><dd>{share(energy.lost)}</dd></div>
+      <div class="circling"><dt>"Still circling"</dt><dd>{share(energy.circling)}</dd></div>
     </dl>
   </div>
+}
+
+// A bare 1 would read as one piece, and not as the whole pulse.
+fn share(energy: Int) -> Text {
+  if energy == light.pulse { "All" } else { fraction(energy) }
 }
 
 fn percent(energy: Int) -> F64 { 100.0 * F64(energy) / F64(light.pulse) }

@@ -47,7 +47,7 @@ pub fn press_key(work: editor, key: KeyEvent) {
   }
 }
 
-pub view Toolbar(work: editor) {
+pub view Toolbar(work: editor, children: view()) {
   <div class="toolbar">
     for tool in tools(work.is_setter) key tool { <ToolButton work={work} tool={tool}/> }
     <div class="history">
@@ -79,6 +79,7 @@ pub view Toolbar(work: editor) {
         <Icon name={icons.trash_2}/>
       </button>
     </div>
+    children()
   </div>
 }
 

@@ -13,7 +13,7 @@ pub view Welcome() {
 
   task fire_once { @film.replay() }
 
-  <div class="welcome">
+  <main class="welcome">
     <div class="console dark">
       <hgroup>
         <h1>"All Beams at Once"</h1>
@@ -26,5 +26,5 @@ pub view Welcome() {
       </BenchPicture>
     </div>
     <SignInForm/>
-  </div>
+  </main>
 }
