@@ -44,5 +44,5 @@ The brief leaves these open. Each has the answer that the app gives today.
 - Every part on the bench counts as used, even one that no light touches.
 - A puzzle stays open for an hour, a day, three days, a week or a month of 30 days.
 - A setter keeps up to 50 drafts.
-- A player has up to 200 shots at a puzzle. A layout that they've already fired is refused, and a refused shot isn't counted.
+- A player has up to 200 shots at a puzzle. A layout that's empty or that they've already fired is refused, and a refused shot isn't counted.
 - Anyone can practice on a closed puzzle, where nothing is counted or saved.

@@ -19,6 +19,7 @@ test "a player misses, reads why, and solves the puzzle with their second shot" 
     _ = published(joined("ann"))
     tab = joined("bo").open_tab("/")
     tab.click("Detour")
+    expect tab.is_disabled("Fire shot 1")
     place_all_but_the_delay(tab)
     expect tab.texts(css(".spare")) == ["3 left", "3 left", "1 left"]
     expect tab.count(css(".beam")) == 0 and tab.count(css(".report")) == 0

@@ -27,6 +27,7 @@ export mutation fire(user: User, edit db: State, edit tx: Tx, id: Text, layout: 
     fail calls.forbidden(reason)
   }
 
+  if layout.is_empty() { fail calls.invalid("Place a part before you fire.") }
   if parts.misfit(puzzle.bench, layout) is some(reason) { fail calls.invalid(reason) }
   if own_shots(db, user, id).first_where(shot => parts.are_same(shot.layout, layout))
       is some(same) {

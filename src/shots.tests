@@ -43,6 +43,8 @@ test "a layout that doesn't fit, or has been fired before, is refused and costs 
       and e.message == "You've already fired that layout, as shot 1."
     expect bo.send(Server.shots.fire(id, stray(5))) fails e
       and e.message == "A mirror is off the bench."
+    expect bo.send(Server.shots.fire(id, [])) fails e
+      and e.message == "Place a part before you fire."
     extra = Part { cell: Cell(0, 3), kind: :delay, slant: :rising }
     expect bo.send(Server.shots.fire(id, solution() + [extra])) fails e
       and e.message == "That uses more delay blocks than this bench supplies."
@@ -58,7 +60,7 @@ test "a setter, a visitor and a latecomer can't fire" {
     expect ann.send(firing) fails e and e.message == "You can't play your own puzzle."
     expect anonymous().send(firing) fails e and e.kind is :signed_out
     wait(59m)
-    bo.send(Server.shots.fire(id, []))
+    bo.send(Server.shots.fire(id, stray(0)))
     wait(1m)
     expect bo.send(firing) fails e and e.message == "This puzzle has closed."
   })

@@ -44,7 +44,7 @@ pub view Play(puzzle: Posting, fired: List<Shot>) {
     <div class="workbench">
       <BenchConsole work={@work} pieces={@pieces} film={@film} is_stale={@matching is none}>
         if puzzle.standing is not :solved(_) {
-          <button class="primary fire" disabled={@matching is not none} on.click={await fire()}>
+          <button class="primary fire" disabled={@matching is not none or @work.setup.layout.is_empty()} on.click={await fire()}>
             <Icon name={icons.zap}/>"Fire shot {fired.size + 1}"
           </button>
         }
@@ -60,7 +60,9 @@ pub view Play(puzzle: Posting, fired: List<Shot>) {
               " to the target on the same tick, with equal strength."
             </p>
             <small class="muted">
-              if @matching is none {
+              if @work.setup.layout.is_empty() {
+                "Place a part before you fire."
+              } else if @matching is none {
                 "The fewest shots win, and then the fewest parts."
               } else {
                 "Change the layout to fire again."
