@@ -87,3 +87,11 @@ test "a draft that has changed since it was seen isn't overwritten or deleted" {
     expect ann.send(Server.drafts.delete(id, seen)) fails e and e.code == "changed_elsewhere"
   })
 }
+
+test "the workshop says which drafts are ready to publish" with test_tabs {
+  play(() => {
+    ann = joined("ann")
+    _ = (drafted(ann, detour), drafted(ann, detour.replace("D", ".")))
+    expect ann.open_tab("/workshop").texts(css(".badge")) == ["Not solved yet", "Ready to publish"]
+  })
+}

@@ -1,5 +1,6 @@
 // A setter's drafts, and the form that starts a new one.
 import router
+import ../../share/outcome
 import ../../src/drafts
 import ./layout { Shell }
 import ./tile { Tile }
@@ -31,7 +32,13 @@ view WorkshopScreen() at "/workshop" in Shell {
   }
   <ul class="tiles">
     for own in @my_drafts {
-      <Tile title={own.design.title} href="/workshop/{own.id}" bench={own.design.setup.bench}/>
+      <Tile title={own.design.title} href="/workshop/{own.id}" bench={own.design.setup.bench}>
+        if outcome.solves(own.design.setup.bench, own.design.setup.layout) {
+          <span class="badge success">"Ready to publish"</span>
+        } else {
+          <span class="badge">"Not solved yet"</span>
+        }
+      </Tile>
     }
   </ul>
 }
