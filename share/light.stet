@@ -25,11 +25,16 @@ data Flight { earlier: List<Stop>, last: Stop }
 pub fn fire(bench: Bench, layout: [Part]) -> List<Piece> {
   claim result.sum(piece => piece.energy) == pulse
 
+  // The sum isn't balanced by a piece that has less than nothing.
+  claim every piece in result { piece.energy >= 0 }
+
   start = Stop { cell: bench.laser, heading: bench.aim, energy: pulse, arrived: 0, left: 0 }
   var flights: List<Flight> = [Flight { earlier: [], last: start }]
   var pieces = List<Piece>()
   while flights.pop() is some(flight) {
     invariant pieces.sum(piece => piece.energy) + flights.sum(it => it.last.energy) == pulse
+    invariant every piece in pieces { piece.energy >= 0 }
+    invariant every other in flights { other.last.energy >= 0 }
 
     Flight { earlier, last } = flight
     route = earlier + [last]

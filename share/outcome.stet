@@ -14,6 +14,7 @@ pub type Outcome {
   pub readonly verdict: Verdict,
 }
   claim @energy.delivered + @energy.lost + @energy.circling == light.pulse
+  claim @energy.delivered >= 0 and @energy.lost >= 0 and @energy.circling >= 0
 
 pub fn Outcome.of(bench: Bench, layout: [Part]) -> Outcome {
   pieces = light.fire(bench, layout)

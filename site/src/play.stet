@@ -44,7 +44,11 @@ pub view Play(puzzle: Posting, fired: List<Shot>) {
     <div class="workbench">
       <BenchConsole work={@work} pieces={@pieces} film={@film} is_stale={@matching is none}>
         if puzzle.standing is not :solved(_) {
-          <button class="primary fire" disabled={@matching is not none or @work.setup.layout.is_empty()} on.click={await fire()}>
+          <button
+            class="primary fire"
+            disabled={@matching is not none or @work.setup.layout.is_empty()}
+            on.click={await fire()}
+          >
             <Icon name={icons.zap}/>"Fire shot {fired.size + 1}"
           </button>
         }

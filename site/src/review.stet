@@ -56,7 +56,7 @@ pub view Review(puzzle: Posting, revealed: Results) {
 
 // Someone who didn't play gets a bare bench, so that they can try it before they see an answer.
 fn first_exhibit(puzzle: Posting, revealed: Results) -> Exhibit {
-  played = revealed.entries.first_where(entry => entry.is_mine)?.layout
+  played = copy revealed.entries.first_where(entry => entry.is_mine)?.layout
   match if puzzle.standing is :setter { revealed.solution } else { played } {
     some(layout) => Exhibit { title: "Your layout", layout }
     none => Exhibit { title: "Practice", layout: [] }
