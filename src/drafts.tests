@@ -16,7 +16,12 @@ pub fn drafted(setter: TestClient, picture: Str, title: Title = "Detour") -> Tex
 }
 
 pub fn with_spares(take setup: Setup) -> Setup {
-  setup.bench.stock = bench.Stock { mirrors: 5, splitters: 4, delays: 1 }
+  setup.bench.stock = bench.Stock {
+    mirrors: max(setup.bench.stock.mirrors, 5),
+    splitters: max(setup.bench.stock.splitters, 4),
+    delays: 1,
+  }
+
   setup
 }
 

@@ -2,6 +2,7 @@
 // 20,20.
 import test_tabs { BrowserTab, css }
 import server/scenarios { wait }
+import ../share/light { worst_tangle }
 import ../share/outcome { detour }
 import ./account { joined }
 import ./drafts { drafted }
@@ -119,5 +120,14 @@ test "the report follows the setter's changes, and says what's wrong" {
     expect tab.is_visible("The first piece arrived on tick 6, and the last on tick 7.")
     tab.click("More pieces at the target")
     expect tab.is_visible("The target needs 3 pieces, and got 2.")
+  })
+}
+
+test "the worst known tangle is reported a page at a time" {
+  set_time_limit(120s)
+  play(() => {
+    tab = tab_showing(worst_tangle)
+    expect tab.is_visible("Caught in a loop") and tab.has_text(css(".report"), "1,849")
+    expect tab.count(css(".piece")) == 25
   })
 }

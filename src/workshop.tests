@@ -26,8 +26,8 @@ test "what a setter builds is still there after a reload" {
     place(tab, "Laser", "B1 B1")
     place(tab, "Splitter", "B3 B3 D3")
     tab.click("More rows")
-    tab.type("Note for players", "Mind the gap.")
     tab.click("More ticks per delay block")
+    tab.type("Note for players", "Mind the gap.")
     tab.reload()
     for square in ["C2: obstacle", "B1: laser, aimed south", "B3: falling splitter", "I8: empty"] {
       expect tab.is_visible(square)
@@ -94,5 +94,46 @@ test "a setter deletes a draft" {
     tab.click("Delete draft")
     tab.click("Delete")
     expect tab.is_visible("You have no drafts. Give a bench a title to begin.")
+  })
+}
+
+test "a blank title or a long note is explained, and doesn't stop other changes" {
+  play(() => {
+    ann = joined("ann")
+    tab = ann.open_tab("/workshop")
+    start_building(tab)
+    tab.type("Title", " ")
+    tab.type("Note for players", "x".repeat(301))
+    place(tab, "Mirror", "A1")
+    expect tab.has_text(css("body"), "Enter a title of up to 60 characters.")
+    expect tab.is_visible("Keep the note to 300 characters.")
+    expect tab.value("Note for players").size == 301
+    design = ann.send(Server.drafts.list())[0].design
+    expect design.title == "Detour" and design.setup.layout.size == 1
+  })
+}
+
+test "after an outage, the setter is told that their work isn't saved, and can save it" {
+  play(() => {
+    ann = joined("ann")
+    tab = ann.open_tab("/workshop")
+    start_building(tab)
+    tab.set_network(:offline)
+    place(tab, "Mirror", "A1")
+    wait(1m)
+    expect tab.has_text(css("hgroup"), "Not saved yet.")
+    tab.set_network(:ok)
+    tab.click("Save this version")
+    expect tab.has_text(css("hgroup"), "Draft saved.")
+    expect ann.send(Server.drafts.list())[0].design.setup.layout.size == 1
+  })
+}
+
+test "clicking about at random never breaks the editor" {
+  set_time_limit(120s)
+  play(() => {
+    tab = joined("ann").open_tab("/workshop")
+    start_building(tab)
+    tab.run_random_steps(60)
   })
 }

@@ -3,7 +3,7 @@ import calls { Seen }
 import router
 import widgets/dialog
 import ../../share/outcome { Outcome }
-import ../../src/drafts { Design }
+import ../../src/drafts { Design, Note, Title }
 import ./console { BenchConsole }
 import ./dial_panel { DialPanel }
 import ./editor { editor }
@@ -15,19 +15,26 @@ import ./toolbar
 
 view DraftScreen(id: Text) at "/workshop/{id}" in Shell {
   live stored = await Server.drafts.one(id)
-  var title = @stored.title
-  var note = @stored.note
+  var title: Text = @stored.title
+  var note: Text = @stored.note
   live work = editor(@stored.setup, :setter, on.change: {
     @film.finish()
     save()
   })
 
-  live design = Design { title: @title, note: @note, setup: @work.setup }
   live shot = Outcome.of(@work.setup.bench, @work.setup.layout)
   live film = playback(@shot.pieces)
 
   // What this tab last loaded or saved. It differs from what's stored if another tab has saved.
   var saved = @stored
+
+  // Text that isn't valid stays in its field, and everything else is still saved.
+  live design = Design {
+    title: Title.of(@title) else @saved.title,
+    note: Note.of(@note) else @saved.note,
+    setup: @work.setup,
+  }
+
   var problem: Text? = none
   var is_publishing = false
 
@@ -60,18 +67,18 @@ view DraftScreen(id: Text) at "/workshop/{id}" in Shell {
   }
 
   fn delete() {
-    if await dialog.confirm("Delete “{@title}”?", accept: "Delete", is_destructive: true) {
+    if await dialog.confirm("Delete “{@design.title}”?", accept: "Delete", is_destructive: true) {
       // allow(unchecked-edit): this is the tab's own copy, which no refresh changes.
       await Server.drafts.delete(id, Seen.of(@saved))
       router.replace("/workshop")
     }
   }
 
-  <title>{@title}</title>
+  <title>{@design.title}</title>
   <div class="screen" on.keydown={toolbar.press_key(@work, event)}>
     <header>
       <hgroup>
-        <h1>{@title}</h1>
+        <h1>{@design.title}</h1>
         <p>
           if @design == @saved { "Draft saved. Only you can see it." } else { "Not saved yet." }
           if @shot.verdict is not :solved { " Solve it yourself to publish it." }
@@ -106,29 +113,21 @@ view DraftScreen(id: Text) at "/workshop/{id}" in Shell {
       <BenchConsole work={@work} pieces={@shot.pieces} film={@film}/>
       <aside>
         <Report title="Your layout" shot={@shot} goal={@work.setup.bench.goal} film={@film}/>
-        <section class="card stack">
-          <label>
-            "Title"
-            <input
-              value={@title}
-              on.change={
-                @title = value
-                save()
-              }
-            />
-          </label>
-          <label>
-            "Note for players"
-            <textarea
-              value={@note}
-              on.change={
-                @note = value
-                save()
-              }
-            ></textarea>
-          </label>
-        </section>
+        <Wording title={edit @title} note={edit @note} on.input={save()}/>
       </aside>
     </div>
   </div>
+}
+
+view Wording(edit title: Text, edit note: Text, ...section) {
+  <section class="card stack" ...>
+    <label>"Title" <input value={edit @title}/></label>
+    if Title.of(@title) is none {
+      <small class="danger" role="alert">"Enter a title of up to 60 characters."</small>
+    }
+    <label>"Note for players" <textarea value={edit @note}></textarea></label>
+    if Note.of(@note) is none {
+      <small class="danger" role="alert">"Keep the note to 300 characters."</small>
+    }
+  </section>
 }

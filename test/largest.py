@@ -1,0 +1,144 @@
+#!/usr/bin/env python3
+"""Runs the most that one player can ask of the built server: every one of their shots is the worst
+known tangle, on the largest bench. It also sends benches that the page would never make."""
+import http.cookiejar
+import itertools
+import json
+import os
+import re
+import subprocess
+import tempfile
+import time
+import urllib.error
+import urllib.request
+
+URL = os.environ["URL"].rstrip("/")
+PASSWORD = "a-long-test-password"
+TANGLE = r"""
+. . / . \ . .
+. . N \ . . .
+. . . . . . .
+. . \ / Z \ .
+. . > . N / \
+. . . \ N Z /
+. . . . \ / .
+. . . . . . T
+"""
+MARKS = {
+    "/": ("mirror", "rising"),
+    "\\": ("mirror", "falling"),
+    "Z": ("splitter", "rising"),
+    "N": ("splitter", "falling"),
+    "D": ("delay", "rising"),
+}
+
+
+def cell(column, row):
+    return {"column": column, "row": row}
+
+
+def part(mark, column, row):
+    kind, slant = MARKS[mark]
+    return {"cell": cell(column, row), "kind": kind, "slant": slant}
+
+
+BENCH = {
+    "width": 12, "height": 12, "laser": cell(2, 4), "aim": "east", "target": cell(8, 8),
+    "obstacles": [], "stock": {"mirrors": 12, "splitters": 5, "delays": 8},
+    "delay_ticks": 6, "goal": 2,
+}
+SOLUTION = [part("N", 3, 4), part("\\", 8, 4), part("\\", 3, 8)]
+
+
+def wait_for(look):
+    for _ in range(300):
+        try:
+            if found := look():
+                return found
+        except OSError:
+            pass
+        time.sleep(0.1)
+    raise TimeoutError("the server didn't answer")
+
+
+class Client:
+    def __init__(self):
+        cookies = urllib.request.HTTPCookieProcessor(http.cookiejar.CookieJar())
+        self.opener = urllib.request.build_opener(cookies, urllib.request.ProxyHandler({}))
+
+    def call(self, route, status=200, **arguments):
+        headers = {"content-type": "application/json", "origin": URL}
+        request = urllib.request.Request(f"{URL}/_calls/{route}", json.dumps(arguments).encode(), headers)
+        try:
+            reply = self.opener.open(request, timeout=30)
+        except urllib.error.HTTPError as refusal:
+            reply = refusal
+        body = reply.read()
+        assert reply.status == status, (route, reply.status, body)
+        return json.loads(body or "null")
+
+
+def publish(setter):
+    draft = setter.call("drafts/create", title="Largest")
+    seen = setter.call("drafts/one", id=draft)
+
+    def design(**changes):
+        return {**seen, "setup": {"bench": {**BENCH, **changes}, "layout": SOLUTION}}
+
+    for invalid in [
+        design(width=13),
+        design(goal=1),
+        design(target=BENCH["laser"]),
+        design(obstacles=[cell(0, 0)] * 2),
+        design(obstacles=[SOLUTION[0]["cell"]]),
+        design(stock={**BENCH["stock"], "splitters": 6}),
+        design(stock={**BENCH["stock"], "mirrors": 1}),
+    ]:
+        setter.call("drafts/save", status=400, id=draft, seen=seen, design=invalid)
+    setter.call("drafts/save", id=draft, seen=seen, design=design())
+    return setter.call("puzzles/publish", draft_id=draft, seen=design(), open_for="hour")
+
+
+def fire_every_shot(player, puzzle):
+    tangle = [
+        part(mark, column, row)
+        for row, line in enumerate(TANGLE.strip().splitlines())
+        for column, mark in enumerate(line.split())
+        if mark in MARKS
+    ]
+
+    # Delay blocks that no light touches make each layout a new one.
+    spares = itertools.combinations([part("D", column, 11) for column in range(12)], 3)
+    began = time.monotonic()
+    for _ in range(200):
+        player.call("shots/fire", id=puzzle, layout=tangle + list(next(spares)))
+    print(f"200 shots took {time.monotonic() - began:.1f} s")
+    refusal = player.call("shots/fire", status=403, id=puzzle, layout=SOLUTION)
+    assert refusal["message"] == "You've fired all 200 of your shots at this puzzle."
+    assert len(player.call("shots/mine", id=puzzle)) == 200
+
+
+def play(log_path):
+    def mailed_code():
+        with open(log_path) as log:
+            return re.search(r"/reset#([\w.-]+)", log.read())
+
+    setter, player = Client(), Client()
+    wait_for(lambda: setter.opener.open(f"{URL}/healthz", timeout=5))
+    setter.call("account/sign_in", email="ann@example.com", password=PASSWORD)
+    setter.call("people/invite", name="Bo", email="bo@example.com", role="member")
+    player.call("reset/set_password", code=wait_for(mailed_code)[1], password=PASSWORD)
+    player.call("account/sign_in", email="bo@example.com", password=PASSWORD)
+    fire_every_shot(player, publish(setter))
+
+
+with tempfile.TemporaryDirectory() as folder, open(f"{folder}/log", "w") as log:
+    settings = {"ADMIN_EMAIL": "ann@example.com", "ADMIN_PASSWORD": PASSWORD, "SMTP": "log"}
+    server = subprocess.Popen(
+        [os.environ["PROGRAM"]], cwd=folder, env={**os.environ, **settings}, stdout=log, stderr=log
+    )
+    try:
+        play(log.name)
+    finally:
+        server.terminate()
+        server.wait()
