@@ -23,6 +23,11 @@ pub fn Outcome.of(bench: Bench, layout: [Part]) -> Outcome {
 
 // Whether this layout is allowed on the bench, and solves it.
 pub fn solves(bench: Bench, layout: [Part]) -> Bool {
+  // The mutations and `State.rules` both call this, so only this claim would notice a slip in it.
+  claim result
+    == (parts.misfit(bench, layout) is none
+      and is_all_at_once(light.fire(bench, layout), bench.goal))
+
   parts.misfit(bench, layout) is none and Outcome.of(bench, layout).verdict is :solved
 }
 
@@ -36,16 +41,20 @@ fn energy_of(pieces: [Piece]) -> Energy {
   }
 }
 
-fn judge(pieces: [Piece], goal: Goal) -> Verdict {
-  spec are_alike = every a in pieces {
+spec fn is_all_at_once(pieces: [Piece], goal: Int) -> Bool {
+  are_enough = pieces.count(piece => piece.fate is :delivered) >= goal
+  have_all_ended = every piece in pieces { piece.fate is not :circling }
+  are_alike = every a in pieces {
     every b in pieces {
       if a.fate is :delivered and b.fate is :delivered { a.tick == b.tick and a.energy == b.energy }
     }
   }
 
-  spec are_enough = pieces.count(piece => piece.fate is :delivered) >= goal
-  spec have_all_ended = every piece in pieces { piece.fate is not :circling }
-  claim (result is :solved) == (are_enough and are_alike and have_all_ended)
+  are_enough and have_all_ended and are_alike
+}
+
+fn judge(pieces: [Piece], goal: Goal) -> Verdict {
+  claim (result is :solved) == is_all_at_once(pieces, goal)
 
   if pieces.any(piece => piece.fate is :circling) { return :caught_in_loop }
   arrivals = pieces.filter(piece => piece.fate is :delivered)
