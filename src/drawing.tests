@@ -131,3 +131,27 @@ test "the worst known tangle is reported a page at a time" {
     expect tab.count(css(".piece")) == 25
   })
 }
+
+test "each part is drawn in its square, the way that it faces" {
+  play(() => {
+    tab = tab_showing(`
+      . v . T
+      / \ . .
+      Z N . #
+      . . D .
+      `)
+    for (x, y, shape) in [
+      (60, 20, `.laser[transform="rotate(90)"]`),
+      (20, 60, ".mirror.rising"),
+      (60, 60, ".mirror.falling"),
+      (20, 100, ".splitter .rising"),
+      (60, 100, ".splitter .falling"),
+      (140, 100, ".obstacle"),
+    ] {
+      expect tab.count(css("[transform='translate({x} {y})'] {shape}")) == 1
+    }
+
+    tab.click("More ticks per delay block")
+    expect tab.texts(css(`[transform="translate(100 140)"] .delay`)) == ["+3"]
+  })
+}
