@@ -67,6 +67,7 @@ pub fn shot(db: State, user: User, puzzle_id: Str, player_id: Str, number: Int) 
   claim (result is not none)
     == (db.shots.row((puzzle_id, player_id, number)) is some(stored)
       and (stored.owner == user.id or db.puzzles.row(puzzle_id)?.is_closed == true))
+  claim if result is some(shown) { holds(db.shots.row((puzzle_id, player_id, number)), shown) }
 
   layout(db, user, puzzle_id, try db.shots.get((puzzle_id, player_id, number)))
 }
@@ -76,6 +77,7 @@ pub fn solution(db: State, user: User, puzzle_id: Str) -> List<Part>? {
   claim (result is not none)
     == (db.solutions.row(puzzle_id) is some(stored)
       and (stored.owner == user.id or db.puzzles.row(puzzle_id)?.is_closed == true))
+  claim if result is some(shown) { holds(db.solutions.row(puzzle_id), shown) }
 
   layout(db, user, puzzle_id, try db.solutions.get(puzzle_id))
 }
@@ -85,4 +87,10 @@ fn layout(db: State, user: User, puzzle_id: Str, stored: Private<Layout>) -> Lis
   is_revealed = db.puzzles.get(puzzle_id)?.is_closed == true
   reader = private_rows.read_as(if is_revealed { stored.owner } else { user.id })
   stored.read(reader)?.parts
+}
+
+spec fn holds(row: Private<Layout>?, shown: [Part]) -> Bool {
+  row is some(stored)
+    and stored.read(private_rows.read_as(stored.owner)) is some(inside)
+    and inside.parts == shown
 }
