@@ -72,6 +72,7 @@ test "while a puzzle is open, nobody else can tell how its setter solved it" wit
       () => ann.post_call(Server.drafts.save(draft_id, seen, other)),
     )
     expect bo.send(Server.drafts.save(draft_id, seen, other)) fails _
+    expect bo.send(Server.drafts.delete(draft_id, seen)) fails _
     expect bo.send(Server.puzzles.publish(draft_id, seen, :day)) fails _
     id = ann.send(Server.puzzles.publish(draft_id, seen_draft(ann, draft_id), :day))
     bo.send(Server.shots.fire(id, shots.solution()))

@@ -68,8 +68,8 @@ test "a setter, a visitor and a latecomer can't fire" {
 
 test "shots that are fired at once are each counted, and none follows a solution" {
   play(() => {
+    (id, bo) = (published(joined("ann")), joined("bo"))
     simulate(only: [], () => {
-      (id, bo) = (published(joined("ann")), joined("bo"))
       layouts = [stray(0), stray(1), solution(), solution() + stray(2)]
       replies = tasks.map_index(4, i => bo.post_call(Server.shots.fire(id, layouts[i])))
       fired = bo.send(Server.shots.mine(id))
