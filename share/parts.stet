@@ -30,8 +30,29 @@ pub fn part_at(layout: [Part], cell: Cell) -> Part? {
   layout.first_where(part => part.cell == cell)
 }
 
-// Whether two layouts have the same parts, in whatever order they were placed.
-pub fn are_same(a: [Part], b: [Part]) -> Bool { a.size == b.size and a.all(part => b.has(part)) }
+// Whether two layouts have the same parts on the same squares. The order in which they were placed
+// doesn't matter, and nor does a delay block's slant.
+pub fn are_same(a: [Part], b: [Part]) -> Bool {
+  claim result == (has_all_of(a, b) and has_all_of(b, a))
+
+  a.all(part => has_like(b, part)) and b.all(part => has_like(a, part))
+}
+
+fn has_like(layout: [Part], part: Part) -> Bool {
+  layout.any(other => upright(other) == upright(part))
+}
+
+fn upright(part: Part) -> Part {
+  if part.kind is :delay { Part { ..part, slant: :rising } } else { part }
+}
+
+spec fn has_all_of(layout: [Part], wanted: [Part]) -> Bool {
+  every a in wanted {
+    any b in layout {
+      a.cell == b.cell and a.kind == b.kind and (a.slant == b.slant or a.kind is :delay)
+    }
+  }
+}
 
 // Returns why this layout isn't allowed on this bench, or none if it is.
 pub fn misfit(bench: Bench, layout: [Part]) -> Text? {

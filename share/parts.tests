@@ -1,3 +1,4 @@
+import ./light
 import ./sketch
 
 // This bench supplies two mirrors, a splitter and no delay block.
@@ -33,4 +34,29 @@ test "a part needs a free square on the bench" {
   expect misfit_of([(:mirror, 4, 2), (:splitter, 4, 2)]) == "Square E3 is already taken."
   expect misfit_of([(:mirror, each(-1, 5, Int.max_value()), 0)]) == "A mirror is off the bench."
   expect misfit_of([(:mirror, 0, each(-1, 4))]) == "A mirror is off the bench."
+}
+
+// A player who is told that they've already fired a layout mustn't lose anything by it.
+test "layouts that count as the same send the light the same way" {
+  Setup { bench: tangle, layout } = sketch.read(`
+    > N Z D T
+    . \ N . /
+    . D Z \ .
+    . . \ / .
+    `)
+  var same = 0
+  for i, part in layout {
+    for kind in Kind.all {
+      for slant in Slant.all {
+        other = [Part { ..part, kind, slant }] + layout[i + 1..] + layout[..i]
+        if not are_same(layout, other) { continue }
+        expect light.fire(tangle, other) == light.fire(tangle, layout)
+        same += 1
+      }
+    }
+
+    expect not are_same(layout, layout[..i]) and not are_same(layout[..i], layout)
+  }
+
+  expect same == layout.size + used(layout, :delay)
 }

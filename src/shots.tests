@@ -52,6 +52,22 @@ test "a layout that doesn't fit, or has been fired before, is refused and costs 
   })
 }
 
+test "turning a delay block doesn't make a new layout, though turning a mirror does" {
+  play(() => {
+    (id, bo) = (published(joined("ann")), joined("bo"))
+    delay = Part { cell: Cell(2, 0), kind: :delay, slant: each(:rising, :falling) }
+    bo.send(Server.shots.fire(id, stray(0) + [delay]))
+    expect bo.send(Server.shots.fire(id, stray(0) + [turned(delay)])) fails e
+      and e.message == "You've already fired that layout, as shot 1."
+    bo.send(Server.shots.fire(id, [turned(stray(0)[0]), delay]))
+    expect bo.send(Server.puzzles.one(id)).standing is :trying(2)
+  })
+}
+
+fn turned(part: Part) -> Part {
+  Part { ..part, slant: if part.slant is :rising { :falling } else { :rising } }
+}
+
 test "a setter, a visitor and a latecomer can't fire" {
   play(() => {
     (ann, bo) = (joined("ann"), joined("bo"))
