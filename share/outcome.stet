@@ -15,8 +15,12 @@ pub type Outcome {
 }
   claim @energy.delivered + @energy.lost + @energy.circling == light.pulse
   claim @energy.delivered >= 0 and @energy.lost >= 0 and @energy.circling >= 0
+  claim is_account_of(@energy, @pieces)
 
 pub fn Outcome.of(bench: Bench, layout: [Part]) -> Outcome {
+  claim result.pieces == light.fire(bench, layout)
+  claim (result.verdict is :solved) == is_all_at_once(result.pieces, bench.goal)
+
   pieces = light.fire(bench, layout)
   Outcome { energy: energy_of(pieces), verdict: judge(pieces, bench.goal), pieces }
 }
@@ -33,12 +37,20 @@ pub fn solves(bench: Bench, layout: [Part]) -> Bool {
 
 fn energy_of(pieces: [Piece]) -> Energy {
   claim result.delivered + result.lost + result.circling == pieces.sum(piece => piece.energy)
+  claim is_account_of(result, pieces)
 
   Energy {
     delivered: pieces.sum(piece => if piece.fate is :delivered { piece.energy } else { 0 }),
     lost: pieces.sum(piece => if piece.fate is :lost(_) { piece.energy } else { 0 }),
     circling: pieces.sum(piece => if piece.fate is :circling { piece.energy } else { 0 }),
   }
+}
+
+// Each piece is counted under the heading for what became of it.
+spec fn is_account_of(energy: Energy, pieces: [Piece]) -> Bool {
+  energy.delivered == pieces.filter(it => it.fate is :delivered).sum(it => it.energy)
+    and energy.lost == pieces.filter(it => it.fate is :lost(_)).sum(it => it.energy)
+    and energy.circling == pieces.filter(it => it.fate is :circling).sum(it => it.energy)
 }
 
 spec fn is_all_at_once(pieces: [Piece], goal: Int) -> Bool {
