@@ -1,4 +1,6 @@
 // Follows one pulse across a bench, until every piece of it has ended somewhere.
+part proofs/light
+
 import ./bench { Bench }
 import ./grid { Cell, Heading }
 import ./parts { Part, Slant }
@@ -27,6 +29,7 @@ pub fn fire(bench: Bench, layout: [Part]) -> List<Piece> {
 
   // The sum isn't balanced by a piece that has less than nothing.
   claim every piece in result { piece.energy >= 0 }
+  claim terminates
 
   start = Stop { cell: bench.laser, heading: bench.aim, energy: pulse, arrived: 0, left: 0 }
   var flights: List<Flight> = [Flight { earlier: [], last: start }]
@@ -35,8 +38,11 @@ pub fn fire(bench: Bench, layout: [Part]) -> List<Piece> {
     invariant pieces.sum(piece => piece.energy) + flights.sum(it => it.last.energy) == pulse
     invariant every piece in pieces { piece.energy >= 0 }
     invariant every other in flights { other.last.energy >= 0 }
+    invariant every other in flights { is_traceable(bench, layout, other) }
+    decreases flights.sum(other => work_left(layout, other))
 
     Flight { earlier, last } = flight
+    proof stops_are_few(earlier, stop_cells(bench, layout))
     route = earlier + [last]
     if earlier.any(stop => stop.cell == last.cell and stop.heading == last.heading) {
       pieces.push(Piece {
@@ -67,6 +73,8 @@ pub fn fire(bench: Bench, layout: [Part]) -> List<Piece> {
 fn next_hit(bench: Bench, layout: [Part], from: Stop) -> (Cell, Int) {
   var cell = from.cell.next(from.heading), tick = from.left + 1
   while bench.is_free(cell) and parts.part_at(layout, cell) is none {
+    decreases max(squares_left(bench, cell, from.heading), 0)
+
     cell = cell.next(from.heading)
     tick += 1
   }
