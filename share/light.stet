@@ -3,6 +3,7 @@ part proofs/light
 
 import ./bench { Bench }
 import ./grid { Cell, Heading }
+import ./laws
 import ./parts { Part, Slant }
 
 // Energy is counted in whole units, so sums are exact. A piece can leave each of five splitters in
@@ -29,6 +30,10 @@ pub fn fire(bench: Bench, layout: [Part]) -> List<Piece> {
 
   // The sum isn't balanced by a piece that has less than nothing.
   claim every piece in result { piece.energy >= 0 }
+  claim if laws.has_few_splitters(layout) {
+    every piece in result { laws.is_lawful(bench, layout, piece) }
+  }
+
   claim terminates
 
   start = Stop { cell: bench.laser, heading: bench.aim, energy: pulse, arrived: 0, left: 0 }
@@ -39,6 +44,14 @@ pub fn fire(bench: Bench, layout: [Part]) -> List<Piece> {
     invariant every piece in pieces { piece.energy >= 0 }
     invariant every other in flights { other.last.energy >= 0 }
     invariant every other in flights { is_traceable(bench, layout, other) }
+    invariant if laws.has_few_splitters(layout) {
+      every other in flights { laws.is_route(bench, layout, other.earlier + [other.last]) }
+    }
+
+    invariant if laws.has_few_splitters(layout) {
+      every piece in pieces { laws.is_lawful(bench, layout, piece) }
+    }
+
     decreases flights.sum(other => work_left(layout, other))
 
     Flight { earlier, last } = flight
@@ -58,6 +71,7 @@ pub fn fire(bench: Bench, layout: [Part]) -> List<Piece> {
 
     (end, tick) = next_hit(bench, layout, last)
     if parts.part_at(layout, end) is some(part) {
+      proof if laws.has_few_splitters(layout) { can_be_halved(bench, layout, route) }
       stops = pass_through(part, last, tick, bench.delay_ticks)
       flights.append(stops.map(stop => Flight { earlier: route, last: stop }))
     } else {
@@ -71,8 +85,15 @@ pub fn fire(bench: Bench, layout: [Part]) -> List<Piece> {
 
 // Returns the first square after this stop that isn't empty, and when the light gets there.
 fn next_hit(bench: Bench, layout: [Part], from: Stop) -> (Cell, Int) {
+  claim laws.flies_to(bench, layout, from, result.0, result.1)
+
   var cell = from.cell.next(from.heading), tick = from.left + 1
   while bench.is_free(cell) and parts.part_at(layout, cell) is none {
+    invariant tick > from.left and tick == from.left + laws.distance(from, cell)
+    invariant every passed: Cell {
+      if 0 < laws.distance(from, passed) < tick - from.left { laws.is_empty(bench, layout, passed) }
+    }
+
     decreases max(squares_left(bench, cell, from.heading), 0)
 
     cell = cell.next(from.heading)
@@ -84,6 +105,11 @@ fn next_hit(bench: Bench, layout: [Part], from: Stop) -> (Cell, Int) {
 
 // Returns the light that leaves a part, when what left `from` reaches it on `tick`.
 fn pass_through(part: Part, from: Stop, tick: Int, delay_ticks: Int) -> List<Stop> {
+  claim every stop in result { stop.cell == part.cell and stop.arrived == tick }
+  claim if from.energy % 2 == 0 {
+    every stop in result { laws.acts(part, delay_ticks, from, stop) }
+  }
+
   straight = Stop { ..from, cell: part.cell, arrived: tick, left: tick }
   turned = Stop { ..straight, heading: reflect(from.heading, part.slant) }
   half = from.energy / 2
