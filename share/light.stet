@@ -8,7 +8,7 @@ import ./parts { Part, Slant }
 
 // Energy is counted in whole units, so sums are exact. A piece can leave each of five splitters in
 // only four directions before it's caught in a loop. So it's halved at most 21 times, and a pulse
-// of this size always divides evenly.
+// of this size always divides evenly. proofs/light.stet shows that.
 pub const pulse = 1 << 30
 
 // Where a piece set off in a straight line, which is at the laser or at a part. `heading` and
@@ -34,6 +34,9 @@ pub fn fire(bench: Bench, layout: [Part]) -> List<Piece> {
     every piece in result { laws.is_lawful(bench, layout, piece) }
   }
 
+  // The lawful routes' energies add up to one pulse, so if none is listed twice, none is missing.
+  claim result.all_distinct(piece => piece.route)
+  claim every i in 1..result.size { result[i - 1].tick <= result[i].tick }
   claim terminates
 
   start = Stop { cell: bench.laser, heading: bench.aim, energy: pulse, arrived: 0, left: 0 }
@@ -52,6 +55,7 @@ pub fn fire(bench: Bench, layout: [Part]) -> List<Piece> {
       every piece in pieces { laws.is_lawful(bench, layout, piece) }
     }
 
+    invariant have_all_parted(pieces, flights)
     decreases flights.sum(other => work_left(layout, other))
 
     Flight { earlier, last } = flight
@@ -81,6 +85,11 @@ pub fn fire(bench: Bench, layout: [Part]) -> List<Piece> {
 
   pieces.sort_by(piece => piece.tick)
   pieces
+}
+
+// So `fire`'s claims cover every layout that anyone can fire, save or publish.
+pub proof fn allowed_layouts_have_few_splitters(bench: Bench, layout: [Part]) {
+  claim if parts.misfit(bench, layout) is none { laws.has_few_splitters(layout) }
 }
 
 // Returns the first square after this stop that isn't empty, and when the light gets there.

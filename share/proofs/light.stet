@@ -87,3 +87,24 @@ spec fn splitter_cells(layout: [Part]) -> [Cell] {
 spec fn splits(layout: [Part], route: [Stop]) -> Int {
   route.count(stop => splitter_cells(layout).has(stop.cell))
 }
+
+// ## No piece is listed twice
+// Any two have parted somewhere, and they stay parted as their routes grow.
+
+spec fn have_parted(a: [Stop], b: [Stop]) -> Bool {
+  any i in 0..min(a.size, b.size) { a[i] != b[i] }
+}
+
+spec fn route_of(flight: Flight) -> [Stop] { flight.earlier + [flight.last] }
+
+spec fn have_all_parted(pieces: [Piece], flights: [Flight]) -> Bool {
+  among_flights = every i in 0..flights.size {
+    every j in 0..i { have_parted(route_of(flights[i]), route_of(flights[j])) }
+  }
+
+  between = every piece in pieces {
+    every flight in flights { have_parted(piece.route, route_of(flight)) }
+  }
+
+  among_flights and between and pieces.all_distinct(piece => piece.route)
+}
