@@ -83,61 +83,112 @@ test "the worst known tangle is followed to its end" {
 
 data Ray { x: Int, y: Int, dx: Int, dy: Int }
 
+// A piece's fate, the column and row where it ended, its tick and its energy.
+type Ending = (Text, Int, Int, Int, Int)
+
 fn model(
   rows: [List<Text>],
+  delay: Int,
   ray: Ray,
   seen: [Ray],
   tick: Int,
   share: Int,
-) -> List<(Text, Int, Int)> {
-  if seen.has(ray) { return [("circling", tick, share)] }
+) -> List<Ending> {
+  if seen.has(ray) { return [("circling", ray.x, ray.y, tick, pulse / share)] }
   ahead = Ray { ..ray, x: ray.x + ray.dx, y: ray.y + ray.dy }
   up = Ray { ..ahead, dx: -ray.dy, dy: -ray.dx }
   down = Ray { ..ahead, dx: ray.dy, dy: ray.dx }
-  if not (0 <= ahead.x < 5 and 0 <= ahead.y < 5) { return [("lost", tick + 1, share)] }
-  mark = rows[ahead.y][ahead.x]
+  is_on = 0 <= ahead.y < rows.size and 0 <= ahead.x < rows[0].size
+  mark: Text = if is_on { rows[ahead.y][ahead.x] } else { "edge" }
   onward: List<Ray> = match mark {
-    "T" => return [("delivered", tick + 1, share)]
-    "#" | ">" => return [("lost", tick + 1, share)]
+    "." | "D" => [ahead]
     "/" => [up]
     "\\" => [down]
     "Z" => [ahead, up]
     "N" => [ahead, down]
-    else => [ahead]
+    else => return [(fate_on(mark), ahead.x, ahead.y, tick + 1, pulse / share)]
   }
 
-  later = tick + if mark == "D" { 4 } else { 1 }
-  onward.flat_map(next => model(rows, next, seen + [ray], later, share * onward.size))
+  later = tick + 1 + if mark == "D" { delay } else { 0 }
+  onward.flat_map(next => model(rows, delay, next, seen + [ray], later, share * onward.size))
 }
 
-// A crowded bench of five squares each way, which often has loops.
-fn crowded_rows(seed: u64) -> List<List<Text>> {
-  var marks =
-    `> T # Z Z Z N N . / / / / / / \ \ \ \ \ \ D D . .`.words().list().map(word => Text(word))
-  var rng = random.new(seed)
-  rng.shuffle(edit marks)
-  List.filled_by(5, row => marks[row * 5..row * 5 + 5].list())
+table fate_on(mark: Str) -> Text {
+  "T"    => "target"
+  "#"    => "obstacle"
+  "edge" => "edge"
+  else   => "laser"
 }
 
-test "crowded benches agree with a plain model, and every halving is exact" {
+table fate_name(fate: Fate) -> Text {
+  :delivered           => "target"
+  :lost(:on_obstacle)  => "obstacle"
+  :lost(:off_the_edge) => "edge"
+  :lost(:on_laser)     => "laser"
+  :circling            => "circling"
+}
+
+table Laser | mark: Str | dx: Int | dy: Int {
+  east      | ">"       | 1       | 0
+  south     | "v"       | 0       | 1
+  west      | "<"       | -1      | 0
+  north     | "^"       | 0       | -1
+}
+
+// Shuffles the marks onto a bench, with dots on the squares that are left. It fires, expects what
+// the model says, and returns the pieces.
+fn fire_both(
+  marks: Str,
+  width: Int,
+  height: Int,
+  laser: Laser,
+  delay: Int,
+  seed: Int,
+) -> List<Piece> {
+  var squares = "{laser.mark} T {marks}".words().list().map(word => Text(word))
+  squares.grow_by(width * height - squares.size, ".")
+  var rng = random.new(u64(seed))
+  rng.shuffle(edit squares)
+  rows = List.filled_by(height, row => squares[row * width..(row + 1) * width].list())
+  at = squares.find(laser.mark) else panic("there's a laser")
+  ray = Ray { x: at % width, y: at / width, dx: laser.dx, dy: laser.dy }
+
+  parts.Setup { bench: sketched, layout } =
+    sketch.read(rows.map(row => row.join(" ")).join("\n"), delay_ticks: delay)
+  pieces = fire(sketched, layout)
+  expect pieces
+      .map(it => (fate_name(it.fate), it.end.column, it.end.row, it.tick, it.energy))
+      .sorted()
+    == model(rows, delay, ray, [], 0, 1).sorted()
+  pieces
+}
+
+test "crowded benches, which often have loops, agree with a plain model" {
+  (laser, marks) = (each(Laser.all), `# Z Z Z N N / / / / / / \ \ \ \ \ \ D D`)
   var loops = 0
   for seed in 0..3000 {
-    rows = crowded_rows(u64(seed))
-    parts.Setup { bench: crowded, layout } =
-      sketch.read(rows.map(row => row.join(" ")).join("\n"), delay_ticks: 3)
-    ray = Ray { x: crowded.laser.column, y: crowded.laser.row, dx: 1, dy: 0 }
-    expected = model(rows, ray, [], 0, 1).map(((fate, tick, share)) => (fate, tick, pulse / share))
-    pieces = fire(crowded, layout)
-    expect pieces.map(piece => (fate_name(piece.fate), piece.tick, piece.energy)).sorted()
-      == expected.sorted()
-    loops += pieces.count(piece => piece.fate is :circling)
+    loops += fire_both(marks, 5, 5, laser, seed % 6 + 1, seed).count(it => it.fate is :circling)
   }
 
   expect loops > 100
 }
 
-table fate_name(fate: Fate) -> Text {
-  :delivered => "delivered"
-  :lost(_)   => "lost"
-  :circling  => "circling"
+test "benches of every size agree with the model, whatever the aim and the delay" {
+  (laser, delay) = (each(Laser.all), each(1..=6))
+  supply = `Z / \ D N # / \ Z D / \ N # D / \ Z D / \ # D / \ D D # D`.words().list()
+  var fates = Set<Text>(), delayed = 0
+  for width in 4..=12 {
+    for height in 4..=12 {
+      marks = supply[..min(supply.size, width * height * 3 / 4)].join(" ")
+      for round in 0..30 {
+        seed = (((width * 13 + height) * 7 + delay) * 4 + Int(laser)) * 30 + round
+        for piece in fire_both(marks, width, height, laser, delay, seed) {
+          fates.add(fate_name(piece.fate))
+          delayed += piece.route.count(stop => stop.left > stop.arrived)
+        }
+      }
+    }
+  }
+
+  expect fates.size == 5 and delayed > 100
 }
