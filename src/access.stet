@@ -67,7 +67,7 @@ pub fn shot(db: State, user: User, puzzle_id: Str, player_id: Str, number: Int) 
   claim (result is not none)
     == (db.shots.row((puzzle_id, player_id, number)) is some(stored)
       and (stored.owner == user.id or db.puzzles.row(puzzle_id)?.is_closed == true))
-  claim if result is some(shown) { holds(db.shots.row((puzzle_id, player_id, number)), shown) }
+  claim if result is some(shown) { parts_in(db.shots.row((puzzle_id, player_id, number))) == shown }
 
   layout(db, user, puzzle_id, try db.shots.get((puzzle_id, player_id, number)))
 }
@@ -77,7 +77,7 @@ pub fn solution(db: State, user: User, puzzle_id: Str) -> List<Part>? {
   claim (result is not none)
     == (db.solutions.row(puzzle_id) is some(stored)
       and (stored.owner == user.id or db.puzzles.row(puzzle_id)?.is_closed == true))
-  claim if result is some(shown) { holds(db.solutions.row(puzzle_id), shown) }
+  claim if result is some(shown) { parts_in(db.solutions.row(puzzle_id)) == shown }
 
   layout(db, user, puzzle_id, try db.solutions.get(puzzle_id))
 }
@@ -89,8 +89,8 @@ fn layout(db: State, user: User, puzzle_id: Str, stored: Private<Layout>) -> Lis
   stored.read(reader)?.parts
 }
 
-spec fn holds(row: Private<Layout>?, shown: [Part]) -> Bool {
-  row is some(stored)
-    and stored.read(private_rows.read_as(stored.owner)) is some(inside)
-    and inside.parts == shown
+// For claims, which may look inside any row.
+pub spec fn parts_in(row: Private<Layout>?) -> List<Part>? {
+  stored = try row
+  stored.read(private_rows.read_as(stored.owner))?.parts
 }

@@ -15,12 +15,16 @@ pub fn rank(scores: [Score]) -> List<Placing> {
     every j in 0..i { not beats(result[i].score, result[j].score) }
   }
 
+  claim every i in 0..result.size {
+    every j in 0..i { result[j].place <= result[i].place }
+  }
+
   scores.sorted_by(cost)
     .map(score => Placing { place: 1 + scores.count(other => cost(other) < cost(score)), score })
 }
 
 fn cost(score: Score) -> (Int, Int) { (score.shots, score.parts) }
 
-spec fn beats(a: Score, b: Score) -> Bool {
+pub spec fn beats(a: Score, b: Score) -> Bool {
   a.shots < b.shots or (a.shots == b.shots and a.parts < b.parts)
 }

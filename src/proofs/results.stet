@@ -1,0 +1,83 @@
+// The lemmas that carry `ranking.rank`'s claims over to a puzzle's results.
+part of results
+
+// A ranking of the solvers' true scores gives each solver their true line.
+proof fn solvers_are_listed(
+  db: State,
+  user: User,
+  id: Str,
+  scores: [Score],
+  placings: [ranking.Placing],
+  ranked: [Entry],
+) {
+  require are_true_scores(db, id, scores), is_permutation(placings.map(it => it.score), scores)
+  require every it in placings {
+    it.place == 1 + scores.count(other => ranking.beats(other, it.score))
+  }
+
+  require ranked.size == placings.size,
+    every i, it in placings {
+      line_of(ranked[i]) == Line { ..true_line(db, user, id, it.score.player_id), place: it.place }
+    }
+
+  claim is_permutation(ranked.map(line_of), true_lines(db, user, id, solvers_of(db, id)))
+
+  in_order = placings.map(it => it.score)
+  prove every it in placings { scores.has(it.score) }
+  prove every it in placings {
+    it.place == true_line(db, user, id, it.score.player_id).place
+  } by {
+    place_is_true(db, user, id, scores, it.score)
+  }
+
+  prove ranked.map(line_of) == in_order.map(it => true_line(db, user, id, it.player_id))
+  permutation_map(in_order, scores, it => true_line(db, user, id, it.player_id))
+  prove scores.map(it => true_line(db, user, id, it.player_id))
+    == true_lines(db, user, id, solvers_of(db, id))
+}
+
+proof fn place_is_true(db: State, user: User, id: Str, scores: [Score], score: Score) {
+  require are_true_scores(db, id, scores), scores.has(score)
+  claim true_line(db, user, id, score.player_id).place
+    == 1 + scores.count(other => ranking.beats(other, score))
+
+  prove every it in scores { has_solved(db, id, it.player_id) }
+
+  count_same(
+    scores,
+    other => ranking.beats(other, score),
+    other => beats(db, id, other.player_id, score.player_id),
+  )
+  prove scores.count(other => beats(db, id, other.player_id, score.player_id))
+    == scores.map(it => it.player_id).count(other => beats(db, id, other, score.player_id))
+}
+
+// Each player is either a solver or not.
+proof fn everyone_is_listed(db: State, user: User, id: Str, ranked: [Entry], unranked: [Entry]) {
+  spec others = players_of(db, id).filter(it => not has_solved(db, id, it))
+
+  require is_permutation(ranked.map(line_of), true_lines(db, user, id, solvers_of(db, id)))
+  require unranked.map(line_of) == true_lines(db, user, id, others)
+
+  claim lists_everyone(db, user, id, ranked + unranked)
+
+  (players, both) = (players_of(db, id), solvers_of(db, id) + others)
+  permutation_partition(players, it => has_solved(db, id, it), it => not has_solved(db, id, it))
+  permutation_map(both, players, it => true_line(db, user, id, it))
+  prove is_permutation((ranked + unranked).map(line_of), true_lines(db, user, id, both))
+}
+
+spec fn solvers_of(db: State, id: Str) -> [Text] {
+  players_of(db, id).filter(it => has_solved(db, id, it))
+}
+
+spec fn are_true_scores(db: State, id: Str, scores: [Score]) -> Bool {
+  scores.map(it => it.player_id) == solvers_of(db, id) and every it in scores {
+    it.shots == shots_fired(db, id, it.player_id)
+      and it.parts == last_layout(db, id, it.player_id).size
+  }
+}
+
+spec fn true_lines(db: State, user: User, id: Str, players: [Text]) -> [Line] {
+  players.map(it => true_line(db, user, id, it))
+}
