@@ -24,6 +24,8 @@ pub fn drafts(db: State, user: User) -> List<(Text, Draft)> {
 }
 
 pub fn draft(db: State, user: User, id: Str) -> Draft {
+  claim if succeeds { own_draft(db, user, id) == result } else { own_draft(db, user, id) is none }
+
   if db.drafts.get((user.id, id)) is some(stored) and own(user, stored) is some(found) {
     return found
   }
@@ -93,4 +95,9 @@ fn layout(db: State, user: User, puzzle_id: Str, stored: Private<Layout>) -> Lis
 pub spec fn parts_in(row: Private<Layout>?) -> List<Part>? {
   stored = try row
   stored.read(private_rows.read_as(stored.owner))?.parts
+}
+
+pub spec fn own_draft(db: State, user: User, id: Str) -> Draft? {
+  stored = try db.drafts.row((user.id, id))
+  stored.read(private_rows.read_as(user.id))
 }

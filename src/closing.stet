@@ -6,6 +6,9 @@ import ./access
 import ./state { database, Puzzle, State }
 
 export mutation close_early(_user: User, edit db: State, edit tx: Tx, id: Text) {
+  claim succeeds == ((old db).puzzles.row(id)?.setter_id == tx.user_id)
+  claim if succeeds { db.puzzles.row(id)?.is_closed == true }
+
   puzzle = access.puzzle_to_close(db, tx.user_id, id)
   if puzzle.is_closed { return }
   db.puzzles.put(id, Puzzle { ..puzzle, closes_at: min(puzzle.closes_at, tx.now), is_closed: true })
@@ -17,6 +20,10 @@ pub fn close_on_time() {
 }
 
 fn close_if_due(edit db: State, edit tx: Tx, id: Str) {
+  claim if (old db).puzzles.row(id) is some(was) and was.closes_at <= tx.now {
+    db.puzzles.row(id)?.is_closed == true
+  }
+
   if db.puzzles.get(id) is some(puzzle) and puzzle.closes_at <= tx.now {
     db.puzzles.put(id, Puzzle { ..puzzle, is_closed: true })
   }

@@ -1,9 +1,13 @@
 import test_tabs { css }
 import server/scenarios { kill, start, wait }
+import ../share/outcome { detour }
+import ../share/term { Term }
 import ./account { joined, signed_in }
+import ./drafts { drafted }
 import ./main { play }
 import ./puzzles { published }
-import ./shots { solution }
+import ./shots { solution, stray }
+import ./results
 
 with scenarios
 
@@ -19,6 +23,52 @@ test "a puzzle closes when its time is up, even if the server was down then" {
     if is_down { start([]) }
     wait(2s)
     expect ann.send(Server.puzzles.one(id)).is_closed and ann.send(Server.puzzles.open()).is_empty()
+  })
+}
+
+test "a puzzle stays open for just the term that its setter picks on the page" with test_tabs {
+  play(() => {
+    (picked, hours): (Text?, Int) = each(
+      ("An hour", 1),
+      ("A day", 24),
+      ("Three days", 3 * 24),
+      ("A week", 7 * 24),
+      ("30 days", 30 * 24),
+      (none, 7 * 24),
+    )
+
+    (ann, _) = (joined("ann"), joined("bo"))
+    tab = ann.open_tab("/workshop/{drafted(ann, detour)}")
+    tab.click("Publish")
+    if picked is some(label) { tab.type("Open for", label) }
+    earliest = Clock.now() + 1h * hours
+    tab.click("Publish now")
+    tab.close()
+    puzzle = ann.send(Server.puzzles.open())[0]
+    expect earliest - 1ms <= puzzle.closes_at <= Clock.now() + 1h * hours
+
+    wait(puzzle.closes_at - 10s - Clock.now())
+    bo = signed_in("bo")
+    bo.send(Server.shots.fire(puzzle.id, stray(0)))
+    expect bo.send(Server.results.of(puzzle.id)).solution is none
+    wait(puzzle.closes_at + 2s - Clock.now())
+    expect bo.send(Server.shots.fire(puzzle.id, solution())) fails e
+      and e.message == "This puzzle has closed."
+    expect bo.send(Server.results.of(puzzle.id)).solution == solution()
+  })
+}
+
+test "each puzzle closes at its own time, whichever was published first" {
+  play(() => {
+    ann = joined("ann")
+    for term in [Term.month, :hour, :week, :hour] { _ = published(ann, term.name, term) }
+    var open = List<Text>()
+    for time in [2s, 1h, 166h, 1h, 551h, 1h] {
+      wait(time)
+      open.push(signed_in("ann").send(Server.puzzles.open()).map(it => it.title).join(" "))
+    }
+
+    expect open == ["hour hour week month", "week month", "week month", "month", "month", ""]
   })
 }
 

@@ -76,6 +76,19 @@ export mutation publish(
   seen: Seen<Design>,
   open_for: Term,
 ) -> Text {
+  // `State.rules` would hold if every bench were refused, or if it got another term.
+  spec shown = seen.value
+  claim succeeds
+    == (access.own_draft(old db, user, draft_id) is some(saved)
+      and Design.of(saved) == shown
+      and outcome.solves(shown.setup.bench, shown.setup.layout))
+  claim if succeeds {
+    db.puzzles.row(result) is some(puzzle)
+      and puzzle.bench == shown.setup.bench
+      and puzzle.closes_at == tx.now + promised_length(open_for)
+      and access.parts_in(db.solutions.row(result)) == shown.setup.layout
+  }
+
   draft = drafts.as_seen(db, user, draft_id, seen)
   if not outcome.solves(draft.setup.bench, draft.setup.layout) {
     fail calls.invalid("Your own layout has to solve the bench before you can publish it.")
@@ -93,4 +106,14 @@ export mutation publish(
   db.solutions.insert(id, Private(tx.user_id, Layout { parts: draft.setup.layout }))
   db.drafts.remove((tx.user_id, draft_id))
   id
+}
+
+spec fn promised_length(term: Term) -> Duration {
+  match term {
+    :hour => 1h
+    :day => 24h
+    :three_days => 24h * 3
+    :week => 24h * 7
+    :month => 24h * 30
+  }
 }

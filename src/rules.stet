@@ -2,6 +2,7 @@
 import server/private_rows { Private }
 import ../share/outcome
 import ../share/parts
+import ../share/term { Term }
 import ./state { Puzzle, State }
 
 pub fn only_own_drafts(before: State, after: State, user_id: Str) -> Bool {
@@ -27,6 +28,13 @@ pub fn puzzles_are_fixed(before: State, after: State) -> Bool {
       puzzle = new_puzzle else return false
       was == Puzzle { ..puzzle, closes_at: was.closes_at, is_closed: was.is_closed }
     })
+}
+
+pub fn opens_for_a_term(before: State, after: State, now: Moment) -> Bool {
+  after.puzzles.all_changes(before.puzzles, (_, old_puzzle, new_puzzle) => {
+    (none, some(puzzle)) = (old_puzzle, new_puzzle) else return true
+    not puzzle.is_closed and Term.all.any(term => puzzle.closes_at == now + term.length)
+  })
 }
 
 pub fn closes_once(before: State, after: State, user_id: Str, now: Moment) -> Bool {

@@ -122,6 +122,12 @@ pub State is saved_state.Stored {
       tx.keeps_rule("a published bench never changes", rules.puzzles_are_fixed(before, after))
     proved require kept_fixed
 
+    kept_term = tx.keeps_rule(
+      "a puzzle opens for one of the terms",
+      rules.opens_for_a_term(before, after, tx.now),
+    )
+    proved require kept_term
+
     kept_closing = tx.keeps_rule(
       "a puzzle closes once, on time or by its setter",
       rules.closes_once(before, after, tx.user_id, tx.now),

@@ -78,6 +78,18 @@ test "a published bench never changes" {
   expect not is_allowed("ann", db => db.solutions.put("p", Private("ann", Layout { parts: [] })))
 }
 
+test "a puzzle opens for one of the terms" {
+  for (hours, is_closed, is_fine) in [
+    (720, false, true), (721, false, false), (0, false, false), (1, true, false),
+  ] {
+    puzzle = Puzzle { ..puzzle_by("bo"), closes_at: Moment.epoch() + 1h * hours, is_closed }
+    expect is_fine == is_allowed("bo", db => {
+      force_publish(edit db, "q", "bo", solution())
+      db.puzzles.put("q", puzzle)
+    })
+  }
+}
+
 test "a puzzle closes once, on time or by its setter" {
   expect is_allowed("ann", at: 5m, db => db.puzzles.put("p", closed_at(5m)))
   expect is_allowed("", at: 2h, db => db.puzzles.put("p", closed_at(1h)))
