@@ -34,8 +34,9 @@ pub spec fn is_route(bench: Bench, layout: [Part], route: [Stop]) -> Bool {
 }
 
 pub spec fn is_leg(bench: Bench, layout: [Part], from: Stop, to: Stop) -> Bool {
-  flies_to(bench, layout, from, to.cell, to.arrived)
-    and any part in layout { part.cell == to.cell and acts(part, bench.delay_ticks, from, to) }
+  flies_to(bench, layout, from, to.cell, to.arrived) and any part in layout {
+    part.cell == to.cell and acts(part, bench.delay_ticks, from, to)
+  }
 }
 
 // Light goes straight at one square each tick, as far as the first square that isn't empty.
@@ -106,7 +107,9 @@ pub spec fn is_empty(bench: Bench, layout: [Part], cell: Cell) -> Bool {
     and not has_part(layout, cell)
 }
 
-pub spec fn has_part(layout: [Part], cell: Cell) -> Bool { any part in layout { part.cell == cell } }
+pub spec fn has_part(layout: [Part], cell: Cell) -> Bool {
+  any part in layout { part.cell == cell }
+}
 
 pub spec fn is_on(bench: Bench, cell: Cell) -> Bool {
   0 <= cell.column < bench.width and 0 <= cell.row < bench.height

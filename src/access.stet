@@ -19,8 +19,28 @@ pub fn own<T>(user: User, stored: Private<T>) -> read T? {
 
 // The user's drafts and their ids, newest first.
 pub fn drafts(db: State, user: User) -> List<(Text, Draft)> {
-  rows = db.drafts.all().under(user.id).reversed().to_list()
-  rows.filter_map(((key, stored)) => (key.1, try own(user, stored)))
+  draft_rows(db, user).reversed().filter_map(((key, stored)) => (key.1, try own(user, stored)))
+}
+
+fn draft_rows(db: State, user: User) -> List<((Text, Text), Private<Draft>)> {
+  // privacy.stet needs this to know that nobody else's drafts affect the list.
+  spec wanted = db.drafts.entries().filter(row => row.0.0 == user.id)
+  claim identical(result, wanted)
+
+  rows = db.drafts.all().under(user.id).to_list()
+  proof {
+    prove every row in rows {
+      any other in db.drafts.entries() { identical(other, row) }
+    }
+
+    prove every row in wanted {
+      any other in rows { other.0 == row.0 }
+    }
+
+    same_members_sorted(rows, wanted, (a, b) => a.0 < b.0)
+  }
+
+  rows
 }
 
 pub fn draft(db: State, user: User, id: Str) -> Draft {
@@ -69,7 +89,9 @@ pub fn shot(db: State, user: User, puzzle_id: Str, player_id: Str, number: Int) 
   claim (result is not none)
     == (db.shots.row((puzzle_id, player_id, number)) is some(stored)
       and (stored.owner == user.id or db.puzzles.row(puzzle_id)?.is_closed == true))
-  claim if result is some(shown) { parts_in(db.shots.row((puzzle_id, player_id, number))) == shown }
+  claim if result is some(shown) {
+    parts_in(db.shots.row((puzzle_id, player_id, number))) == shown
+  }
 
   layout(db, user, puzzle_id, try db.shots.get((puzzle_id, player_id, number)))
 }

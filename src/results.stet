@@ -32,6 +32,9 @@ fn entries(db: State, user: User, id: Str) -> List<Entry> {
   claim lists_everyone(db, user, id, result)
   claim is_in_order(result)
 
+  // This settles the order of ties too, so that it can't depend on anything private.
+  claim result.map(line_of) == listing(db, user, id)
+
   players = players_of(db, id)
   solvers = players.filter(player_id => db.attempt(id, player_id).is_solved)
   others = players.filter(player_id => not db.attempt(id, player_id).is_solved)
@@ -40,6 +43,7 @@ fn entries(db: State, user: User, id: Str) -> List<Entry> {
     Score { player_id, shots: last.shots, parts: last.layout.size }
   })
 
+  prove scores == true_scores(db, id)
   placings = ranking.rank(scores)
   ranked = placings.map(it => Entry { ..entry(db, user, id, it.score.player_id), place: it.place })
   unranked = others.map(player_id => entry(db, user, id, player_id))

@@ -81,3 +81,40 @@ spec fn are_true_scores(db: State, id: Str, scores: [Score]) -> Bool {
 spec fn true_lines(db: State, user: User, id: Str, players: [Text]) -> [Line] {
   players.map(it => true_line(db, user, id, it))
 }
+
+// A puzzle's entries depend on no other puzzle's layouts.
+pub proof fn ignores_other_layouts(db: State, other: State, user: User, id: Str) {
+  require identical(db.attempts, other.attempts), identical(db.names, other.names)
+  require every player_id: Text {
+    every number: Int {
+      identical(db.shots.row((id, player_id, number)), other.shots.row((id, player_id, number)))
+    }
+  }
+
+  claim listing(db, user, id) == listing(other, user, id)
+
+  prove players_of(db, id) == players_of(other, id)
+  prove every player_id: Text {
+    last_layout(db, id, player_id) == last_layout(other, id, player_id)
+  }
+
+  prove every player_id: Text {
+    true_line(db, user, id, player_id) == true_line(other, user, id, player_id)
+  }
+
+  prove true_scores(db, id) == true_scores(other, id)
+}
+
+spec fn true_scores(db: State, id: Str) -> [Score] {
+  solvers_of(db, id).map(it => Score {
+    player_id: it,
+    shots: shots_fired(db, id, it),
+    parts: last_layout(db, id, it).size,
+  })
+}
+
+spec fn listing(db: State, user: User, id: Str) -> [Line] {
+  ranking.rank(true_scores(db, id))
+      .map(it => Line { ..true_line(db, user, id, it.score.player_id), place: it.place })
+    + true_lines(db, user, id, players_of(db, id).filter(it => not has_solved(db, id, it)))
+}
