@@ -1,9 +1,14 @@
 // Proves that no reply depends on someone else's private layout. Nothing calls this code. Each
 // function makes a call twice, on data that differs only in a secret, and compares what comes back.
-import server/backend { User }
+import calls { Seen }
+import server/backend { Tx, User }
 import server/private_rows { Private }
+import ../share/outcome
+import ../share/parts { Part }
+import ../share/term { Term }
 import ./account
-import ./drafts
+import ./closing
+import ./drafts { Design }
 import ./puzzles
 import ./results
 import ./shots
@@ -29,7 +34,8 @@ fn is_hidden(db: State, user: User, secret: Secret) -> Bool {
   }
 }
 
-fn with_other(take db: State, secret: Secret) -> State {
+fn with_other(original: State, secret: Secret) -> State {
+  var db = copy original
   match secret {
     :shot(puzzle_id, player_id, number, other) =>
       db.shots.put((puzzle_id, player_id, number), Private(player_id, other))
@@ -57,7 +63,7 @@ fn keeps<T, E>(
   ask: fn(State) -> T fails E,
 ) -> ProofOnly<Bool> {
   if not is_hidden(db, user, secret) { return proof_only(true) }
-  other = with_other(copy db, secret)
+  other = with_other(db, secret)
   (a, b) = (reply(() => ask(db)), reply(() => ask(other)))
   proof_only(identical(a, b))
 }
@@ -120,4 +126,249 @@ pub fn from_results(db: State, user: User, secret: Secret, id: Text) -> ProofOnl
   }
 
   keeps(db, user, secret, it => results.of(user, it, id))
+}
+
+// ## Mutations
+// Each one in the puzzle has to give the same reply, and to leave the same data apart from the
+// secret. So none can copy a secret to where a query would show it.
+
+fn keeps_in_change<T, E>(
+  db: State,
+  user: User,
+  tx: Tx,
+  secret: Secret,
+  change: fn(edit State, edit Tx) -> T fails E,
+) -> ProofOnly<Bool> {
+  if tx.user_id != user.id or not is_hidden(db, user, secret) { return proof_only(true) }
+  (a, first) = run(db, tx, change)
+  (b, second) = run(with_other(db, secret), tx, change)
+  proof_only(identical(a, b) and differ_only_in(first, second, secret))
+}
+
+fn run<T, E>(
+  db: State,
+  tx: Tx,
+  change: fn(edit State, edit Tx) -> T fails E,
+) -> (Reply<T, E>, State) {
+  var after = copy db, its_tx = copy tx
+
+  // allow(lost-edit): nothing is saved in a proof.
+  answer = reply(() => change(edit after, edit its_tx))
+  (answer, after)
+}
+
+spec fn differ_only_in(a: State, b: State, secret: Secret) -> Bool {
+  // A new table won't compile until it's listed here.
+  State {
+    names,
+    drafts: saved_drafts,
+    puzzles: saved_puzzles,
+    solutions,
+    attempts,
+    shots: saved_shots,
+  } = a
+
+  have_same_rows = every id: Text {
+    identical(names.row(id), b.names.row(id))
+      and identical(saved_puzzles.row(id), b.puzzles.row(id))
+      and (identical(solutions.row(id), b.solutions.row(id))
+        or (secret is :solution(at, _) and at == id))
+  }
+
+  have_same_pairs = every key: (Text, Text) {
+    identical(attempts.row(key), b.attempts.row(key))
+      and (identical(saved_drafts.row(key), b.drafts.row(key))
+        or (secret is :draft(setter_id, id, _) and key == (setter_id, id)))
+  }
+
+  have_same_shots = every key: (Text, Text, Int) {
+    identical(saved_shots.row(key), b.shots.row(key))
+      or (secret is :shot(id, player_id, number, _) and key == (id, player_id, number))
+  }
+
+  have_same_rows and have_same_pairs and have_same_shots
+}
+
+pub fn from_firing(
+  db: State,
+  user: User,
+  tx: Tx,
+  secret: Secret,
+  id: Text,
+  layout: List<Part>,
+) -> ProofOnly<Bool> fails nothing {
+  claim result
+
+  keeps_in_change(
+    db,
+    user,
+    tx,
+    secret,
+    (it, its_tx) => shots.fire(user, edit it, edit its_tx, id, layout),
+  )
+}
+
+pub fn from_closing(db: State, user: User, tx: Tx, secret: Secret, id: Text) -> ProofOnly<Bool>
+    fails nothing {
+  claim result
+
+  keeps_in_change(
+    db,
+    user,
+    tx,
+    secret,
+    (it, its_tx) => closing.close_early(user, edit it, edit its_tx, id),
+  )
+}
+
+pub fn from_publishing(
+  db: State,
+  user: User,
+  tx: Tx,
+  secret: Secret,
+  id: Text,
+  seen: Seen<Design>,
+  term: Term,
+) -> ProofOnly<Bool> fails nothing {
+  claim result
+
+  keeps_in_change(
+    db,
+    user,
+    tx,
+    secret,
+    (it, its_tx) => puzzles.publish(user, edit it, edit its_tx, id, seen, term),
+  )
+}
+
+pub fn from_creating(
+  db: State,
+  user: User,
+  tx: Tx,
+  secret: Secret,
+  title: drafts.Title,
+) -> ProofOnly<Bool> fails nothing {
+  claim result
+
+  keeps_in_change(db, user, tx, secret, (it, its_tx) => drafts.create(edit it, edit its_tx, title))
+}
+
+pub fn from_saving(
+  db: State,
+  user: User,
+  tx: Tx,
+  secret: Secret,
+  id: Text,
+  seen: Seen<Design>,
+  design: Design,
+) -> ProofOnly<Bool> fails nothing {
+  claim result
+
+  keeps_in_change(
+    db,
+    user,
+    tx,
+    secret,
+    (it, its_tx) => drafts.save(user, edit it, edit its_tx, id, seen, design),
+  )
+}
+
+pub fn from_deleting(
+  db: State,
+  user: User,
+  tx: Tx,
+  secret: Secret,
+  id: Text,
+  seen: Seen<Design>,
+) -> ProofOnly<Bool> fails nothing {
+  claim result
+
+  keeps_in_change(
+    db,
+    user,
+    tx,
+    secret,
+    (it, its_tx) => drafts.delete(user, edit it, edit its_tx, id, seen),
+  )
+}
+
+// ## The owner's own changes
+// A layout is saved in its private row, and leaves no trace elsewhere.
+
+// Two misses leave the same data, and so do two solutions.
+pub fn a_shot_leaves_no_hint(
+  db: State,
+  user: User,
+  tx: Tx,
+  id: Text,
+  one: List<Part>,
+  other: List<Part>,
+) -> ProofOnly<Bool> fails nothing {
+  claim result
+
+  puzzle = db.puzzles.get(id) else return proof_only(true)
+  if outcome.solves(puzzle.bench, one) != outcome.solves(puzzle.bench, other) {
+    return proof_only(true)
+  }
+
+  (a, first) = run(db, tx, (it, its_tx) => shots.fire(user, edit it, edit its_tx, id, one))
+  (b, second) = run(db, tx, (it, its_tx) => shots.fire(user, edit it, edit its_tx, id, other))
+  if a is :refused(_) or b is :refused(_) { return proof_only(true) }
+  secret =
+    Secret.shot(id, tx.user_id, db.attempt(id, tx.user_id).shots + 1, Layout { parts: other })
+  proof_only(differ_only_in(first, second, secret))
+}
+
+pub fn saving_leaves_no_hint(
+  db: State,
+  user: User,
+  tx: Tx,
+  id: Text,
+  seen: Seen<Design>,
+  design: Design,
+) -> ProofOnly<Bool> fails nothing {
+  claim result
+
+  (_, after) =
+    run(db, tx, (it, its_tx) => drafts.save(user, edit it, edit its_tx, id, seen, design))
+  saved = Draft { title: design.title, note: design.note, setup: design.setup }
+  proof_only(differ_only_in(db, after, :draft(tx.user_id, id, saved)))
+}
+
+// Two drafts that differ only in their layouts make the same puzzle.
+pub fn publishing_leaves_no_hint(
+  db: State,
+  user: User,
+  tx: Tx,
+  id: Text,
+  one: Draft,
+  other: Draft,
+  term: Term,
+) -> ProofOnly<Bool> fails nothing {
+  claim result
+
+  are_alike =
+    one.title == other.title and one.note == other.note and one.setup.bench == other.setup.bench
+  if tx.user_id != user.id or not are_alike { return proof_only(true) }
+  (a, first) = run(
+    with_other(db, :draft(user.id, id, one)),
+    tx,
+    (it, its_tx) => puzzles.publish(user, edit it, edit its_tx, id, Seen.of(Design.of(one)), term),
+  )
+  (b, second) = run(
+    with_other(db, :draft(user.id, id, other)),
+    tx,
+    (it, its_tx) => puzzles.publish(
+      user,
+      edit it,
+      edit its_tx,
+      id,
+      Seen.of(Design.of(other)),
+      term,
+    ),
+  )
+  (:sent(puzzle_id), :sent(_)) = (a, b) else return proof_only(true)
+  proof_only(
+    differ_only_in(first, second, :solution(puzzle_id, Layout { parts: other.setup.layout }))
+  )
 }
