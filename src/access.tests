@@ -54,6 +54,26 @@ test "while a puzzle is open, nobody else can tell how a player solved it" with 
   })
 }
 
+// One miss is a single mirror that no light touches. The other has three parts, and is two ticks
+// from a solution.
+test "while a puzzle is open, nobody else can tell one miss from another" with scenarios {
+  set_time_limit(5m)
+  two_worlds.run(play, except: ["POST /_calls/closing/close_early"], worlds => {
+    (ann, bo, cy) = (joined("ann"), joined("bo"), joined("cy"))
+    (id, near) = (published(ann), shots.solution().filter(part => part.kind is not :delay))
+    _ = worlds.secretly_either(
+      owner: bo,
+      outsiders: [ann, copy cy, signed_in("admin"), anonymous()],
+      () => bo.post_call(Server.shots.fire(id, stray(0))),
+      () => bo.post_call(Server.shots.fire(id, near)),
+    )
+    expect bo.send(Server.shots.mine(id)).size == 1
+
+    // Guessing Bo's layout mustn't be refused as a repeat.
+    for guess in [stray(0), near] { cy.send(Server.shots.fire(id, guess)) }
+  })
+}
+
 test "while a puzzle is open, nobody else can tell how its setter solved it" with scenarios {
   set_time_limit(5m)
   two_worlds.run(play, worlds => {

@@ -1,7 +1,7 @@
 // Scenes in which someone plays an open puzzle on the page.
-import test_tabs { BrowserTab, css }
+import test_tabs { BrowserTab, css, open_tab }
 import server/scenarios { becomes_true, wait }
-import ./account { joined }
+import ./account { joined, sign_in_by_form, signed_in }
 import ./main { play }
 import ./puzzles { published }
 import ./shots { solution, stray }
@@ -57,6 +57,30 @@ test "parts that haven't been fired outlast a reload, and an earlier shot can be
     expect tab.is_visible("A4: rising mirror") and tab.is_visible("C1: empty")
     expect tab.texts(css(".report h2")) == ["Shot 1"]
   })
+}
+
+test "the next person at a browser doesn't see the parts that the last one left unfired" {
+  play(() => {
+    (id, _, _) = (published(joined("ann")), joined("bo"), joined("cy"))
+    tab = open_tab("/puzzles/{id}")
+    sign_in_by_form(tab, "bo", "a-password")
+    place_all_but_the_delay(tab)
+    tab.reload()
+    expect tab.texts(css(".spare")) == ["3 left", "3 left", "1 left"]
+
+    signs_out = each(true, false)
+    if signs_out { tab.click("Sign out") } else { end_sessions_of("bo") }
+    sign_in_by_form(tab, "cy", "a-password")
+    if signs_out { tab.click("Detour") }
+    expect tab.has_text(css(".account-link"), "cy") and tab.is_visible("B1: empty")
+    expect tab.texts(css(".spare")) == ["5 left", "4 left", "1 left"]
+  })
+}
+
+// A new password ends someone's other sessions.
+fn end_sessions_of(name: Str) {
+  signed_in(name).send(Server.account.change_password("a-password", "another-password"))
+  wait(2m)
 }
 
 test "a tool's key works as soon as the puzzle is open" {
