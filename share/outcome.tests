@@ -78,3 +78,15 @@ test "a layout that doesn't fit solves nothing" {
   spare = Part { cell: grid.Cell(0, 3), kind: :mirror, slant: :rising }
   expect solves(sketched, layout) and not solves(sketched, layout + [spare])
 }
+
+type Amount = Int where 0 <= it <= light.pulse
+
+// The page shows the energy's proved sums through this.
+test "a fraction is exact, and in its lowest terms" (drawn: Amount) {
+  energy = drawn - drawn % (1 << each(0..=30))
+  text = fraction(energy)
+  (above, below) = text.cut('/')
+  (top, bottom) = (above.to_int() else -1, (below else "1").to_int() else -1)
+  expect bottom > 0 and top * light.pulse == energy * bottom
+  expect bottom == 1 or top % 2 == 1
+}
