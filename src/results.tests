@@ -1,5 +1,7 @@
+import tasks
 import server/scenarios { TestClient, wait }
 import ./account { joined, signed_in }
+import ./closing
 import ./main { play }
 import ./puzzles { published }
 import ./shots { solution, stray }
@@ -27,7 +29,7 @@ test "solvers are ranked by shots and then parts, and a tie shares a place" {
     bo = contest(id)
     wait(1h)
     results = bo.send(Server.results.of(id))
-    expect results.entries.map(it => "{it.place else 0} {it.player} {it.shots} {it.layout.size}")
+    expect results.entries.map(summary)
       == ["1 di 1 6", "2 bo 2 4", "2 cy 2 4", "4 ed 2 5", "0 flo 1 1"]
     expect results.solution == solution() and results.entries[4].layout == stray(0)
   })
@@ -46,3 +48,30 @@ test "until a puzzle closes, nobody gets a layout but their own" {
     for other in [ann, admin] { expect other.send(Server.shots.mine(id)).is_empty() }
   })
 }
+
+test "if players fire as the setter closes, the results have just the shots that were accepted" {
+  play(() => {
+    (ann, bo, cy) = (joined("ann"), joined("bo"), joined("cy"))
+    id = published(ann)
+    simulate(only: [], () => {
+      were_accepted = tasks.map_index(4, i => {
+        reply = match i {
+          0 | 1 => bo.post_call(Server.shots.fire(id, stray(0)))
+          2 => cy.post_call(Server.shots.fire(id, solution()))
+          else => ann.post_call(Server.closing.close_early(id))
+        }
+
+        expect reply.status() is 200 | 400 | 403
+        reply.status() == 200
+      })
+
+      expect were_accepted[3] and not (were_accepted[0] and were_accepted[1])
+      var expected = List<Text>()
+      if were_accepted[2] { expected.push("1 cy 1 4") }
+      if were_accepted[0] or were_accepted[1] { expected.push("0 bo 1 1") }
+      expect ann.send(Server.results.of(id)).entries.map(summary) == expected
+    })
+  })
+}
+
+fn summary(it: Entry) -> Text { "{it.place else 0} {it.player} {it.shots} {it.layout.size}" }
