@@ -1,5 +1,5 @@
-// How light behaves, as NOTES.md has it. Only claims use these, and they share no helper with the
-// code that they judge.
+// How light behaves, as NOTES.md has it. Only claims use these, and they call none of the code that
+// they judge.
 import ./bench { Bench }
 import ./grid { Cell, Heading }
 import ./light { Fate, Piece, Stop }

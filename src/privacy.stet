@@ -23,9 +23,8 @@ pub type Secret =
 // This doesn't ask access.stet, or a mistake there would change the rule along with the code.
 fn is_hidden(db: State, user: User, secret: Secret) -> Bool {
   match secret {
-    :shot(puzzle_id, player_id, number, _) => db.shots.get((puzzle_id, player_id, number))?.owner
-        == player_id
-      and player_id != user.id
+    :shot(puzzle_id, player_id, number, _) => player_id != user.id
+      and db.shots.get((puzzle_id, player_id, number))?.owner == player_id
       and db.puzzles.get(puzzle_id)?.is_closed == false
     :solution(puzzle_id, _) => db.solutions.get(puzzle_id) is some(stored)
       and stored.owner != user.id
@@ -129,8 +128,8 @@ pub fn from_results(db: State, user: User, secret: Secret, id: Text) -> ProofOnl
 }
 
 // ## Mutations
-// Each one in the puzzle has to give the same reply, and to leave the same data apart from the
-// secret. So none can copy a secret to where a query would show it.
+// Each one for drafts, puzzles and shots has to give the same reply, and to leave the same data
+// apart from the secret. So none can copy a secret to where a query would show it.
 
 fn keeps_in_change<T, E>(
   db: State,
@@ -157,6 +156,7 @@ fn run<T, E>(
   (answer, after)
 }
 
+// Whether every row is the same in both, except perhaps the secret's.
 spec fn differ_only_in(a: State, b: State, secret: Secret) -> Bool {
   // A new table won't compile until it's listed here.
   State {

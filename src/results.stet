@@ -20,6 +20,7 @@ export query of(user: User, db: State, id: Text) -> Results {
   claim if succeeds and not is_closed { result.entries.is_empty() }
   claim if succeeds and is_closed { lists_everyone(db, user, id, result.entries) }
   claim if succeeds { is_in_order(result.entries) }
+  claim if succeeds and is_closed { result.solution == access.parts_in(db.solutions.row(id)) }
 
   Results {
     solution: access.solution(db, user, id),
