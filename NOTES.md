@@ -46,4 +46,5 @@ The brief leaves these open. Each has the answer that the app gives today.
 - A setter keeps up to 50 drafts.
 - A player has up to 200 shots at a puzzle. A layout that's empty or that they've already fired is refused, and a refused shot isn't counted.
 - Two layouts are the same if they have the same parts on the same squares, with each mirror and splitter slanted alike. The order in which the parts were placed doesn't matter, and nor does a delay block's slant.
+- Parts that a player hasn't fired stay on their device until they sign out, and nobody else who signs in there sees them.
 - Anyone can practice on a closed puzzle, where nothing is counted or saved.
