@@ -1,8 +1,9 @@
 // Scenes in which a setter builds a bench on the page.
 import test_tabs { BrowserTab, css }
 import server/scenarios { wait }
+import ../share/outcome { detour }
 import ./account { joined }
-import ./drafts
+import ./drafts { drafted }
 import ./main { play }
 
 with scenarios, test_tabs
@@ -110,6 +111,19 @@ test "a blank title or a long note is explained, and doesn't stop other changes"
     expect tab.value("Note for players").size == 301
     design = ann.send(Server.drafts.list())[0].design
     expect design.title == "Detour" and design.setup.layout.size == 1
+  })
+}
+
+test "a bench can't be published while its note is too long to be saved" {
+  play(() => {
+    ann = joined("ann")
+    tab = ann.open_tab("/workshop/{drafted(ann, detour)}")
+    tab.paste("Note for players", "x".repeat(301))
+    expect tab.has_text(css("hgroup"), "Not saved yet.") and tab.is_disabled("Publish")
+
+    tab.type("Note for players", "Mind the gap.")
+    for target in ["Publish", "Publish now"] { tab.click(target) }
+    expect tab.texts(css("blockquote")) == ["Mind the gap."]
   })
 }
 
