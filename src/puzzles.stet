@@ -84,6 +84,7 @@ export mutation publish(
       and outcome.solves(shown.setup.bench, shown.setup.layout))
   claim if succeeds {
     db.puzzles.row(result) is some(puzzle)
+      and (puzzle.title, puzzle.note) == (shown.title, shown.note)
       and puzzle.bench == shown.setup.bench
       and puzzle.closes_at == tx.now + promised_length(open_for)
       and access.parts_in(db.solutions.row(result)) == shown.setup.layout
