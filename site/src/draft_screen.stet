@@ -35,6 +35,9 @@ view DraftScreen(id: Text) at "/workshop/{id}" in Shell {
     setup: @work.setup,
   }
 
+  live is_text_valid = @design.title == @title and @design.note == @note
+  live is_saved = @is_text_valid and @design == @saved
+
   var problem: Text? = none
   var is_publishing = false
 
@@ -80,14 +83,14 @@ view DraftScreen(id: Text) at "/workshop/{id}" in Shell {
       <hgroup>
         <h1>{@design.title}</h1>
         <p>
-          if @design == @saved { "Draft saved. Only you can see it." } else { "Not saved yet." }
+          if @is_saved { "Draft saved. Only you can see it." } else { "Not saved yet." }
           if @shot.verdict is not :solved { " Solve it yourself to publish it." }
         </p>
       </hgroup>
       <button class="ghost" on.click={await delete()}>"Delete draft"</button>
       <button
         class="primary"
-        disabled={@shot.verdict is not :solved}
+        disabled={@shot.verdict is not :solved or not @is_text_valid}
         on.click={@is_publishing = true}
       >
         "Publish"
@@ -97,7 +100,7 @@ view DraftScreen(id: Text) at "/workshop/{id}" in Shell {
       <PublishDialog
         draft_id={id}
         design={@design}
-        is_saved={@design == @saved}
+        is_saved={@is_saved}
         on.close={@is_publishing = false}
       />
     }
