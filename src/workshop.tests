@@ -69,6 +69,8 @@ test "changes are all saved, though the network is slow and the setter has moved
   })
 }
 
+pub const changed_elsewhere = "This draft has been changed in another tab or on another device."
+
 test "one device doesn't overwrite another's work until the setter says so" {
   play(() => {
     ann = joined("ann")
@@ -77,7 +79,7 @@ test "one device doesn't overwrite another's work until the setter says so" {
     phone = ann.open_tab(laptop.address(), browser: "phone")
     place(laptop, "Mirror", "A1")
     place(phone, "Mirror", "B2")
-    expect phone.is_visible("This draft has been changed in another tab or on another device.")
+    expect phone.is_visible(changed_elsewhere)
 
     wait(2s)
     (choice, kept) = each(("Save this version", "B2"), ("Load the saved version", "A1"))
@@ -85,6 +87,33 @@ test "one device doesn't overwrite another's work until the setter says so" {
     layout = ann.send(Server.drafts.list())[0].design.setup.layout
     expect layout.map(part => part.cell.label()) == [kept]
     expect phone.is_visible("{kept}: rising mirror") and not phone.is_visible(choice)
+  })
+}
+
+test "a setter who comes back from an outage is told of another device's work" {
+  play(() => {
+    ann = joined("ann")
+    laptop = ann.open_tab("/workshop/{drafted(ann, detour)}")
+    laptop.set_network(:offline)
+    place(laptop, "Mirror", "A4")
+    wait(1m)
+    place(ann.open_tab(laptop.address(), browser: "phone"), "Mirror", "B4")
+    laptop.set_network(:ok)
+    wait(1m)
+    expect laptop.is_visible(changed_elsewhere)
+  })
+}
+
+test "a tab that's behind another device says so, and can catch up and publish" {
+  play(() => {
+    ann = joined("ann")
+    laptop = ann.open_tab("/workshop/{drafted(ann, detour)}")
+    ann.open_tab(laptop.address(), browser: "phone").type("Title", "Renamed")
+    wait(5s)
+    expect laptop.is_visible(changed_elsewhere)
+      and not laptop.has_text(css("hgroup"), "Draft saved.")
+    for target in ["Load the saved version", "Publish", "Publish now"] { laptop.click(target) }
+    expect laptop.texts(css("h1")) == ["Renamed"] and laptop.is_visible("Your puzzle is open")
   })
 }
 
