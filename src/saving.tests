@@ -1,13 +1,14 @@
 // Whatever a setter and the network do, the workshop tells the truth about what's saved.
 import test_tabs { BrowserTab, css }
-import server/scenarios { wait }
+import server/scenarios { TestClient, wait }
 import ../share/grid { Cell }
 import ../share/outcome { detour }
-import ../share/parts
+import ../share/parts { Setup }
 import ./account { joined }
-import ./drafts { Design, drafted }
+import ./drafts { Design, drafted, seen_draft }
 import ./main { play }
-import ./workshop { place }
+import ./shots { stray }
+import ./workshop { changed_elsewhere, place }
 
 with scenarios, test_tabs
 
@@ -21,8 +22,9 @@ type Step =
   | regain_network
   | save_this_version
   | load_saved_version
+  | edit_elsewhere
 
-fn take_step(tab: BrowserTab, step: Step) {
+fn take_step(setter: TestClient, id: Str, tab: BrowserTab, step: Step) {
   match step {
     :click_square => place(tab, "Mirror", "A4")
     :retitle => tab.type("Title", "B")
@@ -33,6 +35,7 @@ fn take_step(tab: BrowserTab, step: Step) {
     :regain_network => tab.set_network(:ok)
     :save_this_version => click_if_offered(tab, "Save this version")
     :load_saved_version => click_if_offered(tab, "Load the saved version")
+    :edit_elsewhere => add_phones_mirror(setter, id)
   }
 
   wait(40s)  // By now a save has either worked or been given up.
@@ -41,6 +44,16 @@ fn take_step(tab: BrowserTab, step: Step) {
 fn click_if_offered(tab: BrowserTab, button: Str) {
   if tab.is_visible(button) { tab.click(button) }
 }
+
+// Only the setter's other device touches E4, and it never takes its mirror away.
+fn add_phones_mirror(setter: TestClient, id: Str) {
+  seen = seen_draft(setter, id)
+  if has_phones_mirror(seen.value) { return }
+  setup = Setup { ..seen.value.setup, layout: seen.value.setup.layout + stray(4) }
+  setter.send(Server.drafts.save(id, seen, Design { ..seen.value, setup }))
+}
+
+fn has_phones_mirror(design: Design) -> Bool { design.setup.layout.has(stray(4)[0]) }
 
 // The steps put mirrors only in the detour's bottom row, where no light goes.
 fn shows(tab: BrowserTab, design: Design) -> Bool {
@@ -53,19 +66,25 @@ fn shows(tab: BrowserTab, design: Design) -> Bool {
   tab.value("Title") == design.title and tab.value("Note for players") == design.note
 }
 
-test "a draft is called saved, and can be published, just when the server has what's shown" (
-  steps: [Step; 6],
-) {
+test "the workshop says truly what's saved, and loses no work unasked" (steps: [Step; 6]) {
   set_time_limit(5m)
   play(() => {
     ann = joined("ann")
     id = drafted(ann, detour)
     tab = ann.open_tab("/workshop/{id}")
-    for step in steps {
-      take_step(tab, step)
-      is_stored = shows(tab, ann.send(Server.drafts.one(id)))
-      expect tab.has_text(css("hgroup"), "Draft saved.") == is_stored
-      expect can_publish(tab) == is_stored
+    var is_online = true
+    for step in steps[..] + [Step.regain_network, :save_this_version] {
+      before = ann.send(Server.drafts.one(id))
+      chose_to_overwrite = step is :save_this_version and tab.is_visible(changed_elsewhere)
+      take_step(ann, id, tab, step)
+      stored = ann.send(Server.drafts.one(id))
+      expect has_phones_mirror(stored) or not has_phones_mirror(before) or chose_to_overwrite
+
+      // A tab that's offline can't know what another device has saved.
+      if step is :lose_network | :regain_network { is_online = step is :regain_network }
+      if not is_online and has_phones_mirror(stored) { continue }
+      expect tab.has_text(css("hgroup"), "Draft saved.") == shows(tab, stored)
+      expect can_publish(tab) == shows(tab, stored)
     }
   })
 }
