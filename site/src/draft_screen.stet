@@ -25,8 +25,10 @@ view DraftScreen(id: Text) at "/workshop/{id}" in Shell {
   live shot = Outcome.of(@work.setup.bench, @work.setup.layout)
   live film = playback(@shot.pieces)
 
-  // What this tab last loaded or saved. It differs from what's stored if another tab has saved.
+  // What this tab last loaded or saved, and what it last tried to save.
   var saved = @stored
+  var sent = @stored
+  live is_changed_elsewhere = @stored != @saved and @stored != @sent
 
   // Text that isn't valid stays in its field, and everything else is still saved.
   live design = Design {
@@ -36,36 +38,44 @@ view DraftScreen(id: Text) at "/workshop/{id}" in Shell {
   }
 
   live is_text_valid = @design.title == @title and @design.note == @note
-  live is_saved = @is_text_valid and @design == @saved
+  live is_saved = @is_text_valid and @design == @saved and not @is_changed_elsewhere
 
-  var problem: Text? = none
+  // Another tab's change is told first, since "Save this version" would overwrite it.
+  var failure: Text? = none
+  live problem = if @is_changed_elsewhere {
+    "This draft has been changed in another tab or on another device."
+  } else {
+    @failure
+  }
+
   var is_publishing = false
 
   action save() {
     queue if running
 
-    sent = @design
-    if sent == @saved { return }
-
-    // allow(unchecked-edit): this is the tab's own copy, which no refresh changes.
-    await Server.drafts.save(id, Seen.of(@saved), sent) catch error {
-      @problem = error.message
-      return
+    sending = @design
+    @sent = sending
+    if sending != @saved {
+      // allow(unchecked-edit): this is the tab's own copy, which no refresh changes.
+      await Server.drafts.save(id, Seen.of(@saved), sending) catch error {
+        @failure = error.message
+        return
+      }
     }
 
-    @saved = sent
-    @problem = none
+    @saved = sending
+    @failure = none
   }
 
   fn keep_mine() {
     @saved = @stored
-    @problem = none
+    @failure = none
     save()
   }
 
   fn use_stored() {
-    (@title, @note, @saved) = (@stored.title, @stored.note, @stored)
-    @problem = none
+    (@title, @note, @saved, @sent) = (@stored.title, @stored.note, @stored, @stored)
+    @failure = none
     @work.load(@stored.setup)
   }
 
@@ -90,7 +100,7 @@ view DraftScreen(id: Text) at "/workshop/{id}" in Shell {
       <button class="ghost" on.click={await delete()}>"Delete draft"</button>
       <button
         class="primary"
-        disabled={@shot.verdict is not :solved or not @is_text_valid}
+        disabled={@shot.verdict is not :solved or not @is_text_valid or @problem is not none}
         on.click={@is_publishing = true}
       >
         "Publish"
