@@ -172,6 +172,25 @@ test "after an outage, the setter is told that their work isn't saved, and can s
   })
 }
 
+test "a setter is asked before they leave work that couldn't be saved" {
+  play(() => {
+    ann = joined("ann")
+    address: Text = "/workshop/{drafted(ann, detour)}"
+    tab = ann.open_tab(address)
+    tab.set_network(:offline)
+    place(tab, "Mirror", "A4")
+    wait(1m)
+    tab.set_network(:ok)
+    wait(1m)
+
+    agrees = each(false, true)
+    tab.set_allowed(:dialogs, agrees)
+    tab.click("Puzzles")
+    expect tab.address() == if agrees { "/" } else { address }
+    expect tab.is_visible("A4: rising mirror") == not agrees
+  })
+}
+
 test "clicking about at random never breaks the editor" {
   set_time_limit(120s)
   play(() => {
