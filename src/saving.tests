@@ -23,6 +23,7 @@ type Step =
   | save_this_version
   | load_saved_version
   | edit_elsewhere
+  | leave_and_return
 
 fn take_step(setter: TestClient, id: Str, tab: BrowserTab, step: Step) {
   match step {
@@ -36,6 +37,7 @@ fn take_step(setter: TestClient, id: Str, tab: BrowserTab, step: Step) {
     :save_this_version => click_if_offered(tab, "Save this version")
     :load_saved_version => click_if_offered(tab, "Load the saved version")
     :edit_elsewhere => add_phones_mirror(setter, id)
+    :leave_and_return => leave_and_return(tab, id)
   }
 
   wait(40s)  // By now a save has either worked or been given up.
@@ -43,6 +45,22 @@ fn take_step(setter: TestClient, id: Str, tab: BrowserTab, step: Step) {
 
 fn click_if_offered(tab: BrowserTab, button: Str) {
   if tab.is_visible(button) { tab.click(button) }
+}
+
+// The tab says no if it's asked. So either the setter stays, or what they left has been saved.
+fn leave_and_return(tab: BrowserTab, id: Str) {
+  left = on_screen(tab)
+  tab.set_network(:ok)
+  tab.click("Learn")
+  wait(5s)
+  if tab.address() == "/learn" { tab.visit("/workshop/{id}") }
+  expect on_screen(tab) == left
+}
+
+// All that this tab's steps can change.
+fn on_screen(tab: BrowserTab) -> (Text, Text, Text?) {
+  square = tab.attribute(css("#square-0-3"), "aria-label")
+  (tab.value("Title"), tab.value("Note for players"), square)
 }
 
 // Only the setter's other device touches E4, and it never takes its mirror away.
@@ -81,7 +99,8 @@ test "the workshop says truly what's saved, and loses no work unasked" (steps: [
       expect has_phones_mirror(stored) or not has_phones_mirror(before) or chose_to_overwrite
 
       // A tab that's offline can't know what another device has saved.
-      if step is :lose_network | :regain_network { is_online = step is :regain_network }
+      if step is :lose_network { is_online = false }
+      if step is :regain_network | :leave_and_return { is_online = true }
       if not is_online and has_phones_mirror(stored) { continue }
       expect tab.has_text(css("hgroup"), "Draft saved.") == shows(tab, stored)
       expect can_publish(tab) == shows(tab, stored)
