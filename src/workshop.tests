@@ -63,8 +63,10 @@ test "changes are all saved, though the network is slow and the setter has moved
     start_building(tab)
     tab.set_network(each(:late_request(3s), :lost_reply(1)))
     place(tab, "Mirror", "A1 B1 C1")
+    tab.set_allowed(:dialogs, true)
     tab.click("Puzzles")
     wait(1m)
+    expect tab.address() == "/"
     expect ann.send(Server.drafts.list())[0].design.setup.layout.size == 3
   })
 }
@@ -179,13 +181,17 @@ test "a setter is asked before they leave work that couldn't be saved" {
     tab = ann.open_tab(address)
     tab.set_network(:offline)
     place(tab, "Mirror", "A4")
-    wait(1m)
-    tab.set_network(:ok)
-    wait(1m)
+    has_failed = each(false, true)
+    if has_failed {
+      wait(1m)
+      tab.set_network(:ok)
+      wait(1m)
+    }
 
     agrees = each(false, true)
     tab.set_allowed(:dialogs, agrees)
     tab.click("Puzzles")
+    wait(1m)
     expect tab.address() == if agrees { "/" } else { address }
     expect tab.is_visible("A4: rising mirror") == not agrees
   })

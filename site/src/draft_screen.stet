@@ -50,6 +50,13 @@ view DraftScreen(id: Text) at "/workshop/{id}" in Shell {
 
   var is_publishing = false
 
+  // This asks even while a save is on its way, since that may yet fail.
+  task guard_unsaved_work {
+    run while @design != @saved or not @is_text_valid
+
+    await router.ask_before_leaving("Your changes aren't saved yet. Leave anyway?")
+  }
+
   action save() {
     queue if running
 
