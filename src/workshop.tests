@@ -174,6 +174,21 @@ test "after an outage, the setter is told that their work isn't saved, and can s
   })
 }
 
+test "loading the saved version undoes a change whose save is still on its way" {
+  play(() => {
+    ann = joined("ann")
+    tab = ann.open_tab("/workshop/{drafted(ann, detour)}")
+    tab.set_network(:offline)
+    tab.type("Note for players", "Hi")
+    wait(40s)  // The first letter's save has failed, and the second's is being tried.
+    tab.click("Load the saved version")
+    if each(false, true) { tab.set_network(:ok) }
+    wait(1m)
+    expect ann.send(Server.drafts.list())[0].design.note == ""
+    expect tab.has_text(css("hgroup"), "Draft saved.") and tab.is_enabled("Publish")
+  })
+}
+
 test "a setter is asked before they leave work that couldn't be saved" {
   play(() => {
     ann = joined("ann")
