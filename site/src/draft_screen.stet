@@ -84,6 +84,7 @@ view DraftScreen(id: Text) at "/workshop/{id}" in Shell {
     (@title, @note, @saved, @sent) = (@stored.title, @stored.note, @stored, @stored)
     @failure = none
     @work.load(@stored.setup)
+    save()  // An earlier save may still be on its way.
   }
 
   fn delete() {
