@@ -61,3 +61,18 @@ test "members see the open puzzles, with the one that closes soonest first" with
     expect anonymous().send(Server.puzzles.open()) fails e and e.kind is :signed_out
   })
 }
+
+test "open puzzles are listed twelve at a time, and the links lead to them all" with test_tabs {
+  play(() => {
+    ann = joined("ann")
+    titles = List.filled_by(25, i => Text("No. {i + 1}"))
+    for title in titles { _ = published(ann, title) }
+    tab = joined("bo").open_tab("/")
+    for page in titles.chunks(12) {
+      expect tab.texts(css(".tile h3")) == page
+      if page.size == 12 { tab.click("More open puzzles") }
+    }
+
+    expect not tab.is_visible("More open puzzles")
+  })
+}
