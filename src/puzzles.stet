@@ -53,11 +53,16 @@ fn standing(attempt: Attempt) -> Standing {
 
 // Those that close soonest come first.
 export query open(user: User, db: State) -> List<Posting> {
+  // However many puzzles other people publish, a list of them stays short.
+  claim if succeeds { result.size <= 12 }
+
   db.puzzles.all_by(it => it.open).map(row => posting(db, user, row.key(), row.value()))
 }
 
 // The last to close comes first.
 export query closed(user: User, db: State, cursor: Text?) -> PostingPage {
+  claim if succeeds { result.postings.size <= 12 }
+
   newest_first = db.puzzles.all_by(it => it.closed).reversed()
   page = newest_first.page(cursor else "", page_size, (id, puzzle) => posting(db, user, id, puzzle))
   PostingPage { postings: page.items, next: page.next }
