@@ -22,7 +22,8 @@ test "a puzzle closes when its time is up, even if the server was down then" {
     wait(1m)
     if is_down { start([]) }
     wait(2s)
-    expect ann.send(Server.puzzles.one(id)).is_closed and ann.send(Server.puzzles.open()).is_empty()
+    expect ann.send(Server.puzzles.one(id)).is_closed
+      and ann.send(Server.puzzles.open(none)).postings.is_empty()
   })
 }
 
@@ -44,7 +45,7 @@ test "a puzzle stays open for just the term that its setter picks on the page" w
     earliest = Clock.now() + 1h * hours
     tab.click("Publish now")
     tab.close()
-    puzzle = ann.send(Server.puzzles.open())[0]
+    puzzle = ann.send(Server.puzzles.open(none)).postings[0]
     expect earliest - 1ms <= puzzle.closes_at <= Clock.now() + 1h * hours
 
     wait(puzzle.closes_at - 10s - Clock.now())
@@ -65,7 +66,8 @@ test "each puzzle closes at its own time, whichever was published first" {
     var open = List<Text>()
     for time in [2s, 1h, 166h, 1h, 551h, 1h] {
       wait(time)
-      open.push(signed_in("ann").send(Server.puzzles.open()).map(it => it.title).join(" "))
+      page = signed_in("ann").send(Server.puzzles.open(none))
+      open.push(page.postings.map(it => it.title).join(" "))
     }
 
     expect open == ["hour hour week month", "week month", "week month", "month", "month", ""]

@@ -89,10 +89,11 @@ pub fn from_draft(db: State, user: User, secret: Secret, id: Text) -> ProofOnly<
   keeps(db, user, secret, it => drafts.one(user, it, id))
 }
 
-pub fn from_open_puzzles(db: State, user: User, secret: Secret) -> ProofOnly<Bool> fails nothing {
+pub fn from_open_puzzles(db: State, user: User, secret: Secret, cursor: Text?) -> ProofOnly<Bool>
+    fails nothing {
   claim result
 
-  keeps(db, user, secret, it => puzzles.open(user, it))
+  keeps(db, user, secret, it => puzzles.open(user, it, cursor))
 }
 
 pub fn from_closed_puzzles(db: State, user: User, secret: Secret, cursor: Text?) -> ProofOnly<Bool>

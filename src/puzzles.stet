@@ -52,11 +52,13 @@ fn standing(attempt: Attempt) -> Standing {
 }
 
 // Those that close soonest come first.
-export query open(user: User, db: State) -> List<Posting> {
+export query open(user: User, db: State, cursor: Text?) -> PostingPage {
   // However many puzzles other people publish, a list of them stays short.
-  claim if succeeds { result.size <= 12 }
+  claim if succeeds { result.postings.size <= 12 }
 
-  db.puzzles.all_by(it => it.open).map(row => posting(db, user, row.key(), row.value()))
+  by_deadline = db.puzzles.all_by(it => it.open)
+  page = by_deadline.page(cursor else "", page_size, (id, puzzle) => posting(db, user, id, puzzle))
+  PostingPage { postings: page.items, next: page.next }
 }
 
 // The last to close comes first.

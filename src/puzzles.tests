@@ -27,7 +27,7 @@ test "a bench isn't published until its setter's layout solves it" with test_tab
     tab = ann.open_tab("/workshop/{id}")
     expect tab.is_disabled("Publish")
     for target in ["Delay", "C1: empty", "Publish", "Publish now"] { tab.click(target) }
-    expect tab.address() == "/puzzles/{ann.send(Server.puzzles.open())[0].id}"
+    expect tab.address() == "/puzzles/{ann.send(Server.puzzles.open(none)).postings[0].id}"
     expect ann.send(Server.drafts.list()).is_empty()
   })
 }
@@ -58,7 +58,7 @@ test "members see the open puzzles, with the one that closes soonest first" with
     tab = bo.open_tab("/")
     expect tab.texts(css(".tile h3")) == ["Quick", "Slow"]
     expect tab.is_visible("By ann · closes in 2 days")  // What's left is rounded down.
-    expect anonymous().send(Server.puzzles.open()) fails e and e.kind is :signed_out
+    expect anonymous().send(Server.puzzles.open(none)) fails e and e.kind is :signed_out
   })
 }
 

@@ -5,8 +5,8 @@ import ./layout { Shell }
 import ./puzzle_heading { turnout }
 import ./tile { Tile }
 
-view LobbyScreen() at "/" in Shell {
-  live open = await Server.puzzles.open()
+view LobbyScreen(cursor: Text? = none) at "/" in Shell {
+  live open = await Server.puzzles.open(cursor)
   live closed = await Server.puzzles.closed(none)
 
   <header>
@@ -16,15 +16,18 @@ view LobbyScreen() at "/" in Shell {
     </hgroup>
     <a class="button" href="/workshop">"Set a puzzle"</a>
   </header>
-  if @open.is_empty() {
+  if @open.postings.is_empty() {
     <div class="empty">
-      <p>"No puzzle is open right now."</p>
+      <p>
+        if cursor is none { "No puzzle is open right now." } else { "No more puzzles are open." }
+      </p>
       <a class="button primary" href="/learn">"Learn to play"</a>
     </div>
   }
   <ul class="tiles">
-    for puzzle in @open { <PuzzleTile puzzle={puzzle}/> }
+    for puzzle in @open.postings { <PuzzleTile puzzle={puzzle}/> }
   </ul>
+  if @open.next is some(next) { <p><a href="/?cursor={next}">"More open puzzles"</a></p> }
   if not @closed.postings.is_empty() {
     <h2>"Closed puzzles"</h2>
     <ClosedPuzzles page={@closed}/>
