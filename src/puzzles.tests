@@ -1,7 +1,8 @@
 import test_tabs { css }
-import server/scenarios { TestClient, anonymous }
+import server/scenarios { TestClient, anonymous, wait }
 import ../share/outcome { detour }
-import ./account { joined }
+import ./account { joined, signed_in }
+import ./closing
 import ./drafts { drafted, seen_draft }
 import ./main { play }
 
@@ -74,5 +75,27 @@ test "open puzzles are listed twelve at a time, and the links lead to them all" 
     }
 
     expect not tab.is_visible("More open puzzles")
+  })
+}
+
+test "a setter has up to 100 puzzles that are open or have closed in the last day" {
+  set_time_limit(120s)
+  play(() => {
+    ann = joined("ann")
+    ids = List.filled_by(100, _ => published(ann, open_for: :week))
+    id = drafted(ann, detour)
+    publishing = Server.puzzles.publish(id, seen_draft(ann, id), :hour)
+    expect ann.send(publishing) fails e
+      and e.message
+        == "You have 100 puzzles that are open or closed in the last day. Publish this one later."
+    _ = published(joined("bo"))
+
+    // Closing one doesn't make room at once, or publishing and closing could go on without end.
+    ann.send(Server.closing.close_early(ids[0]))
+    wait(24h - 1m)
+    expect signed_in("ann").send(publishing) fails e and e.kind is :invalid
+    wait(1m)
+    _ = signed_in("ann").send(publishing)
+    expect published(signed_in("ann")) fails e and e.kind is :invalid
   })
 }
