@@ -37,6 +37,14 @@ pub fn opens_for_a_term(before: State, after: State, now: Moment) -> Bool {
   })
 }
 
+// A puzzle is never removed, so this is what keeps one setter from filling the server.
+pub fn setter_has_room(before: State, after: State, now: Moment) -> Bool {
+  after.puzzles.all_changes(before.puzzles, (_, old_puzzle, new_puzzle) => {
+    (none, some(puzzle)) = (old_puzzle, new_puzzle) else return true
+    before.recent_puzzles(puzzle.setter_id, now) < 100
+  })
+}
+
 pub fn closes_once(before: State, after: State, user_id: Str, now: Moment) -> Bool {
   after.puzzles.all_changes(before.puzzles, (_, old_puzzle, new_puzzle) => {
     (some(was), some(puzzle)) = (old_puzzle, new_puzzle) else return true

@@ -30,10 +30,16 @@ pub data Puzzle {
   is_closed: Bool = false,
 }
 
-pub data PuzzleIndexes { open: store.Index<Moment>, closed: store.Index<Moment>, due: store.Due }
+pub data PuzzleIndexes {
+  open: store.Index<Moment>,
+  closed: store.Index<Moment>,
+  due: store.Due,
+  setter: store.Index<(Text, Moment)>,
+}
 
 pub PuzzleIndexes is store.Indexes<Text, Puzzle> {
   fn add_keys(edit self, _id: Text, puzzle: Puzzle) {
+    @setter.add((puzzle.setter_id, puzzle.closes_at))
     if puzzle.is_closed {
       @closed.add(puzzle.closes_at)
     } else {
@@ -74,6 +80,11 @@ pub State is store.Tables
 
 pub fn State.attempt(self, puzzle_id: Str, player_id: Str) -> Attempt {
   @attempts.get((puzzle_id, player_id)) else Attempt {}
+}
+
+// How many of the setter's puzzles are open, or closed in the last day.
+pub fn State.recent_puzzles(self, setter_id: Str, now: Moment) -> Int {
+  @puzzles.all_by(it => it.setter).under(setter_id).after((setter_id, now - 24h)).count()
 }
 
 pub const database = saved_state.Database<State>.new()
@@ -127,6 +138,12 @@ pub State is saved_state.Stored {
       rules.opens_for_a_term(before, after, tx.now),
     )
     proved require kept_term
+
+    kept_room = tx.keeps_rule(
+      "a setter with 100 recent puzzles publishes no more",
+      rules.setter_has_room(before, after, tx.now),
+    )
+    proved require kept_room
 
     kept_closing = tx.keeps_rule(
       "a puzzle closes once, on time or by its setter",

@@ -90,6 +90,26 @@ test "a puzzle opens for one of the terms" {
   }
 }
 
+test "a setter with 100 recent puzzles publishes no more" {
+  (count, setter_id, closes_at, is_fine) = each(
+    (99, "ann", 1h, true),
+    (100, "ann", 1h, false),
+    (100, "an", 1h, true),
+    (100, "ann", 1ms - 24h, false),
+    (100, "ann", 0s - 24h, true),
+  )
+
+  var before = State {}, tx = saved_state.fake_tx("ann", Moment.epoch(), 0)
+  for i in 0..count {
+    before.puzzles.put("{i}", Puzzle { ..closed_at(closes_at), setter_id })
+  }
+
+  var after = copy before
+  force_publish(edit after, "q", "ann", solution())
+  saved_state.run_rules(before, after, edit tx)
+  expect (tx.broken_rule is none) == is_fine
+}
+
 test "a puzzle closes once, on time or by its setter" {
   expect is_allowed("ann", at: 5m, db => db.puzzles.put("p", closed_at(5m)))
   expect is_allowed("", at: 2h, db => db.puzzles.put("p", closed_at(1h)))
