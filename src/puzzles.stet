@@ -30,6 +30,7 @@ pub data Posting {
 pub data PostingPage { postings: List<Posting>, next: Text? }
 
 const page_size = 12
+const max_recent_puzzles = 100
 
 fn posting(db: State, user: User, id: Str, puzzle: Puzzle) -> Posting {
   Posting {
@@ -88,7 +89,8 @@ export mutation publish(
   claim succeeds
     == (access.own_draft(old db, user, draft_id) is some(saved)
       and Design.of(saved) == shown
-      and outcome.solves(shown.setup.bench, shown.setup.layout))
+      and outcome.solves(shown.setup.bench, shown.setup.layout)
+      and (old db).recent_puzzles(old tx.user_id, old tx.now) < 100)
   claim if succeeds {
     db.puzzles.row(result) is some(puzzle)
       and (puzzle.title, puzzle.note) == (shown.title, shown.note)
@@ -100,6 +102,12 @@ export mutation publish(
   draft = drafts.as_seen(db, user, draft_id, seen)
   if not outcome.solves(draft.setup.bench, draft.setup.layout) {
     fail calls.invalid("Your own layout has to solve the bench before you can publish it.")
+  }
+
+  if db.recent_puzzles(tx.user_id, tx.now) >= max_recent_puzzles {
+    fail calls.invalid(
+      "You have {max_recent_puzzles} puzzles that are open or closed in the last day. Publish this one later."
+    )
   }
 
   id = tx.new_id()
