@@ -8,7 +8,7 @@ pub const max_delays = 8
 pub const max_delay_ticks = 6
 pub const max_goal = 8
 
-// Five tangled splitters can make nearly 2,000 pieces, and a sixth makes four times as many.
+// Five tangled splitters can make nearly 2,700 pieces, and a sixth makes several times as many.
 pub const max_splitters = 5
 
 pub type Side = Int where min_side <= it <= max_side, "Choose from 4 to 12 squares."

@@ -62,20 +62,17 @@ test "a piece that only crosses its own path isn't in a loop" {
 
 // A search for the layout that makes the most pieces found this one.
 pub const worst_tangle = `
-  . . / . \ . .
-  . . N \ . . .
-  . . . . . . .
-  . . \ / Z \ .
-  . . > . N / \
-  . . . \ N Z /
-  . . . . \ / .
-  . . . . . . T
+  . . / \ . .
+  . / Z N \ .
+  . \ N \ / .
+  / . \ N < .
+  \ . N / . T
   `
 
 test "the worst known tangle is followed to its end" {
   parts.Setup { bench: tangle, layout } = sketch.read(worst_tangle)
   pieces = fire(tangle, layout)
-  expect pieces.size == 1849 and pieces.all(piece => pulse % piece.energy == 0)
+  expect pieces.size == 2688 and pieces.all(piece => pulse % piece.energy == 0)
 }
 
 // ## A plain model

@@ -127,7 +127,7 @@ test "the worst known tangle is reported a page at a time" {
   set_time_limit(120s)
   play(() => {
     tab = tab_showing(worst_tangle)
-    expect tab.is_visible("Caught in a loop") and tab.has_text(css(".report"), "1,849")
+    expect tab.is_visible("Caught in a loop") and tab.has_text(css(".report"), "2,688")
     expect tab.count(css(".piece")) == 25
   })
 }

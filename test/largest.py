@@ -15,14 +15,11 @@ import urllib.request
 URL = os.environ["URL"].rstrip("/")
 PASSWORD = "a-long-test-password"
 TANGLE = r"""
-. . / . \ . .
-. . N \ . . .
-. . . . . . .
-. . \ / Z \ .
-. . > . N / \
-. . . \ N Z /
-. . . . \ / .
-. . . . . . T
+. . / \ . .
+. / Z N \ .
+. \ N \ / .
+/ . \ N < .
+\ . N / . T
 """
 MARKS = {
     "/": ("mirror", "rising"),
@@ -43,11 +40,11 @@ def part(mark, column, row):
 
 
 BENCH = {
-    "width": 12, "height": 12, "laser": cell(2, 4), "aim": "east", "target": cell(8, 8),
+    "width": 12, "height": 12, "laser": cell(4, 3), "aim": "west", "target": cell(0, 8),
     "obstacles": [], "stock": {"mirrors": 12, "splitters": 5, "delays": 8},
     "delay_ticks": 6, "goal": 2,
 }
-SOLUTION = [part("N", 3, 4), part("\\", 8, 4), part("\\", 3, 8)]
+SOLUTION = [part("Z", 3, 3), part("/", 0, 3), part("/", 3, 8)]
 
 
 def wait_for(look):
