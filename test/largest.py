@@ -115,6 +115,25 @@ def fire_every_shot(player, puzzle):
     assert len(player.call("shots/mine", id=puzzle)) == 200
 
 
+def open_every_screen(player, puzzle):
+    """The server draws a visit's first screen, but mustn't follow any layout of the visitor's for it."""
+
+    def document(path):
+        request = urllib.request.Request(URL + path, headers={"accept": "text/html"})
+        return player.opener.open(request, timeout=30).read().decode()
+
+    draft = player.call("drafts/create", title="Unfinished")
+    assert "Largest</a>" in document("/")
+    for path, verdict in [
+        (f"/puzzles/{puzzle}", "Caught in a loop"),
+        (f"/workshop/{draft}", "Too few pieces"),
+        ("/workshop", "Not solved yet"),
+    ]:
+        began = time.monotonic()
+        is_drawn = verdict in document(path)
+        assert not is_drawn, f"the server drew {path}, in {time.monotonic() - began:.2f} s"
+
+
 def play(log_path):
     def mailed_code():
         with open(log_path) as log:
@@ -126,7 +145,9 @@ def play(log_path):
     setter.call("people/invite", name="Bo", email="bo@example.com", role="member")
     player.call("reset/set_password", code=wait_for(mailed_code)[1], password=PASSWORD)
     player.call("account/sign_in", email="bo@example.com", password=PASSWORD)
-    fire_every_shot(player, publish(setter))
+    puzzle = publish(setter)
+    fire_every_shot(player, puzzle)
+    open_every_screen(player, puzzle)
 
 
 with tempfile.TemporaryDirectory() as folder, open(f"{folder}/log", "w") as log:
