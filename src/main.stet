@@ -50,7 +50,9 @@ fn main() {
         router => {
           routes.add(edit router)
 
-          router.public_page("GET /*", page)
+          // A screen that needs any other query is drawn by the browser. Those show layouts, and
+          // following a player's 200 shots again would hold a core for nearly half a second.
+          router.public_page("GET /*", page, drawn_queries: ["/_calls/account", "/_calls/puzzles"])
           router.health("/healthz", () => true)
         },
         order: compression.Gzipped(),
