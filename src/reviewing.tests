@@ -7,7 +7,7 @@ import ./puzzles { published }
 import ./results { contest }
 import ./workshop { place }
 import ./closing
-import ./shots
+import ./shots { stray }
 
 with scenarios, test_tabs
 
@@ -33,6 +33,19 @@ test "when the setter closes a puzzle, a player's screen turns into the ranking"
     expect tab.is_visible("di's layout") and tab.is_visible("B4: rising mirror")
     tab.click("Show the setter's layout")
     expect tab.is_visible("ann's layout") and tab.is_visible("B4: empty")
+  })
+}
+
+test "a player can go back to an earlier shot after the puzzle has closed" {
+  play(() => {
+    (id, bo) = (published(joined("ann")), joined("bo"))
+    for column in [0, 1] { bo.send(Server.shots.fire(id, stray(column))) }
+    wait(61m)
+    tab = bo.open_tab("/puzzles/{id}")
+    expect tab.texts(css(".shot[aria-pressed=true] strong")) == ["Shot 2"]
+    tab.click(css(".shot:last-child"))
+    expect tab.is_visible("A4: rising mirror") and tab.is_visible("B4: empty")
+    expect tab.texts(css(".report h2")) == ["Shot 1"]
   })
 }
 
