@@ -7,7 +7,7 @@ import ./puzzles { published }
 import ./results { contest }
 import ./workshop { place }
 import ./closing
-import ./shots { stray }
+import ./shots { solution, stray }
 
 with scenarios, test_tabs
 
@@ -46,6 +46,21 @@ test "a player can go back to an earlier shot after the puzzle has closed" {
     tab.click(css(".shot:last-child"))
     expect tab.is_visible("A4: rising mirror") and tab.is_visible("B4: empty")
     expect tab.texts(css(".report h2")) == ["Shot 1"]
+  })
+}
+
+test "a player's shots are all listed, however they did and however the puzzle stands" {
+  play(() => {
+    (ann, bo) = (joined("ann"), joined("bo"))
+    id = published(ann)
+    layouts = List.filled_by(each(0, 2), i => stray(i)) + each([solution()], [])
+    for layout in layouts { bo.send(Server.shots.fire(id, layout)) }
+    tab = bo.open_tab("/puzzles/{id}")
+    wait(each(0m, 61m))
+    if each(false, true) { ann.send(Server.closing.close_early(id)) }
+    wait(5s)
+    listed = List.filled_by(layouts.size, i => Text("Shot {layouts.size - i}"))
+    expect tab.texts(css(".shot strong")) == listed
   })
 }
 
