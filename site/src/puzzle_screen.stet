@@ -13,7 +13,7 @@ view PuzzleScreen(id: Text) at "/puzzles/{id}" in Shell {
 
   <title>{@puzzle.title}</title>
   if @puzzle.is_closed or @puzzle.standing is :setter {
-    <Review key={id} puzzle={@puzzle} revealed={@revealed}/>
+    <Review key={id} puzzle={@puzzle} revealed={@revealed} fired={@my_shots}/>
   } else {
     <Play key={id} puzzle={@puzzle} fired={@my_shots}/>
   }

@@ -6,18 +6,20 @@ import ../../share/parts { Part, Setup }
 import ../../src/closing
 import ../../src/puzzles { Posting }
 import ../../src/results { Results }
+import ../../src/shots { Shot }
 import ./console { BenchConsole }
 import ./editor { editor }
 import ./playback { playback }
 import ./puzzle_heading { PuzzleHeading }
 import ./ranking_table { RankingTable }
 import ./report { Report }
+import ./shot_log { ShotLog }
 import ./toolbar
 
 // Someone's layout, and what to call it.
 data Exhibit { title: Text, layout: List<Part> }
 
-pub view Review(puzzle: Posting, revealed: Results) {
+pub view Review(puzzle: Posting, revealed: Results, fired: List<Shot>) {
   var exhibit = first_exhibit(puzzle, revealed)
   live work = editor(
     Setup { bench: puzzle.bench, layout: @exhibit.layout },
@@ -27,9 +29,10 @@ pub view Review(puzzle: Posting, revealed: Results) {
   live shot = Outcome.of(puzzle.bench, @work.setup.layout)
   live film = playback(@shot.pieces)
   live title = if @work.setup.layout == @exhibit.layout { @exhibit.title } else { "Practice" }
+  live matching = fired.first_where(it => parts.are_same(it.layout, @work.setup.layout))
 
-  fn show(name: Str, layout: [Part]) {
-    @exhibit = Exhibit { title: "{name}'s layout", layout }
+  fn show(caption: Str, layout: [Part]) {
+    @exhibit = Exhibit { title: caption, layout }
     @work.load(Setup { bench: puzzle.bench, layout })
     @film.replay()
   }
@@ -37,18 +40,26 @@ pub view Review(puzzle: Posting, revealed: Results) {
   <div class="screen" on.keydown={toolbar.press_key(@work, event)}>
     <PuzzleHeading puzzle={puzzle}>
       if revealed.solution is some(solution) {
-        <button on.click={show(puzzle.setter, solution)}>"Show the setter's layout"</button>
+        <button on.click={show("{puzzle.setter}'s layout", solution)}>"Show the setter's layout"</button>
       }
     </PuzzleHeading>
     <div class="workbench">
       <BenchConsole work={@work} pieces={@shot.pieces} film={@film}/>
       <aside>
         if puzzle.is_closed {
-          <RankingTable entries={revealed.entries} on.pick={show(value.player, value.layout)}/>
+          <RankingTable entries={revealed.entries} on.pick={show("{value.player}'s layout", value.layout)}/>
         } else {
           <StillOpen id={puzzle.id}/>
         }
         <Report title={@title} shot={@shot} goal={puzzle.bench.goal} film={@film}/>
+        if not fired.is_empty() {
+          <ShotLog
+            bench={puzzle.bench}
+            fired={fired}
+            current={@matching?.number}
+            on.pick={show("Shot {value.number}", value.layout)}
+          />
+        }
       </aside>
     </div>
   </div>

@@ -4,7 +4,7 @@ import ../../share/outcome { Outcome }
 import ../../src/shots { Shot }
 import ./report
 
-pub view ShotLog(bench: Bench, fired: [Shot], current: Int, on.pick: Shot) {
+pub view ShotLog(bench: Bench, fired: [Shot], current: Int?, on.pick: Shot) {
   <section class="card stack">
     <h2>"Your shots"</h2>
     <div class="shots">
