@@ -9,7 +9,10 @@ The brief leaves these open. Each has the answer that the app gives today.
 - **Do two pieces on the same path merge or interfere?** No. They stay two pieces, and each counts at the target.
 - **May a setter close a puzzle early?** Yes, though it cuts short anyone who is still playing. They can't extend it.
 - **What stops a player from trying layouts elsewhere?** Nothing. They can work a shot out on paper, in a second account, or on a copy in their own workshop. Only shots fired at the puzzle count.
-- **Should staff be able to take down a published puzzle?** They can't today. They can disable its setter's account.
+- **Should staff be able to take down a published puzzle?** They can't today. They can disable its setter's account, but its puzzles stay, and one setter's can fill eight pages of the list.
+- **How much may one setter publish?** Up to 100 puzzles that are open or closed in the last day. Puzzles and shots are never removed, so many accounts together could still fill the server. Joining by invitation alone would stop that.
+- **May the supply give away how many parts the setter used?** It can. A setter who runs out of a part is supplied one more, so unless they add spares, players see their exact count of it. The workshop could add a spare itself, or warn them.
+- **May two people have the same name?** Yes, so a ranking or a byline can't tell them apart, and anyone can call themselves Admin.
 
 ## Rules that must always hold
 ### The light
@@ -43,8 +46,11 @@ The brief leaves these open. Each has the answer that the app gives today.
 - A piece is caught in a loop when it's about to leave a part in a direction in which it has left that part before. It's followed no further, and its energy counts as still circling.
 - Every part on the bench counts as used, even one that no light touches.
 - A puzzle stays open for an hour, a day, three days, a week or a month of 30 days.
-- A setter keeps up to 50 drafts.
+- A setter keeps up to 50 drafts. One who has 100 puzzles that are open or closed in the last 24 hours can't publish another.
+- A draft is called saved, and can be published, only while the server has the title, note and bench that are shown. Its setter is asked before they leave one that isn't saved.
+- If another tab or device changes a draft, the workshop says so, and the setter chooses which version to keep.
+- Puzzles are listed twelve at a time: open ones by which closes soonest, and closed ones by which closed last.
 - A player has up to 200 shots at a puzzle. A layout that's empty or that they've already fired is refused, and a refused shot isn't counted.
 - Two layouts are the same if they have the same parts on the same squares, with each mirror and splitter slanted alike. The order in which the parts were placed doesn't matter, and nor does a delay block's slant.
 - Parts that a player hasn't fired stay on their device until they sign out, and nobody else who signs in there sees them.
-- Anyone can practice on a closed puzzle, where nothing is counted or saved.
+- Anyone can practice on a closed puzzle, where nothing is counted or saved. Its players still have their own shots there.

@@ -16,23 +16,25 @@ Create an account with the code that `stet run` prints in place of mailing it. Y
 | Energy delivered, lost and still circling adds up to exactly one pulse. None is negative, and each piece is counted under the heading for its fate. | Writing those amounts as fractions is tested. |
 | For any layout that a bench allows, each piece has the route, ticks, strength and fate that share/laws.stet prescribes. Every splitter halves it exactly, no piece is listed twice, and tracing always ends. | That those laws are the right ones is tested against a separate plain model, on 70,000 benches of every size, aim and delay. How long tracing takes is only tried, on the worst known tangle. |
 | A layout solves a bench just when it keeps to the supply and the free squares, enough pieces arrive, all on one tick and equally strong, and none is circling. | Which fault is reported for a shot that fails is tested. |
-| Nothing the server does can publish a bench that its setter's layout doesn't solve, change a published bench, or change someone else's draft. A setter's solved draft is published when they ask, with the bench and layout that they saw, for the term that the call names. | That the page sends the term that was picked is tested, for all five. So is the limit of 50 drafts. |
+| Nothing the server does can publish a bench that its setter's layout doesn't solve, change a published bench, or change someone else's draft. A setter's solved draft is published when they ask, with the title, note, bench and layout that the call names, and for its term. The one exception is a setter who has 100 recent puzzles, for whom nothing can publish another. | That the page sends what it shows is tested, as is each of the five terms. So are counting a setter's recent puzzles, and the limit of 50 drafts. |
+| A list of open or closed puzzles has at most twelve. | That its pages reach every puzzle, in order, is tested. A ranking isn't limited, and is sent whole. |
 | A puzzle opens for one of the five terms. Nothing the server does can extend or reopen it, or close it early for anyone but its setter, who always can. | That the server wakes to close a puzzle on time is tested, for each term, and after a restart for an hour's. |
 | A saved shot is its player's own, in time, within the supply, counted once and never changed. Setters and solvers can't fire. A shot is accepted just when it's also not empty, not a repeat and within the player's 200, and it's saved as it was sent. | That it's saved only once if the network repeats it or the server crashes is tested. |
 | A closed puzzle's results list everyone who fired, once, with their saved count of shots and their last layout. Solvers come first, in order, each placed at one more than the number who beat them. | The counts of players and solvers on a puzzle's tile are tested. |
-| Queries can read a saved layout only through functions that give it to its owner, or to anyone once its puzzle has closed. No reply or refusal about drafts, puzzles, shots or results depends on someone else's draft, or on their layout for an open puzzle. Saving, publishing or firing a layout leaves no trace of it outside its private row, apart from the shot's count and whether it solved the bench. | src/privacy.stet names each call that it covers, and says nothing of timing. The account routes and any new call are only tested, by comparing outsiders' replies in two worlds that differ in a solution, a miss or a draft. That the next person at a browser doesn't see unfired parts is tested. |
+| Queries can read a saved layout only through functions that give it to its owner, or to anyone once its puzzle has closed. No reply or refusal about drafts, puzzles, shots or results depends on someone else's draft, or on their layout for an open puzzle. Saving, publishing or firing a layout leaves no trace of it in any other row of the app's tables, apart from the shot's count and whether it solved the bench. | src/privacy.stet names each call that it covers, and says nothing of timing, the log or a job that a call might queue. The account routes and any new call are only tested, by comparing outsiders' replies in two worlds that differ in a solution, a miss or a draft. That the next person at a browser doesn't see unfired parts is tested. |
 
 - **The proofs are about calls that return.** None rules out a panic, which ends just that request and saves nothing.
 - **They trust Stet's store and its sign-in.** The rules for saved data are proved of every change, and checked again as each is saved. Nothing checks rows that another release saved.
 - **Only checked at run time,** as each change is saved: that only staff can set someone else's name. A bench's limits are checked as it arrives.
 - **What the page shows is only tested,** by scenes that read back its beams, tables and totals. So are accounts and roles.
+- **Saving a draft is only tested.** src/saving.tests draws runs of edits, outages and changes from another device, and checks that the workshop says truly what's saved and loses nothing unasked.
 
 ## Where things are
 - share/ has the bench and its optics, which the server and the page both use. Start at light.stet and outcome.stet. laws.stet says what the light has to do.
 - src/ is the server. state.stet has the saved data, rules.stet what every change has to keep, and access.stet who may see and do what. privacy.stet proves that layouts stay hidden.
 - share/proofs/ and src/proofs/ have lemmas, and proofs/ has what `stet prove` saves.
 - site/ is the page, which starts in site/src/app.stet.
-- test/largest.py fires 200 of the worst known tangle at the built server.
+- test/largest.py fires 200 of the worst known tangle at the built server, and checks that loading a page doesn't make it follow them again.
 
 The page uses Stet's look, data table, undo, dialogs, toasts, tabs, tooltips and shortcuts. It leaves out extra/sortable, which orders lists where parts go on fixed squares. It leaves out extra/zoomable, whose drags and double clicks already mean moving and turning a part, and extra/panes, since a bench's size follows from its shape.
 
@@ -47,3 +49,5 @@ For a hosting service, run `stet release --verify --target x86_64-linux-gnu` and
 - DATA is the folder that it saves in, which has to be on a disk that lasts. After the first start, set DATA_THERE=1, so that it won't start empty if that disk is missing. Back it up with `out/backup --from FOLDER --to NEW_FOLDER`, and never with cp.
 - ADMIN_EMAIL and ADMIN_PASSWORD add an admin. Use an address that's yours, since its mail can reset the password. If no admin can sign in, a new address adds another.
 - SMTP is the mail relay's HOST:PORT, and SMTP_LOGIN is user:password@HOST if it needs a login. MAIL_FROM is the sender's address, and SITE_URL is where a mail's links lead.
+
+The log's `render:` lines about `drawn_queries` are expected, since screens that show a layout are left for the browser to draw.
