@@ -90,10 +90,16 @@ test "the workshop says truly what's saved, and loses no work unasked" (steps: [
     ann = joined("ann")
     id = drafted(ann, detour)
     tab = ann.open_tab("/workshop/{id}")
-    var is_online = true
+    var is_online = true, chose_to_overwrite = false
     for step in steps[..] + [Step.regain_network, :save_this_version] {
       before = ann.send(Server.drafts.one(id))
-      chose_to_overwrite = step is :save_this_version and tab.is_visible(changed_elsewhere)
+
+      // An outage can delay the overwrite. The choice lasts until that's done, or is taken back.
+      if not has_phones_mirror(before) or step is :load_saved_version { chose_to_overwrite = false }
+      if step is :save_this_version and tab.is_visible(changed_elsewhere) {
+        chose_to_overwrite = true
+      }
+
       take_step(ann, id, tab, step)
       stored = ann.send(Server.drafts.one(id))
       expect has_phones_mirror(stored) or not has_phones_mirror(before) or chose_to_overwrite
