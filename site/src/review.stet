@@ -40,14 +40,19 @@ pub view Review(puzzle: Posting, revealed: Results, fired: List<Shot>) {
   <div class="screen" on.keydown={toolbar.press_key(@work, event)}>
     <PuzzleHeading puzzle={puzzle}>
       if revealed.solution is some(solution) {
-        <button on.click={show("{puzzle.setter}'s layout", solution)}>"Show the setter's layout"</button>
+        <button on.click={show("{puzzle.setter}'s layout", solution)}>
+          "Show the setter's layout"
+        </button>
       }
     </PuzzleHeading>
     <div class="workbench">
       <BenchConsole work={@work} pieces={@shot.pieces} film={@film}/>
       <aside>
         if puzzle.is_closed {
-          <RankingTable entries={revealed.entries} on.pick={show("{value.player}'s layout", value.layout)}/>
+          <RankingTable
+            entries={revealed.entries}
+            on.pick={show("{value.player}'s layout", value.layout)}
+          />
         } else {
           <StillOpen id={puzzle.id}/>
         }
