@@ -129,6 +129,39 @@ test "a setter deletes a draft" {
   })
 }
 
+test "a setter deletes a draft while their last change is still on its way" {
+  play(() => {
+    ann = joined("ann")
+    tab = ann.open_tab("/workshop")
+    start_building(tab)
+    tab.set_network(each(:late_reply(3s), :late_request(3s), :lost_reply(1)))
+    place(tab, "Obstacle", "C2")
+    for target in ["Delete draft", "Delete"] { tab.click(target) }
+    wait(10s)
+    expect tab.is_visible("You have no drafts. Give a bench a title to begin.")
+    expect not tab.screen().contains(changed_elsewhere)
+      and tab.texts(css("[role=alert]")).join("") == ""
+    expect ann.send(Server.drafts.list()).is_empty()
+  })
+}
+
+test "another device's change stops a deletion" {
+  play(() => {
+    ann = joined("ann")
+    laptop = ann.open_tab("/workshop/{drafted(ann, detour)}")
+    laptop.set_network(:offline)
+    place(ann.open_tab(laptop.address(), browser: "phone"), "Mirror", "B4")
+    laptop.set_network(:ok)
+    wait(each(0s, 1m))
+    if each(false, true) { place(laptop, "Obstacle", "A4") }
+    for target in ["Delete draft", "Delete"] { laptop.click(target) }
+    wait(10s)
+    expect laptop.screen().contains(changed_elsewhere)
+    layout = ann.send(Server.drafts.list())[0].design.setup.layout
+    expect layout.any(part => part.cell.label() == "B4")
+  })
+}
+
 test "a blank title or a long note is explained, and doesn't stop other changes" {
   play(() => {
     ann = joined("ann")
