@@ -1,4 +1,5 @@
 // Whatever a setter and the network do, the workshop tells the truth about what's saved.
+import test_server
 import test_tabs { BrowserTab, css }
 import server/scenarios { TestClient, wait }
 import ../share/grid { Cell }
@@ -7,6 +8,7 @@ import ../share/parts { Setup }
 import ./account { joined }
 import ./drafts { Design, drafted, seen_draft }
 import ./main { play }
+import ./puzzles
 import ./shots { stray }
 import ./workshop { changed_elsewhere, place }
 
@@ -120,4 +122,95 @@ fn can_publish(tab: BrowserTab) -> Bool {
   is_offered = tab.is_enabled("Publish now")
   tab.click("Cancel")
   is_offered
+}
+
+// ## One tab, in a hurry
+// These runs don't wait for a save to end before the next press, and nobody else touches the draft.
+
+type Line = fine | late_replies | late_requests | lost_reply | no_replies | offline
+type Press = click_square | undo | retitle | save_this_version | load_saved_version
+type Pause = not_at_all | briefly | until_given_up
+type Ending = delete | publish
+data Round { line: Line, press: Press, pause: Pause }
+
+table mode_of(line: Line) -> test_server.NetworkMode {
+  :fine          => :ok
+  :late_replies  => :late_reply(3s)
+  :late_requests => :late_request(3s)
+  :lost_reply    => :lost_reply(1)
+  :no_replies    => :lost_reply(test_server.every_time)
+  :offline       => :offline
+}
+
+// Watches the tab for this many seconds.
+fn blames_nobody(tab: BrowserTab, seconds: Int) -> Bool {
+  for _ in 0..seconds {
+    wait(1s)
+    if tab.screen().contains(changed_elsewhere) { return false }
+  }
+
+  true
+}
+
+fn hurry_through(rounds: [Round], ending: Ending) {
+  ann = joined("ann")
+  tab = ann.open_tab("/workshop/{drafted(ann, detour)}")
+  for i, round in rounds {
+    tab.set_network(mode_of(round.line), optional: true)
+    match round.press {
+      :click_square => place(tab, "Mirror", "A4")
+      :undo => if tab.is_enabled("Undo") { tab.click("Undo") }
+      :retitle => tab.paste("Title", "{i}")
+      :save_this_version => click_if_offered(tab, "Save this version")
+      :load_saved_version => click_if_offered(tab, "Load the saved version")
+    }
+
+    expect blames_nobody(tab, match round.pause {
+      :not_at_all => 0
+      :briefly => 5
+      :until_given_up => 50
+    })
+  }
+
+  // The network recovers, though calls that it has held or lost may still be on their way.
+  tab.set_network(:ok)
+  match ending {
+    :delete => for target in ["Delete draft", "Delete"] { tab.click(target) }
+    :publish => publish_as_soon_as_offered(tab)
+  }
+
+  expect blames_nobody(tab, 15)
+  expect ann.send(Server.drafts.list()).is_empty()
+  expect ann.send(Server.puzzles.open(none)).postings.size == if ending is :publish { 1 } else { 0 }
+}
+
+fn publish_as_soon_as_offered(tab: BrowserTab) {
+  for _ in 0..30 {
+    click_if_offered(tab, "Save this version")
+    if tab.is_enabled("Publish") {
+      tab.click("Publish")
+      if tab.is_enabled("Publish now") { return tab.click("Publish now") }
+      tab.click("Cancel")
+    }
+
+    expect blames_nobody(tab, 1)
+  }
+}
+
+test "a setter with one tab is never told of a change elsewhere, and can delete or publish" (
+  rounds: [Round; 3],
+  ending: Ending,
+) {
+  set_time_limit(5m)
+  play(() => hurry_through(rounds, ending))
+}
+
+test "a tab knows its own change, whatever became of the save and whatever is pressed next" {
+  set_time_limit(5m)
+  (line, pause): (Line, Pause) =
+    each((:late_replies, :not_at_all), (:no_replies, :until_given_up), (:offline, :briefly))
+
+  first = Round { line, press: :click_square, pause }
+  second = Round { line: :fine, press: each(:undo, :retitle), pause: :not_at_all }
+  play(() => hurry_through(each([first], [first, second]), each(:delete, :publish)))
 }
