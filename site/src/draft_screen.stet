@@ -25,10 +25,12 @@ view DraftScreen(id: Text) at "/workshop/{id}" in Shell {
   live shot = Outcome.of(@work.setup.bench, @work.setup.layout)
   live film = playback(@shot.pieces)
 
-  // What this tab last loaded or saved, and what it last tried to save.
+  // What this tab last loaded or saved, and its later saves that may have worked, oldest first.
+  // If the server has any other version, that came from elsewhere.
   var saved = @stored
-  var sent = @stored
-  live is_changed_elsewhere = @stored != @saved and @stored != @sent
+  var unconfirmed = List<Design>()
+  live own_versions = [@saved] + @unconfirmed
+  live is_changed_elsewhere = not @own_versions.has(@stored)
 
   // Text that isn't valid stays in its field, and everything else is still saved.
   live design = Design {
@@ -38,7 +40,8 @@ view DraftScreen(id: Text) at "/workshop/{id}" in Shell {
   }
 
   live is_text_valid = @design.title == @title and @design.note == @note
-  live is_saved = @is_text_valid and @design == @saved and not @is_changed_elsewhere
+  live needs_saving = @own_versions != [@design]
+  live is_saved = @is_text_valid and not @needs_saving and not @is_changed_elsewhere
 
   // Another tab's change is told first, since "Save this version" would overwrite it.
   var failure: Text? = none
@@ -49,10 +52,11 @@ view DraftScreen(id: Text) at "/workshop/{id}" in Shell {
   }
 
   var is_publishing = false
+  var is_deleting = false
 
   // This asks even while a save is on its way, since that may yet fail.
   task guard_unsaved_work {
-    run while @design != @saved or not @is_text_valid
+    run while @needs_saving or not @is_text_valid
 
     await router.ask_before_leaving("Your changes aren't saved yet. Leave anyway?")
   }
@@ -60,18 +64,28 @@ view DraftScreen(id: Text) at "/workshop/{id}" in Shell {
   action save() {
     queue if running
 
+    if @is_deleting { return }
     sending = @design
-    @sent = sending
-    if sending != @saved {
-      // allow(unchecked-edit): this is the tab's own copy, which no refresh changes.
-      await Server.drafts.save(id, Seen.of(@saved), sending) catch error {
+    if @needs_saving {
+      earlier = copy @own_versions
+      @unconfirmed.push(sending)
+      await write_over(earlier, :save(sending)) catch error {
+        if error.kind is not :uncertain { _ = @unconfirmed.pop() }
         @failure = error.message
         return
       }
     }
 
-    @saved = sending
-    @failure = none
+    (@saved, @unconfirmed, @failure) = (sending, [], none)
+  }
+
+  // Replaces whichever of these versions the server has, and is refused if it has another. That's
+  // usually the last of them, and a refusal brings `stored` up to date.
+  fn write_over(versions: List<Design>, write: Write) {
+    await send(id, versions[versions.size - 1], write) catch error {
+      if error.code != "changed_elsewhere" or not versions.has(@stored) { fail error }
+      await send(id, @stored, write)
+    }
   }
 
   fn keep_mine() {
@@ -81,7 +95,7 @@ view DraftScreen(id: Text) at "/workshop/{id}" in Shell {
   }
 
   fn use_stored() {
-    (@title, @note, @saved, @sent) = (@stored.title, @stored.note, @stored, @stored)
+    (@title, @note, @saved) = (@stored.title, @stored.note, @stored)
     @failure = none
     @work.load(@stored.setup)
     save()  // An earlier save may still be on its way.
@@ -89,8 +103,13 @@ view DraftScreen(id: Text) at "/workshop/{id}" in Shell {
 
   fn delete() {
     if await dialog.confirm("Delete “{@design.title}”?", accept: "Delete", is_destructive: true) {
-      // allow(unchecked-edit): this is the tab's own copy, which no refresh changes.
-      await Server.drafts.delete(id, Seen.of(@saved))
+      @is_deleting = true
+      await write_over(@own_versions, :delete) catch error {
+        @is_deleting = false
+        save()  // Changes were held back meanwhile.
+        fail error
+      }
+
       router.replace("/workshop")
     }
   }
@@ -138,6 +157,17 @@ view DraftScreen(id: Text) at "/workshop/{id}" in Shell {
       </aside>
     </div>
   </div>
+}
+
+type Write = save(Design) | delete
+
+fn send(id: Str, expected: Design, write: Write) {
+  // allow(unchecked-edit): this is one of the tab's own versions, which no refresh changes.
+  seen = Seen.of(expected)
+  match write {
+    :save(design) => await Server.drafts.save(id, seen, design)
+    :delete => await Server.drafts.delete(id, seen)
+  }
 }
 
 view Wording(edit title: Text, edit note: Text, ...section) {
