@@ -73,6 +73,21 @@ test "changes are all saved, though the network is slow and the setter has moved
 
 pub const changed_elsewhere = "This draft has been changed in another tab or on another device."
 
+test "a setter who leaves and comes back while their changes are on their way finds them all" {
+  play(() => {
+    ann = joined("ann")
+    tab = ann.open_tab("/workshop/{drafted(ann, detour)}")
+    tab.set_network(each(:late_reply(3s), :late_request(3s), :lost_reply(1)))
+    place(tab, "Mirror", "A4 B4")
+    tab.set_allowed(:dialogs, true)
+    tab.click("Learn")
+    tab.back()
+    wait(10s)
+    expect not tab.is_visible(changed_elsewhere) and tab.has_text(css("hgroup"), "Draft saved.")
+    expect tab.is_visible("A4: rising mirror") and tab.is_visible("B4: rising mirror")
+  })
+}
+
 test "one device doesn't overwrite another's work until the setter says so" {
   play(() => {
     ann = joined("ann")
