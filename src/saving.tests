@@ -128,7 +128,7 @@ fn can_publish(tab: BrowserTab) -> Bool {
 // These runs don't wait for a save to end before the next press, and nobody else touches the draft.
 
 type Line = fine | late_replies | late_requests | lost_reply | no_replies | offline
-type Press = click_square | undo | retitle | save_this_version | load_saved_version
+type Press = click_square | undo | retitle | save_this_version | load_saved_version | edit_and_leave
 type Pause = not_at_all | briefly | until_given_up
 type Ending = delete | publish
 data Round { line: Line, press: Press, pause: Pause }
@@ -163,6 +163,7 @@ fn hurry_through(rounds: [Round], ending: Ending) {
       :retitle => tab.paste("Title", "{i}")
       :save_this_version => click_if_offered(tab, "Save this version")
       :load_saved_version => click_if_offered(tab, "Load the saved version")
+      :edit_and_leave => edit_and_leave(tab)
     }
 
     expect blames_nobody(tab, match round.pause {
@@ -182,6 +183,18 @@ fn hurry_through(rounds: [Round], ending: Ending) {
   expect blames_nobody(tab, 15)
   expect ann.send(Server.drafts.list()).is_empty()
   expect ann.send(Server.puzzles.open(none)).postings.size == if ending is :publish { 1 } else { 0 }
+}
+
+// The second click's save is still waiting behind the first when the setter comes back.
+fn edit_and_leave(tab: BrowserTab) {
+  place(tab, "Mirror", "A4 A4")
+  tab.set_allowed(:dialogs, true)
+  tab.click("Learn")
+  if tab.address() == "/learn" { tab.back() }
+  for _ in 0..300 {
+    if tab.is_visible("Delete draft") { return }
+    expect blames_nobody(tab, 1)
+  }
 }
 
 fn publish_as_soon_as_offered(tab: BrowserTab) {
