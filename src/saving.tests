@@ -191,7 +191,8 @@ fn edit_and_leave(tab: BrowserTab) {
   tab.set_allowed(:dialogs, true)
   tab.click("Learn")
   if tab.address() == "/learn" { tab.back() }
-  for _ in 0..300 {
+  tab.set_network(:ok)  // The screen can't load without it.
+  for _ in 0..60 {
     if tab.is_visible("Delete draft") { return }
     expect blames_nobody(tab, 1)
   }

@@ -61,6 +61,17 @@ view DraftScreen(id: Text) at "/workshop/{id}" in Shell {
     await router.ask_before_leaving("Your changes aren't saved yet. Leave anyway?")
   }
 
+  // Saves go on after a setter has left. If they come back first, the screen waits for those.
+  var is_catching_up = Server.drafts.save.pending_for(id) is not none
+
+  task catch_up {
+    run while @is_catching_up
+
+    await until Server.drafts.save.pending_for(id) is none
+    use_stored()
+    @is_catching_up = false
+  }
+
   action save() {
     queue if running
 
@@ -115,6 +126,11 @@ view DraftScreen(id: Text) at "/workshop/{id}" in Shell {
   }
 
   <title>{@design.title}</title>
+  if @is_catching_up {
+    <p role="status">"Saving your last changes…"</p>
+    return
+  }
+
   <div class="screen" on.keydown={toolbar.press_key(@work, event)}>
     <header>
       <hgroup>
