@@ -1,6 +1,8 @@
 // Scenes in which someone plays an open puzzle on the page.
 import test_tabs { BrowserTab, css, open_tab }
 import server/scenarios { becomes_true, wait }
+import ../share/grid { Cell }
+import ../share/parts { Part }
 import ./account { joined, sign_in_by_form, signed_in }
 import ./main { play }
 import ./puzzles { published }
@@ -41,6 +43,44 @@ test "a player misses, reads why, and solves the puzzle with their second shot" 
     expect tab.count(css(".fire")) == 0
     expect tab.texts(css(".shot > *"))
       == ["Shot 2", "All beams at once!", "4 parts", "Shot 1", "Out of step", "3 parts"]
+  })
+}
+
+// A different miss for each number up to 255, whose digits in base 4 fill the detour's bottom row.
+fn miss(number: Int) -> List<Part> {
+  [0, 1, 2, 3].filter_map(i => match (number >> (2 * i)) & 3 {
+    0 => none
+    1 => some(Part { cell: Cell(i, 3), kind: :mirror, slant: :rising })
+    2 => some(Part { cell: Cell(i, 3), kind: :mirror, slant: :falling })
+    else => some(Part { cell: Cell(i, 3), kind: :splitter, slant: :rising })
+  })
+}
+
+test "a player who has fired 200 shots is offered no more, and can still replay them" {
+  set_time_limit(120s)
+  play(() => {
+    (id, bo) = (published(joined("ann")), joined("bo"))
+    for number in 1..=199 { bo.send(Server.shots.fire(id, miss(number))) }
+    tab = bo.open_tab("/puzzles/{id}")
+    all_fired = "You've fired all 200 of your shots at this puzzle."
+    expect not tab.is_visible(all_fired)
+    tab.click("Remove all parts")
+    place_all_but_the_delay(tab)
+    solves = each(false, true)
+    if solves { place(tab, "Delay", "C1") }
+    tab.click("Fire shot 200")
+
+    place(tab, "Mirror", "E4")
+    expect tab.count(css(".fire")) == 0
+    expect tab.is_visible(all_fired) == not solves
+    expect tab.is_visible("Solved in 200 shots, with 4 parts") == solves
+    tab.click(css(".shot:nth-last-child(7)"))
+    expect tab.texts(css(".report h2")) == ["Shot 7"] and tab.is_visible("Pause")
+    expect tab.is_visible("A4: rising splitter") and tab.is_visible("B4: rising mirror")
+
+    tab.click("Puzzles")
+    badge = if solves { "Solved in 200 shots" } else { "200 shots fired" }
+    expect tab.texts(css(".tile .badge")) == [badge]
   })
 }
 
