@@ -33,6 +33,14 @@ const page_size = 12
 const max_recent_puzzles = 100
 
 fn posting(db: State, user: User, id: Str, puzzle: Puzzle) -> Posting {
+  // While a puzzle is open, the page offers a shot to just those who may fire one.
+  claim every now: Moment {
+    if not puzzle.is_closed and now < puzzle.closes_at {
+      (result.standing is :untried | :trying(_))
+        == (access.shot_refusal(puzzle, db.attempt(id, user.id), user.id, now) is none)
+    }
+  }
+
   Posting {
     id,
     title: puzzle.title,
