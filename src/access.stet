@@ -6,7 +6,7 @@ import server/private_rows { Private }
 import ../share/parts { Part }
 import ./state { Attempt, Draft, Layout, Puzzle, State }
 
-const max_shots = 200
+pub const max_shots = 200
 
 // Returns none if the row is someone else's.
 pub fn own<T>(user: User, stored: Private<T>) -> read T? {

@@ -11,7 +11,7 @@ import ./drafts { Design }
 import ./state { Attempt, Layout, Puzzle, State }
 
 // Where the user stands with a puzzle. The numbers are their shots.
-pub type Standing = setter | untried | trying(Int) | solved(Int)
+pub type Standing = setter | untried | trying(Int) | out_of_shots(Int) | solved(Int)
 
 pub data Posting {
   key id: Text,
@@ -57,6 +57,7 @@ fn posting(db: State, user: User, id: Str, puzzle: Puzzle) -> Posting {
 
 fn standing(attempt: Attempt) -> Standing {
   if attempt.is_solved { return :solved(attempt.shots) }
+  if attempt.shots >= access.max_shots { return :out_of_shots(attempt.shots) }
   if attempt.shots > 0 { :trying(attempt.shots) } else { :untried }
 }
 

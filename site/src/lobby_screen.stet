@@ -60,7 +60,7 @@ view PuzzleTile(puzzle: Posting) {
     match puzzle.standing {
       :setter => <span class="badge primary">"Your puzzle"</span>
       :untried => <span class="badge">"Not tried"</span>
-      :trying(shots) => <span class="badge warning">
+      :trying(shots) | :out_of_shots(shots) => <span class="badge warning">
         "{shots.with_noun("shot", "shots")} fired"
       </span>
       :solved(shots) => <span class="badge success">

@@ -43,7 +43,7 @@ pub view Play(puzzle: Posting, fired: List<Shot>) {
     <PuzzleHeading puzzle={puzzle}/>
     <div class="workbench">
       <BenchConsole work={@work} pieces={@pieces} film={@film} is_stale={@matching is none}>
-        if puzzle.standing is not :solved(_) {
+        if puzzle.standing is :untried | :trying(_) {
           <button
             class="primary fire"
             disabled={@matching is not none or @work.setup.layout.is_empty()}
@@ -56,6 +56,8 @@ pub view Play(puzzle: Posting, fired: List<Shot>) {
       <aside>
         if puzzle.standing is :solved(_) and fired.last() is some(winner) {
           <Score winner={winner}/>
+        } else if puzzle.standing is :out_of_shots(count) {
+          <p class="card" role="status">"You've fired all {count} of your shots at this puzzle."</p>
         } else {
           <section class="card stack">
             <p>
