@@ -3,7 +3,20 @@ import server/private_rows { Private }
 import ../share/outcome
 import ../share/parts
 import ../share/term { Term }
+import ./names { key_of }
+import ./roles { Role }
 import ./state { Puzzle, State }
+
+// An account may keep a name that it shares. An admin from the server's settings names themselves.
+pub fn new_names_are_free(before: State, after: State, user_id: Str, role: Int) -> Bool {
+  after.names.all_changes(before.names, (id, old_name, new_name) => {
+    name = new_name else return true
+    key = key_of(name)
+    if old_name is some(was) and key_of(was) == key { return true }
+    if key == key_of("Admin") { return id == user_id and role >= Role.admin.rank() }
+    after.names.count_by(it => it.key, key) == 1
+  })
+}
 
 pub fn only_own_drafts(before: State, after: State, user_id: Str) -> Bool {
   after.drafts.all_changes(before.drafts, (key, _, draft) => {

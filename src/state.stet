@@ -6,6 +6,7 @@ import server/saved_state
 import server/store
 import ../share/bench { Bench }
 import ../share/parts { Part, Setup }
+import ./names { key_of }
 import ./roles { Role }
 import ./rules
 
@@ -17,6 +18,13 @@ pub type Title = Text
   where not it.is_blank() and it.char_count() <= 60, "Enter a title of up to 60 characters."
 
 pub type Note = Text where it.char_count() <= 300, "Keep the note to 300 characters."
+
+// This isn't unique, since admins and some early accounts share a name.
+pub data NameIndexes { key: store.Index<Text> }
+
+pub NameIndexes is store.Indexes<Text, UserName> {
+  fn add_keys(edit self, _id: Text, name: UserName) { @key.add(key_of(name)) }
+}
 
 // A bench that's being built, with its setter's own layout. The note is for its players.
 pub data Draft { title: Title, note: Note, setup: Setup }
@@ -64,7 +72,7 @@ pub AttemptIndexes is store.Indexes<(Text, Text), Attempt> {
 
 pub type State {
   // By user id. Show these to others, and not email addresses.
-  pub names: store.Table<Text, UserName> = store.Table(),
+  pub names: store.Table<Text, UserName, store.InMemory, NameIndexes> = store.Table(),
   // By the setter's id and then the draft's.
   pub drafts: store.Table<(Text, Text), Private<Draft>> = store.Table(),
   pub puzzles: store.Table<Text, Puzzle, store.InMemory, PuzzleIndexes> = store.Table(),
@@ -116,6 +124,12 @@ pub State is saved_state.Stored {
       "only staff can set someone else's name",
       only_own_name or tx.role >= Role.staff.rank(),
     )
+
+    kept_names = tx.keeps_rule(
+      "nobody gets a name that another account has",
+      rules.new_names_are_free(before, after, tx.user_id, tx.role),
+    )
+    proved require kept_names
 
     kept_drafts = tx.keeps_rule(
       "only its setter can change a draft",

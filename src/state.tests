@@ -38,9 +38,10 @@ fn force_shot(
 const miss = Layout { parts: [] }
 
 // Returns whether the rules let `user_id` make this edit. Ann's puzzle "p" is open for an hour. Bo
-// has missed it once, and Cy has solved it. Her puzzle "old" has closed.
+// has missed it once, and Cy has solved it. Her puzzle "old" has closed. Cy and Di share a name.
 fn is_allowed(user_id: Str, role: Int = 0, at: Duration = 0s, make_edit: fn(edit State)) -> Bool {
   var before = State {}
+  for id in ["cy", "di"] { before.names.put(id, "Cy") }
   force_publish(edit before, "p", "ann", solution())
   before.puzzles.put("old", closed_at(1h))
   force_shot(edit before, "bo", 1, miss)
@@ -55,6 +56,16 @@ test "only staff can set someone else's name" {
   expect is_allowed("ann", current => current.names.put("ann", "Ann"))
   expect not is_allowed("bo", current => current.names.put("ann", "Ann"))
   expect is_allowed("bo", Role.staff.rank(), current => current.names.put("ann", "Ann"))
+}
+
+test "nobody gets a name that another account has" {
+  (staff, admin) = (Role.staff.rank(), Role.admin.rank())
+  expect not is_allowed("ann", db => db.names.put("ann", each(" c Y", "admin")))
+  expect not is_allowed("bo", admin, db => db.names.put("ann", each("Cy", "Admin")))
+  expect not is_allowed("bo", staff, db => for id in ["ed", "flo"] { db.names.put(id, "Ed") })
+  expect not is_allowed("bo", staff, db => db.names.put("bo", "Admin"))
+  expect is_allowed("bo", admin, db => db.names.put("bo", "Admin"))
+  expect is_allowed("bo", staff, db => db.names.put("di", "cy"))
 }
 
 test "only its setter can change a draft" {
