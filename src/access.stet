@@ -53,8 +53,15 @@ pub fn draft(db: State, user: User, id: Str) -> Draft {
   fail calls.not_found("You have no such draft. It may have been published or deleted.")
 }
 
-// Every member may see a published bench.
+pub fn is_taken_down(db: State, id: Str) -> Bool { db.puzzles.get(id)?.is_taken_down == true }
+
+pub fn check_not_taken_down(db: State, id: Str) {
+  if is_taken_down(db, id) { fail calls.not_found("This puzzle has been taken down.") }
+}
+
+// Every member may see a published bench, unless it has been taken down.
 pub fn puzzle(db: State, id: Str) -> Puzzle {
+  check_not_taken_down(db, id)
   db.puzzles.get(id) else fail calls.not_found("There's no such puzzle.")
 }
 
@@ -88,6 +95,7 @@ pub fn shot_refusal(saved: Puzzle, attempt: Attempt, player_id: Str, now: Moment
 pub fn shot(db: State, user: User, puzzle_id: Str, player_id: Str, number: Int) -> List<Part>? {
   claim (result is not none)
     == (db.shots.row((puzzle_id, player_id, number)) is some(stored)
+      and db.puzzles.row(puzzle_id)?.is_taken_down != true
       and (stored.owner == user.id or db.puzzles.row(puzzle_id)?.is_closed == true))
   claim if result is some(shown) {
     parts_in(db.shots.row((puzzle_id, player_id, number))) == shown
@@ -100,14 +108,17 @@ pub fn shot(db: State, user: User, puzzle_id: Str, player_id: Str, number: Int) 
 pub fn solution(db: State, user: User, puzzle_id: Str) -> List<Part>? {
   claim (result is not none)
     == (db.solutions.row(puzzle_id) is some(stored)
+      and db.puzzles.row(puzzle_id)?.is_taken_down != true
       and (stored.owner == user.id or db.puzzles.row(puzzle_id)?.is_closed == true))
   claim if result is some(shown) { parts_in(db.solutions.row(puzzle_id)) == shown }
 
   layout(db, user, puzzle_id, try db.solutions.get(puzzle_id))
 }
 
-// A layout is its owner's secret until its puzzle closes, whatever the user's role.
+// A layout is its owner's secret until its puzzle closes, whatever the user's role. Once the puzzle
+// is taken down, even its owner doesn't get it.
 fn layout(db: State, user: User, puzzle_id: Str, stored: Private<Layout>) -> List<Part>? {
+  if is_taken_down(db, puzzle_id) { return none }
   is_revealed = db.puzzles.get(puzzle_id)?.is_closed == true
   reader = private_rows.read_as(if is_revealed { stored.owner } else { user.id })
   stored.read(reader)?.parts

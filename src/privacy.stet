@@ -1,7 +1,7 @@
 // Proves that no reply depends on someone else's private layout. Nothing calls this code. Each
 // function makes a call twice, on data that differs only in a secret, and compares what comes back.
 import calls { Seen }
-import server/backend { Tx, User }
+import server/backend { Staff, Tx, User }
 import server/private_rows { Private }
 import ../share/outcome
 import ../share/parts { Part }
@@ -13,6 +13,7 @@ import ./puzzles
 import ./results
 import ./shots
 import ./state { Draft, Layout, State }
+import ./takedown
 
 // A private row, and something else to put in it.
 pub type Secret =
@@ -220,6 +221,13 @@ pub fn from_closing(db: State, user: User, tx: Tx, secret: Secret, id: Text) -> 
     secret,
     (it, its_tx) => closing.close_early(user, edit it, edit its_tx, id),
   )
+}
+
+pub fn from_taking_down(db: State, staff: Staff, user: User, tx: Tx, secret: Secret, id: Text) -> ProofOnly<Bool>
+    fails nothing {
+  claim result
+
+  keeps_in_change(db, user, tx, secret, (it, _) => takedown.take_down(staff, edit it, id))
 }
 
 pub fn from_publishing(

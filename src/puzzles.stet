@@ -65,6 +65,7 @@ fn standing(attempt: Attempt) -> Standing {
 export query open(user: User, db: State, cursor: Text?) -> PostingPage {
   // However many puzzles other people publish, a list of them stays short.
   claim if succeeds { result.postings.size <= 12 }
+  claim if succeeds { are_all_up(db, result.postings) }
 
   by_deadline = db.puzzles.all_by(it => it.open)
   page = by_deadline.page(cursor else "", page_size, (id, puzzle) => posting(db, user, id, puzzle))
@@ -74,13 +75,20 @@ export query open(user: User, db: State, cursor: Text?) -> PostingPage {
 // The last to close comes first.
 export query closed(user: User, db: State, cursor: Text?) -> PostingPage {
   claim if succeeds { result.postings.size <= 12 }
+  claim if succeeds { are_all_up(db, result.postings) }
 
   newest_first = db.puzzles.all_by(it => it.closed).reversed()
   page = newest_first.page(cursor else "", page_size, (id, puzzle) => posting(db, user, id, puzzle))
   PostingPage { postings: page.items, next: page.next }
 }
 
+spec fn are_all_up(db: State, postings: [Posting]) -> Bool {
+  every it in postings { db.puzzles.row(it.id)?.is_taken_down == false }
+}
+
 export query one(user: User, db: State, id: Text) -> Posting {
+  claim succeeds == (db.puzzles.row(id)?.is_taken_down == false)
+
   posting(db, user, id, access.puzzle(db, id))
 }
 
@@ -104,6 +112,7 @@ export mutation publish(
     db.puzzles.row(result) is some(puzzle)
       and (puzzle.title, puzzle.note) == (shown.title, shown.note)
       and puzzle.bench == shown.setup.bench
+      and not puzzle.is_taken_down
       and puzzle.closes_at == tx.now + promised_length(open_for)
       and access.parts_in(db.solutions.row(result)) == shown.setup.layout
   }

@@ -16,7 +16,7 @@ pub data Results { solution: List<Part>?, entries: List<Entry> }
 
 export query of(user: User, db: State, id: Text) -> Results {
   spec is_closed = db.puzzles.row(id)?.is_closed == true
-  claim succeeds == (db.puzzles.row(id) is not none)
+  claim succeeds == (db.puzzles.row(id)?.is_taken_down == false)
   claim if succeeds and not is_closed { result.entries.is_empty() }
   claim if succeeds and is_closed { lists_everyone(db, user, id, result.entries) }
   claim if succeeds { is_in_order(result.entries) }

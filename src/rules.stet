@@ -39,7 +39,7 @@ pub fn puzzles_are_fixed(before: State, after: State) -> Bool {
     and after.puzzles.all_changes(before.puzzles, (_, old_puzzle, new_puzzle) => {
       was = old_puzzle else return true
       puzzle = new_puzzle else return false
-      was == Puzzle { ..puzzle, closes_at: was.closes_at, is_closed: was.is_closed }
+      was == Puzzle { ..puzzle, closes_at: was.closes_at, is_closed: was.is_closed, is_taken_down: was.is_taken_down }
     })
 }
 
@@ -67,6 +67,13 @@ pub fn closes_once(before: State, after: State, user_id: Str, now: Moment) -> Bo
   })
 }
 
+pub fn stays_down(before: State, after: State, role: Int) -> Bool {
+  after.puzzles.all_changes(before.puzzles, (_, old_puzzle, new_puzzle) => {
+    is_down = new_puzzle?.is_taken_down == true
+    if old_puzzle?.is_taken_down == true { is_down } else { not is_down or role >= Role.staff.rank() }
+  })
+}
+
 // A shot is its player's own, in time and within the supply. It's counted, and it never changes.
 pub fn shots_are_fair(before: State, after: State, user_id: Str, now: Moment) -> Bool {
   after.shots.all_changes(before.shots, (key, old_shot, new_shot) => {
@@ -81,6 +88,7 @@ pub fn shots_are_fair(before: State, after: State, user_id: Str, now: Moment) ->
     old_shot is none
       and is_player
       and is_in_time
+      and not puzzle.is_taken_down
       and is_counted
       and parts.misfit(puzzle.bench, layout.parts) is none
   })

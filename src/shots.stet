@@ -10,7 +10,12 @@ import ./state { Attempt, Layout, State }
 pub data Shot { key number: Int, layout: List<Part> }
 
 // The user's own shots at this puzzle, in the order in which they were fired.
-export query mine(user: User, db: State, id: Text) -> List<Shot> { own_shots(db, user, id) }
+export query mine(user: User, db: State, id: Text) -> List<Shot> {
+  claim fails == (db.puzzles.row(id)?.is_taken_down == true)
+
+  access.check_not_taken_down(db, id)
+  own_shots(db, user, id)
+}
 
 fn own_shots(db: State, user: User, id: Str) -> List<Shot> {
   claim result.size == max(db.attempt(id, user.id).shots, 0)
@@ -68,7 +73,8 @@ fn same_shot(db: State, user: User, id: Str, layout: [Part]) -> Shot? {
 
 spec fn is_fair(db: State, user: User, tx: Tx, id: Str, layout: [Part]) -> Bool {
   puzzle = db.puzzles.row(id) else return false
-  access.shot_refusal(puzzle, db.attempt(id, tx.user_id), tx.user_id, tx.now) is none
+  not puzzle.is_taken_down
+    and access.shot_refusal(puzzle, db.attempt(id, tx.user_id), tx.user_id, tx.now) is none
     and layout.size > 0
     and parts.misfit(puzzle.bench, layout) is none
     and is_new(db, user, id, layout)

@@ -36,6 +36,7 @@ pub data Puzzle {
   bench: Bench,
   closes_at: Moment,
   is_closed: Bool = false,
+  is_taken_down: Bool = false,
 }
 
 pub data PuzzleIndexes {
@@ -48,6 +49,7 @@ pub data PuzzleIndexes {
 pub PuzzleIndexes is store.Indexes<Text, Puzzle> {
   fn add_keys(edit self, _id: Text, puzzle: Puzzle) {
     @setter.add((puzzle.setter_id, puzzle.closes_at))
+    if puzzle.is_taken_down { return }  // It still counts as its setter's, but is in no list.
     if puzzle.is_closed {
       @closed.add(puzzle.closes_at)
     } else {
@@ -164,6 +166,12 @@ pub State is saved_state.Stored {
       rules.closes_once(before, after, tx.user_id, tx.now),
     )
     proved require kept_closing
+
+    kept_down = tx.keeps_rule(
+      "only staff take a puzzle down, and it's never put back",
+      rules.stays_down(before, after, tx.role),
+    )
+    proved require kept_down
 
     kept_fair =
       tx.keeps_rule("a shot is fair", rules.shots_are_fair(before, after, tx.user_id, tx.now))

@@ -19,6 +19,8 @@ fn closed_at(at: Duration) -> Puzzle {
   Puzzle { ..puzzle_by("ann"), closes_at: Moment.epoch() + at, is_closed: true }
 }
 
+fn taken_down() -> Puzzle { Puzzle { ..puzzle_by("ann"), is_taken_down: true } }
+
 fn force_publish(edit db: State, id: Str, setter_id: Str, layout: Layout) {
   db.puzzles.put(id, puzzle_by(setter_id))
   db.solutions.put(id, Private(setter_id, layout))
@@ -38,12 +40,14 @@ fn force_shot(
 const miss = Layout { parts: [] }
 
 // Returns whether the rules let `user_id` make this edit. Ann's puzzle "p" is open for an hour. Bo
-// has missed it once, and Cy has solved it. Her puzzle "old" has closed. Cy and Di share a name.
+// has missed it once, and Cy has solved it. Her puzzle "old" has closed, and "down" has been taken
+// down. Cy and Di share a name.
 fn is_allowed(user_id: Str, role: Int = 0, at: Duration = 0s, make_edit: fn(edit State)) -> Bool {
   var before = State {}
   for id in ["cy", "di"] { before.names.put(id, "Cy") }
   force_publish(edit before, "p", "ann", solution())
   before.puzzles.put("old", closed_at(1h))
+  before.puzzles.put("down", taken_down())
   force_shot(edit before, "bo", 1, miss)
   force_shot(edit before, "cy", 1, solution(), is_solved: true)
   var after = copy before, tx = saved_state.fake_tx(user_id, Moment.epoch() + at, role)
@@ -128,6 +132,24 @@ test "a puzzle closes once, on time or by its setter" {
   expect not is_allowed("ann", at: 1h, db => db.puzzles.put("old", puzzle_by("ann")))
   extended = Puzzle { ..closed_at(2h), is_closed: false }
   expect not is_allowed("ann", db => db.puzzles.put("p", extended))
+}
+
+test "only staff take a puzzle down, and it's never put back or fired at" {
+  (staff, admin) = (Role.staff.rank(), Role.admin.rank())
+  expect is_allowed("flo", each(staff, admin), db => db.puzzles.put("p", taken_down()))
+  expect not is_allowed(each("ann", "bo", ""), db => db.puzzles.put("p", taken_down()))
+  expect not is_allowed("flo", admin, db => db.puzzles.put("down", puzzle_by("ann")))
+  expect not is_allowed("flo", admin, db => db.puzzles.put("p", Puzzle {
+    ..taken_down(),
+    title: "Gone",
+  }))
+
+  for (id, is_fine) in [("p", true), ("down", false)] {
+    expect is_fine == is_allowed("di", db => {
+      db.shots.put((id, "di", 1), Private("di", miss))
+      db.attempts.put((id, "di"), Attempt { shots: 1 })
+    })
+  }
 }
 
 test "a shot is its player's own, in time and within the supply" {
