@@ -4,6 +4,7 @@ import calls
 import server/backend { User }
 import server/private_rows { Private }
 import ../share/parts { Part }
+import ./roles { Role }
 import ./state { Attempt, Draft, Layout, Puzzle, State }
 
 pub const max_shots = 200
@@ -52,6 +53,8 @@ pub fn draft(db: State, user: User, id: Str) -> Draft {
 
   fail calls.not_found("You have no such draft. It may have been published or deleted.")
 }
+
+pub fn may_take_down(user: User) -> Bool { user.role >= Role.staff.rank() }
 
 pub fn is_taken_down(db: State, id: Str) -> Bool { db.puzzles.get(id)?.is_taken_down == true }
 

@@ -24,6 +24,7 @@ pub data Posting {
   players: Int,
   solvers: Int,
   standing: Standing,
+  may_take_down: Bool,
 }
 
 // `next` is the cursor for the following page, if there is one.
@@ -52,6 +53,7 @@ fn posting(db: State, user: User, id: Str, puzzle: Puzzle) -> Posting {
     players: db.attempts.count_under(id),
     solvers: db.attempts.count_by(it => it.solved, id),
     standing: if puzzle.setter_id == user.id { :setter } else { standing(db.attempt(id, user.id)) },
+    may_take_down: access.may_take_down(user),
   }
 }
 

@@ -1,4 +1,5 @@
 import tasks
+import test_tabs { BrowserTab, css }
 import server/scenarios { TestClient, anonymous, kill, start, wait }
 import ../share/outcome { detour }
 import ./account { joined, signed_in }
@@ -9,6 +10,7 @@ import ./people { invited }
 import ./puzzles { published }
 import ./results
 import ./shots { solution, stray }
+import ./workshop { place }
 
 with scenarios
 
@@ -124,5 +126,57 @@ test "if a player fires and the setter closes as staff take a puzzle down, it st
       expect scenarios.stored_rows("shots").size == if was_fired { 1 } else { 0 }
       for person in [copy ann, copy bo] { expect_gone_for(person, id) }
     })
+  })
+}
+
+// ## On the page
+
+fn says_only_that_it_is_down(tab: BrowserTab) -> Bool {
+  tab.texts(css(".outside > *")) == [taken_down, "Go to the puzzles"]
+    and tab.count(css(".screen")) == 0
+    and tab.title() == "All Beams at Once"
+}
+
+test "staff take down the first of thirteen puzzles, and everyone who looks for it is told"
+    with test_tabs {
+  play(() => {
+    (ann, bo, cy, (flo, _)) = (joined("ann"), joined("bo"), joined("cy"), invited("flo", :staff))
+    id = published(ann, "Rude")
+    titles = List.filled_by(12, i => Text("No. {i + 1}"))
+    for title in titles { _ = published(cy, title, :day) }
+    bo.send(Server.shots.fire(id, solution()))
+    tabs = [ann, bo, cy, flo].map(person => person.open_tab("/puzzles/{id}"))
+    expect tabs.map(tab => tab.is_visible("Take down")) == [false, false, false, true]
+
+    // Cy's shot is on its way, from a page that was already open.
+    place(tabs[2], "Mirror", "A4")
+    tabs[3].click("Take down")
+    tabs[2].set_network(:late_request(1500ms))
+    tabs[2].click("Fire shot 1")
+    tabs[3].click("Take it down")
+    wait(5s)
+    for tab in tabs { expect says_only_that_it_is_down(tab) }
+    expect scenarios.stored_rows("shots").size == 1
+
+    tabs[1].click("Go to the puzzles")
+    expect tabs[1].texts(css(".tile h3")) == titles and not tabs[1].is_visible("More open puzzles")
+    later = signed_in("ann").open_tab("/", browser: "phone")
+    later.visit("/puzzles/{id}")
+    expect says_only_that_it_is_down(later) and not later.received_text().contains("Rude")
+  })
+}
+
+test "an admin is asked first, and can take down a closed puzzle or their own" with test_tabs {
+  play(() => {
+    admin = signed_in("admin")
+    id = published(if each(false, true) { copy admin } else { joined("ann") })
+    wait(each(0m, 61m))
+    tab = admin.open_tab("/puzzles/{id}")
+    for target in ["Take down", "Cancel"] { tab.click(target) }
+    expect admin.send(Server.puzzles.one(id)).title == "Detour"
+    for target in ["Take down", "Take it down"] { tab.click(target) }
+    expect says_only_that_it_is_down(tab)
+    tab.click("Go to the puzzles")
+    expect tab.count(css(".tile")) == 0 and not tab.is_visible("Closed puzzles")
   })
 }

@@ -1,6 +1,8 @@
 // A puzzle's title, its setter and its deadline, and what it asks for.
 import locale
+import widgets/dialog
 import ../../src/puzzles { Posting }
+import ../../src/takedown
 
 pub view PuzzleHeading(puzzle: Posting, children: view()) {
   <header>
@@ -13,8 +15,20 @@ pub view PuzzleHeading(puzzle: Posting, children: view()) {
       </p>
     </hgroup>
     children()
+    if puzzle.may_take_down { <TakeDownButton puzzle={puzzle}/> }
   </header>
   if not puzzle.note.is_blank() { <blockquote>{puzzle.note}</blockquote> }
+}
+
+view TakeDownButton(puzzle: Posting) {
+  fn take_down() {
+    detail = "Nobody will be able to see it or fire at it again. This can't be undone."
+    if await dialog.confirm("Take down “{puzzle.title}”?", detail, accept: "Take it down", is_destructive: true) {
+      await Server.takedown.take_down(puzzle.id)
+    }
+  }
+
+  <button class="ghost" on.click={await take_down()}>"Take down"</button>
 }
 
 pub fn turnout(puzzle: Posting) -> Text {
