@@ -1,5 +1,6 @@
 import test_tabs { css }
 import server/scenarios { TestClient, anonymous, wait }
+import ../share/bench { Stock }
 import ../share/outcome { detour }
 import ./account { joined, signed_in }
 import ./closing
@@ -30,6 +31,46 @@ test "a bench isn't published until its setter's layout solves it" with test_tab
     for target in ["Delay", "C1: empty", "Publish", "Publish now"] { tab.click(target) }
     expect tab.address() == "/puzzles/{ann.send(Server.puzzles.open(none)).postings[0].id}"
     expect ann.send(Server.drafts.list()).is_empty()
+  })
+}
+
+// This is solved with two mirrors, a splitter and no delay block.
+const square = `
+  > N . \
+  . . . .
+  . \ . T
+  . . . .
+  `
+
+test "the dialog for publishing names each kind of part that's used with none to spare"
+    with test_tabs {
+  (picture, (mirrors, splitters, delays), lacking): (Str, (Int, Int, Int), Str?) = each(
+    (square, (4, 1, 0), "no spare splitters"),
+    (square, (4, 2, 0), none),
+    (square, (2, 2, 1), "no spare mirrors"),
+    (detour, (3, 2, 1), "no spare delay blocks"),
+    (detour, (2, 1, 1), "no spare mirrors and no spare splitters and no spare delay blocks"),
+  )
+
+  play(() => {
+    ann = joined("ann")
+    id = drafted(ann, picture)
+    seen = seen_draft(ann, id)
+    var design = copy seen.value
+    design.setup.bench.stock = Stock { mirrors, splitters, delays }
+    ann.send(Server.drafts.save(id, seen, design))
+    tab = ann.open_tab("/workshop/{id}")
+    tab.click("Publish")
+    why = "Players can see the supply, so it gives away how many you used. Adding spares hides the count."
+    added: List<Text> = if lacking is some(kinds) {
+      ["Your layout leaves {kinds}. {why}"]
+    } else {
+      []
+    }
+
+    expect tab.texts(css("dialog form p"))[1..] == added
+    tab.click("Publish now")
+    expect tab.is_visible("Your puzzle is open")
   })
 }
 

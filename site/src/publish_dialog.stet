@@ -2,6 +2,7 @@
 import calls { Seen }
 import router
 import widgets/dialog
+import ../../share/parts { Kind, Setup }
 import ../../share/term { Term }
 import ../../src/drafts { Design }
 import ../../src/puzzles
@@ -19,6 +20,7 @@ pub view PublishDialog(draft_id: Text, design: Design, is_saved: Bool, on.close)
       <p>
         "The bench can't be changed after this. Your layout stays private until the puzzle closes."
       </p>
+      <SupplyWarning setup={design.setup}/>
       <label>
         "Open for"
         <select name="open_for" value="week">
@@ -31,4 +33,19 @@ pub view PublishDialog(draft_id: Text, design: Design, is_saved: Bool, on.close)
       </footer>
     </form>
   </dialog.Dialog>
+}
+
+// A supply with none to spare is the count of that part in the setter's own layout.
+view SupplyWarning(setup: Setup) {
+  used_up = Kind.all.filter(kind => {
+    used = parts.used(setup.layout, kind)
+    used > 0 and used == parts.supplied(setup.bench.stock, kind)
+  })
+
+  if used_up.is_empty() { return }
+  lacking = used_up.map(kind => Text("no spare {kind.noun}s")).join(" and ")
+
+  <p class="alert warning">
+    "Your layout leaves {lacking}. Players can see the supply, so it gives away how many you used. Adding spares hides the count."
+  </p>
 }
