@@ -223,8 +223,14 @@ pub fn from_closing(db: State, user: User, tx: Tx, secret: Secret, id: Text) -> 
   )
 }
 
-pub fn from_taking_down(db: State, staff: Staff, user: User, tx: Tx, secret: Secret, id: Text) -> ProofOnly<Bool>
-    fails nothing {
+pub fn from_taking_down(
+  db: State,
+  staff: Staff,
+  user: User,
+  tx: Tx,
+  secret: Secret,
+  id: Text,
+) -> ProofOnly<Bool> fails nothing {
   claim result
 
   keeps_in_change(db, user, tx, secret, (it, _) => takedown.take_down(staff, edit it, id))

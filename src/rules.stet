@@ -39,7 +39,12 @@ pub fn puzzles_are_fixed(before: State, after: State) -> Bool {
     and after.puzzles.all_changes(before.puzzles, (_, old_puzzle, new_puzzle) => {
       was = old_puzzle else return true
       puzzle = new_puzzle else return false
-      was == Puzzle { ..puzzle, closes_at: was.closes_at, is_closed: was.is_closed, is_taken_down: was.is_taken_down }
+      was == Puzzle {
+        ..puzzle,
+        closes_at: was.closes_at,
+        is_closed: was.is_closed,
+        is_taken_down: was.is_taken_down,
+      }
     })
 }
 
@@ -70,7 +75,11 @@ pub fn closes_once(before: State, after: State, user_id: Str, now: Moment) -> Bo
 pub fn stays_down(before: State, after: State, role: Int) -> Bool {
   after.puzzles.all_changes(before.puzzles, (_, old_puzzle, new_puzzle) => {
     is_down = new_puzzle?.is_taken_down == true
-    if old_puzzle?.is_taken_down == true { is_down } else { not is_down or role >= Role.staff.rank() }
+    if old_puzzle?.is_taken_down == true {
+      is_down
+    } else {
+      not is_down or role >= Role.staff.rank()
+    }
   })
 }
 

@@ -43,6 +43,7 @@ view SupplyWarning(setup: Setup) {
   })
 
   if used_up.is_empty() { return }
+
   lacking = used_up.map(kind => Text("no spare {kind.noun}s")).join(" and ")
 
   <p class="alert warning">

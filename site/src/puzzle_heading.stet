@@ -23,7 +23,12 @@ pub view PuzzleHeading(puzzle: Posting, children: view()) {
 view TakeDownButton(puzzle: Posting) {
   fn take_down() {
     detail = "Nobody will be able to see it or fire at it again. This can't be undone."
-    if await dialog.confirm("Take down “{puzzle.title}”?", detail, accept: "Take it down", is_destructive: true) {
+    if await dialog.confirm(
+      "Take down “{puzzle.title}”?",
+      detail,
+      accept: "Take it down",
+      is_destructive: true,
+    ) {
       await Server.takedown.take_down(puzzle.id)
     }
   }
