@@ -23,7 +23,11 @@ pub fn add_first_admin() {
     "ADMIN_PASSWORD",
     database,
     Role.admin.rank(),
-    (draft, admin) => { draft.state.names.insert(admin.id, names.admin_name) },
+    (draft, admin) => {
+      // Only an admin may have this name, and a proof can't tell that this change is one's own.
+      if draft.tx.role < Role.admin.rank() { panic("the settings add an admin") }
+      draft.state.names.insert(admin.id, names.admin_name)
+    },
   )
 }
 

@@ -70,7 +70,8 @@ export query open(user: User, db: State, cursor: Text?) -> PostingPage {
   claim if succeeds { are_all_up(db, result.postings) }
 
   by_deadline = db.puzzles.all_by(it => it.open)
-  page = by_deadline.page(cursor else "", page_size, (id, puzzle) => posting(db, user, id, puzzle))
+  page =
+    by_deadline.page(cursor else "", page_size, (id, puzzle) => if_listed(db, user, id, puzzle))
   PostingPage { postings: page.items, next: page.next }
 }
 
@@ -80,12 +81,20 @@ export query closed(user: User, db: State, cursor: Text?) -> PostingPage {
   claim if succeeds { are_all_up(db, result.postings) }
 
   newest_first = db.puzzles.all_by(it => it.closed).reversed()
-  page = newest_first.page(cursor else "", page_size, (id, puzzle) => posting(db, user, id, puzzle))
+  page =
+    newest_first.page(cursor else "", page_size, (id, puzzle) => if_listed(db, user, id, puzzle))
   PostingPage { postings: page.items, next: page.next }
 }
 
+// The lists' indexes leave out a puzzle that's down, but a proof can't follow one into a page.
+fn if_listed(db: State, user: User, id: Str, puzzle: Puzzle) -> Posting? {
+  claim if result is some(it) { db.puzzles.row(it.id)?.is_taken_down != true }
+
+  if access.is_taken_down(db, id) { none } else { posting(db, user, id, puzzle) }
+}
+
 spec fn are_all_up(db: State, postings: [Posting]) -> Bool {
-  every it in postings { db.puzzles.row(it.id)?.is_taken_down == false }
+  every it in postings { db.puzzles.row(it.id)?.is_taken_down != true }
 }
 
 export query one(user: User, db: State, id: Text) -> Posting {
