@@ -84,6 +84,26 @@ test "a player who has fired 200 shots is offered no more, and can still replay 
   })
 }
 
+test "each shot's button holds its own words, however many are listed" {
+  set_time_limit(120s)
+  play(() => {
+    (id, bo) = (published(joined("ann")), joined("bo"))
+    count = each(2, 200)
+    for number in 1..=count { bo.send(Server.shots.fire(id, miss(number))) }
+    tab = bo.open_tab("/puzzles/{id}")
+    for width in [390, 1280] {
+      tab.resize(width, 800)
+      (buttons, labels) =
+        (tab.bounding_boxes(css(".shot")), tab.bounding_boxes(css(".shot strong")))
+      expect buttons.size == count
+      for i, button in buttons {
+        expect button.y <= labels[i].y
+          and labels[i].y + labels[i].height <= button.y + button.height
+      }
+    }
+  })
+}
+
 test "parts that haven't been fired outlast a reload, and an earlier shot can be put back" {
   play(() => {
     (id, bo) = (published(joined("ann")), joined("bo"))
