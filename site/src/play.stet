@@ -57,7 +57,9 @@ pub view Play(puzzle: Posting, fired: List<Shot>) {
         if puzzle.standing is :solved(_) and fired.last() is some(winner) {
           <Score winner={winner}/>
         } else if puzzle.standing is :out_of_shots(count) {
-          <p class="card" role="status">"You've fired all {count} of your shots at this puzzle."</p>
+          <section class="card stack">
+            <p role="status">"You've fired all {count} of your shots at this puzzle."</p>
+          </section>
         } else {
           <section class="card stack">
             <p>
