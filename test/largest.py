@@ -14,6 +14,7 @@ import urllib.request
 
 URL = os.environ["URL"].rstrip("/")
 PASSWORD = "a-long-test-password"
+LONGEST_NAME = "\U0001f4a1" * 100
 TANGLE = r"""
 . . / \ . .
 . / Z N \ .
@@ -74,6 +75,15 @@ class Client:
         assert reply.status == status, (route, reply.status, body)
         return json.loads(body or "null")
 
+    def document(self, path, status=200):
+        request = urllib.request.Request(URL + path, headers={"accept": "text/html"})
+        try:
+            reply = self.opener.open(request, timeout=30)
+        except urllib.error.HTTPError as refusal:
+            reply = refusal
+        assert reply.status == status, (path, reply.status)
+        return reply.read().decode()
+
 
 def publish(setter):
     draft = setter.call("drafts/create", title="Largest")
@@ -117,21 +127,27 @@ def fire_every_shot(player, puzzle):
 
 def open_every_screen(player, puzzle):
     """The server draws a visit's first screen, but mustn't follow any layout of the visitor's for it."""
-
-    def document(path):
-        request = urllib.request.Request(URL + path, headers={"accept": "text/html"})
-        return player.opener.open(request, timeout=30).read().decode()
-
     draft = player.call("drafts/create", title="Unfinished")
-    assert "Largest</a>" in document("/")
+    assert "Largest</a>" in player.document("/")
     for path, verdict in [
         (f"/puzzles/{puzzle}", "Caught in a loop"),
         (f"/workshop/{draft}", "Too few pieces"),
         ("/workshop", "Not solved yet"),
     ]:
         began = time.monotonic()
-        is_drawn = verdict in document(path)
+        is_drawn = verdict in player.document(path)
         assert not is_drawn, f"the server drew {path}, in {time.monotonic() - began:.2f} s"
+
+
+def take_down(admin, player, puzzle):
+    """Scenes don't draw on the server, so this looks for the title in what it draws."""
+    player.call("takedown/take_down", status=403, id=puzzle)
+    admin.call("takedown/take_down", id=puzzle)
+    for person in [admin, player]:
+        assert "Largest" not in person.document("/")
+        assert "Largest" not in person.document(f"/puzzles/{puzzle}", status=404)
+        refusal = person.call("shots/mine", status=404, id=puzzle)
+        assert refusal["message"] == "This puzzle has been taken down."
 
 
 def play(log_path):
@@ -142,12 +158,14 @@ def play(log_path):
     setter, player = Client(), Client()
     wait_for(lambda: setter.opener.open(f"{URL}/healthz", timeout=5))
     setter.call("account/sign_in", email="ann@example.com", password=PASSWORD)
-    setter.call("people/invite", name="Bo", email="bo@example.com", role="member")
+    setter.call("people/invite", name=LONGEST_NAME, email="bo@example.com", role="member")
+    setter.call("people/invite", status=400, name=LONGEST_NAME, email="cy@example.com", role="member")
     player.call("reset/set_password", code=wait_for(mailed_code)[1], password=PASSWORD)
     player.call("account/sign_in", email="bo@example.com", password=PASSWORD)
     puzzle = publish(setter)
     fire_every_shot(player, puzzle)
     open_every_screen(player, puzzle)
+    take_down(setter, player, puzzle)
 
 
 with tempfile.TemporaryDirectory() as folder, open(f"{folder}/log", "w") as log:
