@@ -1,7 +1,9 @@
 # Notes
 
 ## Open questions
-None.
+Each has the answer that the app gives today.
+
+- **Is a reloaded page another tab?** Yes. If a setter reloads past the browser's warning, and their last save reaches the server only after the page has loaded, they're told that the draft changed elsewhere, and choose a version. To know that save for its own, the page would have to keep drafts on the device.
 
 ## Rules that must always hold
 ### The light
@@ -26,7 +28,7 @@ None.
 13. Only staff and admins take a puzzle down, and from then on nobody can open it or fire at it. Nobody is sent its title, note, bench, ranking or layouts again, and it's never put back.
 
 ### Drafts
-14. A setter is told that a draft changed elsewhere only when it did.
+14. A setter is told that a draft changed elsewhere only when it did. The open question above has the one exception.
 
 ### Who may see and do what
 | Person | Sees | Does |
@@ -49,6 +51,7 @@ None.
 - The dialog for publishing names each kind of part that the setter's layout uses with none to spare. It says that players can see the supply, and that adding spares hides the count. The setter may publish anyway.
 - A draft is called saved, and can be published, only while the server has the title, note and bench that are shown. Its setter is asked before they leave one that isn't saved.
 - If another tab or device changes a draft, the workshop says so, and the setter chooses which version to keep. Such a change also stops the draft from being deleted, and the tab's own changes never do.
+- A setter who comes back to a draft while its saves are still on their way sees "Saving your last changes…" until those have ended.
 - Puzzles are listed twelve at a time: open ones by which closes soonest, and closed ones by which closed last.
 - A player has up to 200 shots at a puzzle. A layout that's empty or that they've already fired is refused, and a refused shot isn't counted. After 200 misses the page says so and offers no shot, and they can still replay theirs.
 - Shots count before parts in the ranking, so a player's first solution is final.
