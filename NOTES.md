@@ -1,9 +1,7 @@
 # Notes
 
 ## Open questions
-Each has the answer that the app gives today.
-
-- **Is a reloaded page another tab?** Yes. If a setter reloads past the browser's warning, and their last save reaches the server only after the page has loaded, they're told that the draft changed elsewhere, and choose a version. To know that save for its own, the page would have to keep drafts on the device.
+None.
 
 ## Rules that must always hold
 ### The light
@@ -14,7 +12,7 @@ Each has the answer that the app gives today.
 3. A bench is published only if its setter's own layout solves it, with the parts that players will get.
 4. Only its setter can see, change, delete or publish a draft.
 5. A published bench and its setter's layout never change, and are never removed.
-6. A puzzle closes when its time is up, or earlier if its setter closes it. It never opens again.
+6. A puzzle closes when its time is up, or earlier if it isn't a round and its setter closes it. It never opens again.
 
 ### Playing
 7. Nobody fires a shot with more parts than were supplied, or with a part off the bench or on a square that's taken.
@@ -28,14 +26,21 @@ Each has the answer that the app gives today.
 13. Only staff and admins take a puzzle down, and from then on nobody can open it or fire at it. Nobody is sent its title, note, bench, ranking or layouts again, and it's never put back.
 
 ### Drafts
-14. A setter is told that a draft changed elsewhere only when it did. The open question above has the one exception.
+14. A setter is told that a draft changed elsewhere only when it did. A reloaded page is another tab.
+
+### Seasons
+15. A season's totals and places follow exactly from the rankings of its closed rounds that haven't been taken down, and from nothing else.
+16. A puzzle becomes a round only while it's open and the season is running, and then never closes early.
+17. Only staff and admins start, retitle or finish a season, or add a round.
+18. One season runs at a time. It isn't finished while a round is open, unless that round has been taken down, and it never runs again.
+19. The number of rounds that count never changes. A season has up to 30 rounds, numbered from 1 as they're added, and none is removed or renumbered.
 
 ### Who may see and do what
 | Person | Sees | Does |
 |-|-|-|
 | A visitor | The sign-in page | Joins or signs in |
-| A member | Every published bench that hasn't been taken down, how many have tried and solved it, and their own drafts and shots. Once a puzzle closes, its ranking, each player's last layout and the setter's | Sets puzzles, and plays other people's |
-| Staff and admins | The same, and the list of accounts | The same, take puzzles down, and invite or disable people. Admins give roles |
+| A member | Every published bench that hasn't been taken down, how many have tried and solved it, and their own drafts and shots. Once a puzzle closes, its ranking, each player's last layout and the setter's. Every season, with its rounds and table | Sets puzzles, and plays other people's |
+| Staff and admins | The same, and the list of accounts | The same, run seasons, take puzzles down, and invite or disable people. Admins give roles |
 
 ## Other rules
 - A bench is 4 to 12 squares each way. Its setter supplies up to 12 mirrors, 5 splitters and 8 delay blocks, and asks for 2 to 8 pieces at the target.
@@ -44,13 +49,15 @@ Each has the answer that the app gives today.
 - A piece is caught in a loop when it's about to leave a part in a direction in which it has left that part before. It's followed no further, and its energy counts as still circling.
 - A shot doesn't solve a bench while a piece is still circling, since a loop leaks light that could reach the target late.
 - A solution may lose light.
+- The target glows only for a shot that solves the bench, once its pieces have arrived.
 - Two pieces on the same path don't merge or interfere. Each counts at the target.
 - Every part on the bench counts as used, even one that no light touches.
 - A puzzle stays open for an hour, a day, three days, a week or a month of 30 days. Its setter may close it early, though that cuts short anyone who is still playing, and can't extend it.
 - A setter keeps up to 50 drafts. One who has 100 puzzles that are open or closed in the last 24 hours can't publish another.
-- The dialog for publishing names each kind of part that the setter's layout uses with none to spare. It says that players can see the supply, and that adding spares hides the count. The setter may publish anyway.
+- The dialog for publishing names each kind of part that the setter's layout uses with none to spare. It says that players can see the supply, and suggests spares of just those kinds that aren't yet at their limit. The setter may publish anyway.
 - A draft is called saved, and can be published, only while the server has the title, note and bench that are shown. Its setter is asked before they leave one that isn't saved.
 - If another tab or device changes a draft, the workshop says so, and the setter chooses which version to keep. Such a change also stops the draft from being deleted, and the tab's own changes never do.
+- A setter who reloads past the browser's warning is told that the draft changed elsewhere if their last save arrives after the page has loaded, and chooses a version.
 - A setter who comes back to a draft while its saves are still on their way sees "Saving your last changes…" until those have ended.
 - Puzzles are listed twelve at a time: open ones by which closes soonest, and closed ones by which closed last.
 - A player has up to 200 shots at a puzzle. A layout that's empty or that they've already fired is refused, and a refused shot isn't counted. After 200 misses the page says so and offers no shot, and they can still replay theirs.
@@ -66,3 +73,22 @@ Each has the answer that the app gives today.
 - Staff and admins can take down any published puzzle, open or closed, even their own, and are asked to confirm. A setter who is only a member can't.
 - A puzzle that's taken down is in neither list, and takes up no place on their pages. Its page says only "This puzzle has been taken down.", and a shot or an early closing is refused with those words.
 - Taking a puzzle down deletes nothing. It counts toward its setter's 100 until a day after its closing time, as it would have.
+
+### Running a season
+- A season has a title of up to 60 characters, and counts each player's best 1 to 30 rounds. Two seasons may have the same title, and a finished one can still be retitled.
+- Finishing a season and adding a round both ask first. Each applies to the season that the question named, even if another has started since. Finishing a season again changes nothing.
+- "Add to the season" is offered to staff and admins on an open puzzle that isn't a round, while a season is running. A closed puzzle, or one whose time is up, is refused. Shots already fired count.
+- Adding one of the running season's rounds again changes nothing, even once it has closed or the season has 30.
+- A round's setter isn't offered early closing, and is refused with "A season's round runs to its deadline."
+- A round's tile and page give its number and season, and its page links there.
+- A round that's taken down leaves the season's list and table, as if nobody had played it, which can change a finished season's champion. It still uses its number and one of the 30.
+
+### Points and the table
+- A round scores once it closes. Places 1 to 7 earn 10, 8, 6, 5, 4, 3 and 2 points, any other solver earns 1, and everyone else nothing. Those who share a place each get its points in full. A round's ranking shows the points.
+- A player's total is the sum of their best rounds, up to the season's number. Among equal scores, the lower-numbered round counts first. A 0 for an unsolved round is a score, and a round that they set or didn't fire at isn't.
+- The table is ordered by total, and then by first places in all the rounds, counted or not. Those who tie on both share a place, and the next places are skipped.
+- Each account that fired at a closed round has a row, even if it's been disabled or shares its name. Setting a round doesn't give anyone a row.
+- A row has a cell for each closed round: the points, 0 for unsolved, a dash for no shot, or "Set". Scores that don't count are struck through.
+- The table follows changes without a reload. A player's own row stands out, and "Find my row" goes to it. Place, name and total stay in view while the rounds scroll sideways.
+- A finished season names everyone in first place as champion, unless nobody has a point.
+- "Seasons" shows the running season, or else the latest, and lists the finished ones twelve at a time, newest first. An open round in a season's list shows its deadline, and whether the reader has solved it.
