@@ -68,6 +68,26 @@ test "a replay runs from the laser to the end" {
   })
 }
 
+test "on a practice bench, only a solution leaves the target glowing" {
+  play(() => {
+    tab = joined("bo").open_tab("/learn?lesson=delay")
+    expect tab.is_visible("Too few pieces") and tab.is_visible("Target, from A3")
+    expect tab.count(css(".glow")) == 0
+    tab.click("Show me")
+    wait(3s)
+    expect tab.is_visible("All beams at once!") and tab.count(css(".glow")) == 1
+  })
+}
+
+test "in the workshop, light that arrives without solving the bench leaves no glow" {
+  (picture, verdict) =
+    each((detour.replace("D", "."), "Out of step"), (Text(looped), "Caught in a loop"))
+  play(() => {
+    tab = tab_showing(picture)
+    expect tab.is_visible(verdict) and tab.count(css(".glow")) == 0
+  })
+}
+
 test "a loop and each loss are marked where they happen" {
   play(() => {
     tab = tab_showing(looped)

@@ -31,6 +31,7 @@ test "a player misses, reads why, and solves the puzzle with their second shot" 
     wait(2s)
     expect tab.is_visible("The first piece arrived on tick 4, and the last on tick 6.")
     expect tab.count(css(".beam")) == 5 and tab.is_disabled("Fire shot 2")
+    expect tab.count(css(".glow")) == 0
 
     // The page mustn't give away that this would solve it.
     place(tab, "Delay", "C1")
@@ -43,6 +44,8 @@ test "a player misses, reads why, and solves the puzzle with their second shot" 
     expect tab.count(css(".fire")) == 0
     expect tab.texts(css(".shot > *"))
       == ["Shot 2", "All beams at once!", "4 parts", "Shot 1", "Out of step", "3 parts"]
+    wait(2s)
+    expect tab.count(css(".glow")) == 1
   })
 }
 

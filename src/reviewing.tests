@@ -72,6 +72,10 @@ test "someone who missed a puzzle can practice on it, without being shown the an
     expect tab.is_visible("Nobody fired a shot.") and tab.is_visible("B1: empty")
     place(tab, "Splitter", "B1")
     expect tab.texts(css(".energy dd")) == ["1/2", "1/2", "0"] and tab.count(css(".fire")) == 0
+    expect tab.count(css(".glow")) == 0
+    tab.click("Show the setter's layout")
+    wait(2s)
+    expect tab.count(css(".glow")) == 1
   })
 }
 

@@ -5,7 +5,7 @@ import ./legs
 import ./picture { At, middle }
 import ./playback { playback }
 
-pub view Beams(pieces: [Piece], film: playback) {
+pub view Beams(pieces: [Piece], is_solved: Bool, film: playback) {
   live all_legs = legs.of_shot(pieces)
   live lines = legs.without_repeats(@all_legs)
   live endings = first_endings(pieces)
@@ -25,7 +25,7 @@ pub view Beams(pieces: [Piece], film: playback) {
   </g>
   if @picked is some(piece) { <polyline class="route" points={route_points(piece)}/> }
   for ending, tick in @endings if tick <= film.tick key ending {
-    <At cell={ending.0}><EndMark fate={ending.1}/></At>
+    <At cell={ending.0}><EndMark fate={ending.1} is_solved={is_solved}/></At>
   }
   for leg in @all_legs if leg.is_under_way(film.time) key leg {
     (x, y) = leg.front(film.time)
@@ -41,9 +41,9 @@ pub view Beams(pieces: [Piece], film: playback) {
   }
 }
 
-view EndMark(fate: Fate) {
+view EndMark(fate: Fate, is_solved: Bool) {
   match fate {
-    :delivered => <circle class="glow" r="21"/>
+    :delivered => if is_solved { <circle class="glow" r="21"/> }
     :circling => <circle class="loop-mark" r="22"/>
     :lost(:off_the_edge) => <path class="loss-mark" d="M-4 -4 4 4M-4 4 4 -4"/>
     :lost(_) => <rect class="loss-mark" x="-19" y="-19" width="38" height="38" rx="5"/>

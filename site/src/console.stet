@@ -11,6 +11,7 @@ import ./toolbar { Toolbar }
 pub view BenchConsole(
   work: editor,
   pieces: [Piece],
+  is_solved: Bool,
   film: playback,
   is_stale: Bool = false,
   children: view(),
@@ -18,7 +19,7 @@ pub view BenchConsole(
   <div class="console dark">
     <Toolbar work={work}>children()</Toolbar>
     <Board setup={work.setup}>
-      <g class.stale={is_stale}><Beams pieces={pieces} film={film}/></g>
+      <g class.stale={is_stale}><Beams pieces={pieces} is_solved={is_solved} film={film}/></g>
       view cover() { <Squares work={work}/> }
     </Board>
     <PlaybackBar film={film}/>

@@ -46,7 +46,7 @@ pub view Review(puzzle: Posting, revealed: Results, fired: List<Shot>) {
       }
     </PuzzleHeading>
     <div class="workbench">
-      <BenchConsole work={@work} pieces={@shot.pieces} film={@film}/>
+      <BenchConsole work={@work} pieces={@shot.pieces} is_solved={@shot.verdict is :solved} film={@film}/>
       <aside>
         if puzzle.is_closed {
           <RankingTable

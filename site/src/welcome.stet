@@ -22,7 +22,7 @@ pub view Welcome() {
         </p>
       </hgroup>
       <BenchPicture bench={@sample.bench} layout={@sample.layout}>
-        <Beams pieces={@pieces} film={@film}/>
+        <Beams pieces={@pieces} is_solved={true} film={@film}/>
       </BenchPicture>
     </div>
     <SignInForm/>
