@@ -1,7 +1,8 @@
-import test_tabs { css }
+import test_tabs { BrowserTab, css }
 import server/scenarios { TestClient, anonymous, wait }
 import ../share/bench { Stock }
 import ../share/outcome { detour }
+import ../share/sketch
 import ./account { joined, signed_in }
 import ./closing
 import ./drafts { drafted, seen_draft }
@@ -42,6 +43,17 @@ const square = `
   . . . .
   `
 
+fn asked_to_publish(picture: Str, stock: Stock) -> BrowserTab {
+  ann = joined("ann")
+  id = ann.send(Server.drafts.create("Detour"))
+  var setup = sketch.read(picture)
+  setup.bench.stock = stock
+  ann.send(Server.drafts.save(id, seen_draft(ann, id), Design { title: "Detour", note: "", setup }))
+  tab = ann.open_tab("/workshop/{id}")
+  tab.click("Publish")
+  tab
+}
+
 test "the dialog for publishing names each kind of part that's used with none to spare"
     with test_tabs {
   (picture, (mirrors, splitters, delays), lacking): (Str, (Int, Int, Int), Str?) = each(
@@ -53,14 +65,7 @@ test "the dialog for publishing names each kind of part that's used with none to
   )
 
   play(() => {
-    ann = joined("ann")
-    id = drafted(ann, picture)
-    seen = seen_draft(ann, id)
-    var design = copy seen.value
-    design.setup.bench.stock = Stock { mirrors, splitters, delays }
-    ann.send(Server.drafts.save(id, seen, design))
-    tab = ann.open_tab("/workshop/{id}")
-    tab.click("Publish")
+    tab = asked_to_publish(picture, Stock { mirrors, splitters, delays })
     why = "Players can see the supply, so it gives away how many you used. Adding spares hides the count."
     added: List<Text> = if lacking is some(kinds) {
       ["Your layout leaves {kinds}. {why}"]
@@ -71,6 +76,27 @@ test "the dialog for publishing names each kind of part that's used with none to
     expect tab.texts(css("dialog form p"))[1..] == added
     tab.click("Publish now")
     expect tab.is_visible("Your puzzle is open")
+  })
+}
+
+test "the dialog for publishing suggests no spares of a part that's at its limit" with test_tabs {
+  five_splitters = square + "\nN N N N"
+  everything = five_splitters + "\n/ / / /\n/ / / /\n/ / . .\nD D D D\nD D D D"
+  (picture, mirrors, lacking, advice): (Text, Int, Str, Str) = each(
+    (five_splitters, 3, "no spare splitters", ""),
+    (
+      five_splitters,
+      2,
+      "no spare mirrors and no spare splitters",
+      " Adding spare mirrors hides their count.",
+    ),
+    (everything, 12, "no spare mirrors and no spare splitters and no spare delay blocks", ""),
+  )
+
+  play(() => {
+    tab = asked_to_publish(picture, Stock { mirrors, splitters: 5, delays: 8 })
+    why = "Players can see the supply, so it gives away how many you used."
+    expect tab.texts(css("dialog .alert")) == ["Your layout leaves {lacking}. {why}{advice}"]
   })
 }
 

@@ -6,6 +6,7 @@ import ../../share/parts { Kind, Setup }
 import ../../share/term { Term }
 import ../../src/drafts { Design }
 import ../../src/puzzles
+import ./dials
 
 pub view PublishDialog(draft_id: Text, design: Design, is_saved: Bool, on.close) {
   <dialog.Dialog aria-label="Publish this bench" on.close={on.close()}>
@@ -45,8 +46,14 @@ view SupplyWarning(setup: Setup) {
   if used_up.is_empty() { return }
 
   lacking = used_up.map(kind => Text("no spare {kind.noun}s")).join(" and ")
+  can_grow = used_up.filter(it => parts.supplied(setup.bench.stock, it) < dials.for_stock(it).most)
 
   <p class="alert warning">
-    "Your layout leaves {lacking}. Players can see the supply, so it gives away how many you used. Adding spares hides the count."
+    "Your layout leaves {lacking}. Players can see the supply, so it gives away how many you used."
+    if can_grow == used_up {
+      " Adding spares hides the count."
+    } else if not can_grow.is_empty() {
+      " Adding spare {can_grow.map(kind => Text("{kind.noun}s")).join(" and ")} hides their count."
+    }
   </p>
 }
