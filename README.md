@@ -2,7 +2,7 @@
 
 A mirror puzzle for several people. One laser pulse has to be split and delayed so that its pieces reach a target together, with equal strength.
 
-A setter builds a bench in the workshop, solves it, and publishes it for an hour to a month. Players place the supplied mirrors, splitters and delay blocks, and fire. Each shot is drawn piece by piece, and can be replayed a tick at a time. When the puzzle closes, its solvers are ranked by shots and then by parts, and the layouts are revealed. Three lessons teach the game. NOTES.md has the rules, and an open question.
+A setter builds a bench in the workshop, solves it, and publishes it for an hour to a month. Players place the supplied mirrors, splitters and delay blocks, and fire. Each shot is drawn piece by piece, and can be replayed a tick at a time. When the puzzle closes, its solvers are ranked by shots and then by parts, and the layouts are revealed. Three lessons teach the game. NOTES.md has the rules.
 
     stet run --watch    # serves it at http://127.0.0.1:8081, with no settings or data
     stet test           # runs the tests; --scripts also tries the built server

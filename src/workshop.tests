@@ -88,6 +88,22 @@ test "a setter who leaves and comes back while their changes are on their way fi
   })
 }
 
+test "a reloaded page is another tab, so a save that arrives after it has loaded is told of" {
+  play(() => {
+    ann = joined("ann")
+    tab = ann.open_tab("/workshop/{drafted(ann, detour)}")
+    tab.set_network(:late_request(5s), only: "/_calls/drafts/save")
+    place(tab, "Mirror", "A4")
+    tab.set_allowed(:dialogs, true)
+    tab.reload()
+    expect tab.is_visible("A4: empty")
+    wait(10s)
+    expect tab.is_visible(changed_elsewhere)
+    tab.click("Load the saved version")
+    expect tab.is_visible("A4: rising mirror")
+  })
+}
+
 test "one device doesn't overwrite another's work until the setter says so" {
   play(() => {
     ann = joined("ann")
