@@ -5,7 +5,7 @@ import server/backend { User }
 import server/private_rows { Private }
 import ../share/parts { Part }
 import ./roles { Role }
-import ./state { Attempt, Draft, Layout, Puzzle, State }
+import ./state { Attempt, Draft, Layout, Puzzle, Season, State }
 
 pub const max_shots = 200
 
@@ -75,6 +75,11 @@ pub fn puzzle_to_close(db: State, user_id: Str, id: Str) -> Puzzle {
   }
 
   saved
+}
+
+// Every member may read a season.
+pub fn season(db: State, id: Str) -> Season {
+  db.seasons.get(id) else fail calls.not_found("There's no such season.")
 }
 
 // Returns why this player may not fire at the puzzle, or none if they may.

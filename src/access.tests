@@ -20,6 +20,7 @@ test "each route keeps users apart" with scenarios {
     :shared("/_calls/puzzles/open"),
     :shared("/_calls/puzzles/closed"),
     :shared("/_calls/puzzles/one"),
+    :shared("/_calls/standings/*"),
     :shared_input("/_calls/shots/* /_calls/results/of", "id"),
   ])
 }
@@ -117,7 +118,7 @@ fn set_up_users(name: Str) -> Customer {
   Customer {
     people: [user],
     staff: [copy admin, copy clerk],  // They may see every user's data.
-    staff_only: ["/_calls/people/*", "/_calls/takedown/*"],
+    staff_only: ["/_calls/people/*", "/_calls/seasons/*", "/_calls/takedown/*"],
     refused: [(signed_out, "/_calls/account/my_name"), (clerk, only_for_admins)],
     leavers: [(leaver, admin.new_call(Server.people.set_disabled(leaver_id, true)))],
   }

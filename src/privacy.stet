@@ -168,11 +168,13 @@ spec fn differ_only_in(a: State, b: State, secret: Secret) -> Bool {
     solutions,
     attempts,
     shots: saved_shots,
+    seasons: saved_seasons,
   } = a
 
   have_same_rows = every id: Text {
     identical(names.row(id), b.names.row(id))
       and identical(saved_puzzles.row(id), b.puzzles.row(id))
+      and identical(saved_seasons.row(id), b.seasons.row(id))
       and (identical(solutions.row(id), b.solutions.row(id))
         or (secret is :solution(at, _) and at == id))
   }

@@ -9,7 +9,9 @@ import ./people
 import ./puzzles
 import ./reset
 import ./results
+import ./seasons
 import ./shots
+import ./standings
 import ./state { database }
 import ./takedown
 
@@ -29,7 +31,9 @@ pub fn add(edit router: backend.Router) {
   puzzles.add_routes(edit router)
   reset.add_routes(edit router)
   results.add_routes(edit router)
+  seasons.add_routes(edit router)
   shots.add_routes(edit router)
+  standings.add_routes(edit router)
   takedown.add_routes(edit router)
   backend.add_sign_out(edit router, database)
   router.background(() => account_mail.send_codes(database))

@@ -118,3 +118,22 @@ pub fn scores_follow_shots(before: State, after: State) -> Bool {
       and attempt.is_solved == outcome.solves(puzzle.bench, layout.parts)
   })
 }
+
+pub fn staff_run_seasons(before: State, after: State, role: Int) -> Bool {
+  after.seasons.all_changes(before.seasons, (_, _, _) => role >= Role.staff.rank())
+}
+
+pub fn one_season_runs(before: State, after: State) -> Bool {
+  after.seasons.all_changes(before.seasons, (_, old_season, new_season) => {
+    is_starting = new_season?.is_running() == true and old_season?.is_running() != true
+    not is_starting or after.seasons.count_by(it => it.is_running, true) == 1
+  })
+}
+
+pub fn seasons_are_fixed(before: State, after: State) -> Bool {
+  after.seasons.all_changes(before.seasons, (_, old_season, new_season) => {
+    was = old_season else return true
+    season = new_season else return false
+    season.best == was.best and (was.is_running() or season.finished_at == was.finished_at)
+  })
+}

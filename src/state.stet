@@ -72,6 +72,21 @@ pub AttemptIndexes is store.Indexes<(Text, Text), Attempt> {
   }
 }
 
+pub const max_rounds = 30
+
+pub type BestCount = Int where 1 <= it <= max_rounds, "Count from 1 to 30 rounds."
+
+// `best` is how many of each player's best rounds count.
+pub data Season { title: Title, best: BestCount, finished_at: Moment? = none }
+
+pub fn Season.is_running(self) -> Bool { @finished_at is none }
+
+pub data SeasonIndexes { is_running: store.Index<Bool> }
+
+pub SeasonIndexes is store.Indexes<Text, Season> {
+  fn add_keys(edit self, _id: Text, season: Season) { @is_running.add(season.is_running()) }
+}
+
 pub type State {
   // By user id. Show these to others, and not email addresses.
   pub names: store.Table<Text, UserName, store.InMemory, NameIndexes> = store.Table(),
@@ -84,6 +99,8 @@ pub type State {
   pub attempts: store.Table<(Text, Text), Attempt, store.InMemory, AttemptIndexes> = store.Table(),
   // By the same two ids, and then the shot's number, from 1.
   pub shots: store.Table<(Text, Text, Int), Private<Layout>> = store.Table(),
+  // By id, which puts the oldest first.
+  pub seasons: store.Table<Text, Season, store.InMemory, SeasonIndexes> = store.Table(),
 }
 
 pub State is store.Tables
@@ -95,6 +112,11 @@ pub fn State.attempt(self, puzzle_id: Str, player_id: Str) -> Attempt {
 // How many of the setter's puzzles are open, or closed in the last day.
 pub fn State.recent_puzzles(self, setter_id: Str, now: Moment) -> Int {
   @puzzles.all_by(it => it.setter).under(setter_id).after((setter_id, now - 24h)).count()
+}
+
+// The season that's running, and its id.
+pub fn State.running_season(self) -> (Text, Season)? {
+  @seasons.all_with_key(it => it.is_running, true).to_list().first()
 }
 
 pub const database = saved_state.Database<State>.new()
@@ -119,7 +141,7 @@ pub State is saved_state.Stored {
   // nothing is saved. To add a rule, copy one of these, and test it in state.tests.
   fn rules(before: State, after: State, edit tx: saved_state.Tx) {
     // A new table won't compile until it's listed here. Give it a rule, or write `name: _`.
-    State { names, drafts: _, puzzles: _, solutions: _, attempts: _, shots: _ } = after
+    State { names, drafts: _, puzzles: _, solutions: _, attempts: _, shots: _, seasons: _ } = after
 
     only_own_name = names.all_changes(before.names, (member_id, _, _) => member_id == tx.user_id)
     tx.guard_rule(
@@ -180,5 +202,18 @@ pub State is saved_state.Stored {
     kept_counted =
       tx.keeps_rule("a score follows from the shots", rules.scores_follow_shots(before, after))
     proved require kept_counted
+
+    kept_staff =
+      tx.keeps_rule("only staff run a season", rules.staff_run_seasons(before, after, tx.role))
+    proved require kept_staff
+
+    kept_single = tx.keeps_rule("one season runs at a time", rules.one_season_runs(before, after))
+    proved require kept_single
+
+    kept_final = tx.keeps_rule(
+      "a season keeps its number of best rounds, and finishing it is final",
+      rules.seasons_are_fixed(before, after),
+    )
+    proved require kept_final
   }
 }

@@ -38,10 +38,12 @@ fn force_shot(
 }
 
 const miss = Layout { parts: [] }
+const running = Season { title: "Spring", best: 2 }
+const finished = Season { ..running, finished_at: Moment.epoch() }
 
 // Returns whether the rules let `user_id` make this edit. Ann's puzzle "p" is open for an hour. Bo
 // has missed it once, and Cy has solved it. Her puzzle "old" has closed, and "down" has been taken
-// down. Cy and Di share a name.
+// down. Cy and Di share a name. The season "spring" is running, and "winter" has finished.
 fn is_allowed(user_id: Str, role: Int = 0, at: Duration = 0s, make_edit: fn(edit State)) -> Bool {
   var before = State {}
   for id in ["cy", "di"] { before.names.put(id, "Cy") }
@@ -50,6 +52,8 @@ fn is_allowed(user_id: Str, role: Int = 0, at: Duration = 0s, make_edit: fn(edit
   before.puzzles.put("down", taken_down())
   force_shot(edit before, "bo", 1, miss)
   force_shot(edit before, "cy", 1, solution(), is_solved: true)
+  before.seasons.put("spring", running)
+  before.seasons.put("winter", finished)
   var after = copy before, tx = saved_state.fake_tx(user_id, Moment.epoch() + at, role)
   make_edit(edit after)
   saved_state.run_rules(before, after, edit tx)
@@ -181,4 +185,31 @@ test "a puzzle is solved just by a shot that solves it, and that's final" {
   }))
 
   expect not is_allowed("cy", db => force_shot(edit db, "cy", 2, miss))
+}
+
+fn may_staff(make_edit: fn(edit State)) -> Bool { is_allowed("sam", Role.staff.rank(), make_edit) }
+
+test "only staff run a season" {
+  changed = each(Season { ..running, title: "Easter" }, finished)
+  expect may_staff(db => db.seasons.put("spring", changed))
+  expect not is_allowed(each("ann", ""), db => db.seasons.put("spring", changed))
+}
+
+test "one season runs at a time" {
+  for ends_spring in [true, false] {
+    expect ends_spring == may_staff(db => {
+      if ends_spring { db.seasons.put("spring", finished) }
+      db.seasons.put("summer", running)
+    })
+  }
+}
+
+test "a season keeps its number of best rounds, and finishing it is final" {
+  expect may_staff(db => db.seasons.put("winter", Season { ..finished, title: "Yule" }))
+  expect not may_staff(db => db.seasons.put("spring", Season { ..running, best: 3 }))
+  expect not may_staff(db => db.seasons.remove(each("spring", "winter")))
+  expect not may_staff(db => {
+    db.seasons.put("spring", finished)
+    db.seasons.put("winter", running)
+  })
 }
