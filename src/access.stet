@@ -68,10 +68,20 @@ pub fn puzzle(db: State, id: Str) -> Puzzle {
   db.puzzles.get(id) else fail calls.not_found("There's no such puzzle.")
 }
 
+// The same for a list, which leaves out a puzzle that's down.
+pub fn puzzle_if_up(db: State, id: Str) -> Puzzle? {
+  if is_taken_down(db, id) { none } else { db.puzzles.get(id) }
+}
+
 pub fn puzzle_to_close(db: State, user_id: Str, id: Str) -> Puzzle {
   saved = puzzle(db, id)
   if saved.setter_id != user_id {
     fail calls.forbidden("Only its setter can close a puzzle early.")
+  }
+
+  // Otherwise its setter could stop it while a friend leads.
+  if db.rounds.has(id) {
+    fail calls.forbidden("A season's round runs to its deadline.")
   }
 
   saved

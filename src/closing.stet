@@ -9,7 +9,8 @@ export mutation close_early(_user: User, edit db: State, edit tx: Tx, id: Text) 
   claim succeeds
     == ((old db).puzzles.row(id) is some(was)
       and was.setter_id == tx.user_id
-      and not was.is_taken_down)
+      and not was.is_taken_down
+      and (old db).rounds.row(id) is none)
   claim if succeeds { db.puzzles.row(id)?.is_closed == true }
 
   puzzle = access.puzzle_to_close(db, tx.user_id, id)

@@ -169,12 +169,14 @@ spec fn differ_only_in(a: State, b: State, secret: Secret) -> Bool {
     attempts,
     shots: saved_shots,
     seasons: saved_seasons,
+    rounds,
   } = a
 
   have_same_rows = every id: Text {
     identical(names.row(id), b.names.row(id))
       and identical(saved_puzzles.row(id), b.puzzles.row(id))
       and identical(saved_seasons.row(id), b.seasons.row(id))
+      and identical(rounds.row(id), b.rounds.row(id))
       and (identical(solutions.row(id), b.solutions.row(id))
         or (secret is :solution(at, _) and at == id))
   }

@@ -8,7 +8,7 @@ import ../share/term { Term }
 import ./access
 import ./account
 import ./drafts { Design }
-import ./state { Attempt, Layout, Puzzle, State }
+import ./state { Layout, Puzzle, State }
 
 // Where the user stands with a puzzle. The numbers are their shots.
 pub type Standing = setter | untried | trying(Int) | out_of_shots(Int) | solved(Int)
@@ -52,12 +52,14 @@ fn posting(db: State, user: User, id: Str, puzzle: Puzzle) -> Posting {
     is_closed: puzzle.is_closed,
     players: db.attempts.count_under(id),
     solvers: db.attempts.count_by(it => it.solved, id),
-    standing: if puzzle.setter_id == user.id { :setter } else { standing(db.attempt(id, user.id)) },
+    standing: standing(db, user, id, puzzle),
     may_take_down: access.may_take_down(user),
   }
 }
 
-fn standing(attempt: Attempt) -> Standing {
+pub fn standing(db: State, user: User, id: Str, puzzle: Puzzle) -> Standing {
+  if puzzle.setter_id == user.id { return :setter }
+  attempt = db.attempt(id, user.id)
   if attempt.is_solved { return :solved(attempt.shots) }
   if attempt.shots >= access.max_shots { return :out_of_shots(attempt.shots) }
   if attempt.shots > 0 { :trying(attempt.shots) } else { :untried }

@@ -5,7 +5,7 @@ import ../share/parts
 import ../share/term { Term }
 import ./names { key_of }
 import ./roles { Role }
-import ./state { Puzzle, State }
+import ./state { Puzzle, Round, State }
 
 // An account may keep a name that it shares. An admin from the server's settings names themselves.
 pub fn new_names_are_free(before: State, after: State, user_id: Str, role: Int) -> Bool {
@@ -64,10 +64,10 @@ pub fn setter_has_room(before: State, after: State, now: Moment) -> Bool {
 }
 
 pub fn closes_once(before: State, after: State, user_id: Str, now: Moment) -> Bool {
-  after.puzzles.all_changes(before.puzzles, (_, old_puzzle, new_puzzle) => {
+  after.puzzles.all_changes(before.puzzles, (id, old_puzzle, new_puzzle) => {
     (some(was), some(puzzle)) = (old_puzzle, new_puzzle) else return true
     if puzzle.is_closed == was.is_closed { return puzzle.closes_at == was.closes_at }
-    may_close = user_id == was.setter_id or now >= was.closes_at
+    may_close = (user_id == was.setter_id and not after.rounds.has(id)) or now >= was.closes_at
     puzzle.is_closed and may_close and puzzle.closes_at == min(was.closes_at, now)
   })
 }
@@ -121,6 +121,7 @@ pub fn scores_follow_shots(before: State, after: State) -> Bool {
 
 pub fn staff_run_seasons(before: State, after: State, role: Int) -> Bool {
   after.seasons.all_changes(before.seasons, (_, _, _) => role >= Role.staff.rank())
+    and after.rounds.all_changes(before.rounds, (_, _, _) => role >= Role.staff.rank())
 }
 
 pub fn one_season_runs(before: State, after: State) -> Bool {
@@ -135,5 +136,30 @@ pub fn seasons_are_fixed(before: State, after: State) -> Bool {
     was = old_season else return true
     season = new_season else return false
     season.best == was.best and (was.is_running() or season.finished_at == was.finished_at)
+  })
+}
+
+pub fn finishes_after_its_rounds(before: State, after: State) -> Bool {
+  after.seasons.all_changes(before.seasons, (id, old_season, new_season) => {
+    is_finishing = new_season?.is_running() == false and old_season?.is_running() != false
+    not is_finishing or not after.has_open_round(id)
+  })
+}
+
+pub fn rounds_begin_open(before: State, after: State, now: Moment) -> Bool {
+  after.rounds.all_changes(before.rounds, (id, old_round, new_round) => {
+    (none, some(round)) = (old_round, new_round) else return false
+    puzzle = after.puzzles.get(id) else return false
+    is_open = not puzzle.is_closed and now < puzzle.closes_at and not puzzle.is_taken_down
+    is_open and after.seasons.get(round.season_id)?.is_running() == true
+  })
+}
+
+pub fn rounds_are_numbered(before: State, after: State) -> Bool {
+  after.rounds.all_changes(before.rounds, (_, _, new_round) => {
+    Round { season_id, number } = new_round else return true
+    number == before.round_count(season_id) + 1
+      and number == after.round_count(season_id)
+      and number <= 30
   })
 }

@@ -2,7 +2,7 @@
 import calls { Edit }
 import server/backend { Staff, Tx }
 import ./access
-import ./state { Season, State }
+import ./state { max_rounds, Round, Season, State }
 
 pub type Title = state.Title
 pub type BestCount = state.BestCount
@@ -34,5 +34,24 @@ export mutation retitle(_staff: Staff, edit db: State, id: Text, change: Edit<Ti
 export mutation finish(_staff: Staff, edit db: State, edit tx: Tx, id: Text) {
   season = access.season(db, id)
   if not season.is_running() { return }  // Two of the staff may both ask.
+  if db.has_open_round(id) { fail calls.invalid("A season can't finish while a round is open.") }
   db.seasons.put(id, Season { ..season, finished_at: tx.now })
+}
+
+// The caller names the season, since another may have started while they were being asked.
+export mutation add_round(_staff: Staff, edit db: State, edit tx: Tx, season_id: Text, id: Text) {
+  puzzle = access.puzzle(db, id)
+  if not access.season(db, season_id).is_running() {
+    fail calls.invalid("That season has finished.")
+  }
+
+  if db.rounds.get(id) is some(round) {
+    if round.season_id == season_id { return }
+    fail calls.invalid("This puzzle was a round of another season.")
+  }
+
+  if puzzle.is_closed or tx.now >= puzzle.closes_at { fail calls.invalid("This puzzle has closed.") }
+  number = db.round_count(season_id) + 1
+  if number > max_rounds { fail calls.invalid("A season has up to {max_rounds} rounds.") }
+  db.rounds.insert(id, Round { season_id, number })
 }

@@ -87,6 +87,15 @@ pub SeasonIndexes is store.Indexes<Text, Season> {
   fn add_keys(edit self, _id: Text, season: Season) { @is_running.add(season.is_running()) }
 }
 
+// A puzzle's place in a season. The first is number 1.
+pub data Round { season_id: Text, number: Int }
+
+pub data RoundIndexes { season: store.Index<Text> }
+
+pub RoundIndexes is store.Indexes<Text, Round> {
+  fn add_keys(edit self, _puzzle_id: Text, round: Round) { @season.add(round.season_id) }
+}
+
 pub type State {
   // By user id. Show these to others, and not email addresses.
   pub names: store.Table<Text, UserName, store.InMemory, NameIndexes> = store.Table(),
@@ -101,6 +110,8 @@ pub type State {
   pub shots: store.Table<(Text, Text, Int), Private<Layout>> = store.Table(),
   // By id, which puts the oldest first.
   pub seasons: store.Table<Text, Season, store.InMemory, SeasonIndexes> = store.Table(),
+  // By the puzzle's id.
+  pub rounds: store.Table<Text, Round, store.InMemory, RoundIndexes> = store.Table(),
 }
 
 pub State is store.Tables
@@ -117,6 +128,18 @@ pub fn State.recent_puzzles(self, setter_id: Str, now: Moment) -> Int {
 // The season that's running, and its id.
 pub fn State.running_season(self) -> (Text, Season)? {
   @seasons.all_with_key(it => it.is_running, true).to_list().first()
+}
+
+// This includes those that have been taken down.
+pub fn State.round_count(self, season_id: Str) -> Int {
+  @rounds.count_by(it => it.season, season_id)
+}
+
+// A round that's been taken down doesn't count as open.
+pub fn State.has_open_round(self, season_id: Str) -> Bool {
+  @rounds.all_with_key(it => it.season, season_id).keys().any(id => {
+    @puzzles.get(id) is some(puzzle) and not puzzle.is_closed and not puzzle.is_taken_down
+  })
 }
 
 pub const database = saved_state.Database<State>.new()
@@ -141,7 +164,16 @@ pub State is saved_state.Stored {
   // nothing is saved. To add a rule, copy one of these, and test it in state.tests.
   fn rules(before: State, after: State, edit tx: saved_state.Tx) {
     // A new table won't compile until it's listed here. Give it a rule, or write `name: _`.
-    State { names, drafts: _, puzzles: _, solutions: _, attempts: _, shots: _, seasons: _ } = after
+    State {
+      names,
+      drafts: _,
+      puzzles: _,
+      solutions: _,
+      attempts: _,
+      shots: _,
+      seasons: _,
+      rounds: _,
+    } = after
 
     only_own_name = names.all_changes(before.names, (member_id, _, _) => member_id == tx.user_id)
     tx.guard_rule(
@@ -184,7 +216,7 @@ pub State is saved_state.Stored {
     proved require kept_room
 
     kept_closing = tx.keeps_rule(
-      "a puzzle closes once, on time or by its setter",
+      "a puzzle closes once, on time or, unless it's a round, by its setter",
       rules.closes_once(before, after, tx.user_id, tx.now),
     )
     proved require kept_closing
@@ -215,5 +247,23 @@ pub State is saved_state.Stored {
       rules.seasons_are_fixed(before, after),
     )
     proved require kept_final
+
+    kept_finish = tx.keeps_rule(
+      "a season isn't finished while a round is open",
+      rules.finishes_after_its_rounds(before, after),
+    )
+    proved require kept_finish
+
+    kept_open = tx.keeps_rule(
+      "only an open puzzle becomes a round, of the running season, and it stays one",
+      rules.rounds_begin_open(before, after, tx.now),
+    )
+    proved require kept_open
+
+    kept_numbers = tx.keeps_rule(
+      "a season's rounds are numbered from 1 to 30",
+      rules.rounds_are_numbered(before, after),
+    )
+    proved require kept_numbers
   }
 }

@@ -213,3 +213,59 @@ test "a season keeps its number of best rounds, and finishing it is final" {
     db.seasons.put("winter", running)
   })
 }
+
+fn force_round(edit db: State, id: Str, number: Int = 1, season_id: Str = "spring") {
+  db.rounds.put(id, Round { season_id, number })
+}
+
+test "staff make a puzzle a round only while it's open and the season is running" {
+  expect may_staff(db => force_round(edit db, "p"))
+  expect not is_allowed("ann", db => force_round(edit db, "p"))
+  expect not may_staff(db => force_round(edit db, each("old", "down", "none")))
+  expect not may_staff(db => force_round(edit db, "p", season_id: each("winter", "none")))
+  expect not is_allowed("sam", Role.staff.rank(), at: 1h, db => force_round(edit db, "p"))
+  expect not is_allowed("ann", Role.staff.rank(), at: 5m, db => {
+    force_round(edit db, "p")
+    db.puzzles.put("p", closed_at(5m))
+  })
+}
+
+// Returns whether the rules let Ann, who is staff, make this edit. Her open puzzles "1", "2" and so
+// on are the rounds of "spring", and "p" and "q" aren't rounds.
+fn is_allowed_with_rounds(count: Int, at: Duration = 0s, make_edit: fn(edit State)) -> Bool {
+  var before = State {}, tx = saved_state.fake_tx("ann", Moment.epoch() + at, Role.staff.rank())
+  before.seasons.put("spring", running)
+  for id in ["p", "q"] { before.puzzles.put(id, puzzle_by("ann")) }
+  for number in 1..=count {
+    before.puzzles.put("{number}", puzzle_by("ann"))
+    force_round(edit before, "{number}", number)
+  }
+
+  var after = copy before
+  make_edit(edit after)
+  saved_state.run_rules(before, after, edit tx)
+  tx.broken_rule is none
+}
+
+test "a season's rounds are numbered from 1 to 30, and none is changed or removed" {
+  expect is_allowed_with_rounds(29, db => force_round(edit db, "p", 30))
+  expect not is_allowed_with_rounds(30, db => force_round(edit db, "p", 31))
+  expect not is_allowed_with_rounds(2, db => force_round(edit db, "p", each(2, 4)))
+  expect not is_allowed_with_rounds(2, db => for id in ["p", "q"] { force_round(edit db, id, 3) })
+  expect not is_allowed_with_rounds(2, db => force_round(edit db, "1", 3))
+  expect not is_allowed_with_rounds(2, db => db.rounds.remove("2"))
+}
+
+test "a round never closes early" {
+  expect is_allowed_with_rounds(1, at: 1h, db => db.puzzles.put("1", closed_at(1h)))
+  expect is_allowed_with_rounds(1, at: 5m, db => db.puzzles.put("p", closed_at(5m)))
+  expect not is_allowed_with_rounds(1, at: 5m, db => db.puzzles.put("1", closed_at(5m)))
+}
+
+test "a season isn't finished while a round is open" {
+  (round, is_fine) = each((closed_at(1h), true), (taken_down(), true), (puzzle_by("ann"), false))
+  expect is_fine == is_allowed_with_rounds(1, at: 1h, db => {
+    db.puzzles.put("1", round)
+    db.seasons.put("spring", finished)
+  })
+}
