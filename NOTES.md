@@ -86,7 +86,7 @@ None.
 ### Points and the table
 - A round scores once it closes. Places 1 to 7 earn 10, 8, 6, 5, 4, 3 and 2 points, any other solver earns 1, and everyone else nothing. Those who share a place each get its points in full. A round's ranking shows the points.
 - A player's total is the sum of their best rounds, up to the season's number. Among equal scores, the lower-numbered round counts first. A 0 for an unsolved round is a score, and a round that they set or didn't fire at isn't.
-- The table is ordered by total, and then by first places in all the rounds, counted or not. Those who tie on both share a place, and the next places are skipped.
+- The table is ordered by total, and then by first places in all the rounds, counted or not. Those who tie on both share a place, and are listed by name. The next places are skipped.
 - Each account that fired at a closed round has a row, even if it's been disabled or shares its name. Setting a round doesn't give anyone a row.
 - A row has a cell for each closed round: the points, 0 for unsolved, a dash for no shot, or "Set". Scores that don't count are struck through.
 - The table follows changes without a reload. A player's own row stands out, and "Find my row" goes to it. Place, name and total stay in view while the rounds scroll sideways.

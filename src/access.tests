@@ -8,6 +8,8 @@ import ./drafts { drafted, seen_draft }
 import ./main { play }
 import ./people { invited }
 import ./puzzles { published }
+import ./rounds { new_round }
+import ./seasons { started }
 import ./shots { stray }
 
 // This fails if a user can see or change what's another's, or use what's only for staff. It finds
@@ -42,9 +44,10 @@ test "only staff can tell what a member's email address is" with scenarios {
 
 test "while a puzzle is open, nobody else can tell how a player solved it" with scenarios {
   set_time_limit(5m)
+  is_round = each(false, true)
   two_worlds.run(play, except: ["POST /_calls/closing/close_early"], worlds => {
     (ann, bo, cy) = (joined("ann"), joined("bo"), joined("cy"))
-    id = published(ann)
+    id = if is_round { new_round(started(), ann) } else { published(ann) }
     _ = worlds.secretly_either(
       owner: bo,
       outsiders: [ann, copy cy, signed_in("admin"), anonymous()],

@@ -19,8 +19,11 @@ pub fn rank(scores: [Score]) -> List<Placing> {
     every j in 0..i { result[j].place <= result[i].place }
   }
 
-  scores.sorted_by(cost)
-    .map(score => Placing { place: 1 + scores.count(other => cost(other) < cost(score)), score })
+  scores.sorted_by(cost).map(score => Placing { place: place_among(scores, score), score })
+}
+
+pub fn place_among(scores: [Score], score: Score) -> Int {
+  1 + scores.count(other => cost(other) < cost(score))
 }
 
 fn cost(score: Score) -> (Int, Int) { (score.shots, score.parts) }

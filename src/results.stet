@@ -36,21 +36,32 @@ fn entries(db: State, user: User, id: Str) -> List<Entry> {
   // This settles the order of ties too, so that it can't depend on anything private.
   claim result.map(line_of) == listing(db, user, id)
 
-  players = players_of(db, id)
-  solvers = players.filter(player_id => db.attempt(id, player_id).is_solved)
-  others = players.filter(player_id => not db.attempt(id, player_id).is_solved)
-  scores = solvers.map(player_id => {
-    last = entry(db, user, id, player_id)
-    Score { player_id, shots: last.shots, parts: last.layout.size }
-  })
-
-  prove scores == true_scores(db, id)
+  scores = scores_of(db, user, id)
+  others = players_of(db, id).filter(player_id => not db.attempt(id, player_id).is_solved)
   placings = ranking.rank(scores)
   ranked = placings.map(it => Entry { ..entry(db, user, id, it.score.player_id), place: it.place })
   unranked = others.map(player_id => entry(db, user, id, player_id))
   proof solvers_are_listed(db, user, id, scores, placings, ranked)
   proof everyone_is_listed(db, user, id, ranked, unranked)
   ranked + unranked
+}
+
+// The same ranking for a season to score: the id of everyone who fired, and their place.
+pub fn places(db: State, user: User, id: Str) -> List<(Text, Int?)> {
+  scores = scores_of(db, user, id)
+  solved: List<(Text, Int?)> = scores.map(it => (it.player_id, ranking.place_among(scores, it)))
+  others = players_of(db, id).filter(player_id => not db.attempt(id, player_id).is_solved)
+  solved + others.map(player_id => (player_id, none))
+}
+
+fn scores_of(db: State, user: User, id: Str) -> List<Score> {
+  claim result == true_scores(db, id)
+
+  solvers = players_of(db, id).filter(player_id => db.attempt(id, player_id).is_solved)
+  solvers.map(player_id => {
+    last = entry(db, user, id, player_id)
+    Score { player_id, shots: last.shots, parts: last.layout.size }
+  })
 }
 
 fn players_of(db: State, id: Str) -> List<Text> {

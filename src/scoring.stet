@@ -10,7 +10,8 @@ pub type Cell = set | no_shot | counted(Int) | dropped(Int)
 pub data Tally { player_id: Text, total: Int, firsts: Int, cells: List<Cell> }
 pub data Line { place: Int, tally: Tally }
 
-// The rounds are in order, and each player's `best` of them count. Those who tie share a place.
+// Returns a line for each player, in no order. The rounds are in theirs, and each player's `best`
+// of them count.
 pub fn lines(rounds: [Ranking], best: Int) -> List<Line> {
   places = rounds.map(round => Map.of(round.places, it => it))
   tallies = players_in(rounds).map(player_id => {
@@ -18,8 +19,10 @@ pub fn lines(rounds: [Ranking], best: Int) -> List<Line> {
     tally_of(player_id, showings, best)
   })
 
-  tallies.sorted_by(rank_key)
-    .map(tally => Line { place: 1 + tallies.count(it => rank_key(it) < rank_key(tally)), tally })
+  tallies.map(tally => Line {
+    place: 1 + tallies.count(it => rank_key(it) < rank_key(tally)),
+    tally,
+  })
 }
 
 // Everyone in first place, unless nobody has a point.

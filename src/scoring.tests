@@ -94,7 +94,7 @@ fn plain_tally(rounds: [Ranking], best: Int, player_id: Str) -> Tally? {
 
 test "the table matches a plain model" (drawn: List<DrawnRound>, best: Best) {
   rounds = drawn.map(ranking_of)
-  table = lines(rounds, best)
+  table = lines(rounds, best).sorted_by(line => line.place)
   expect table.map(line => line.tally).sorted_by(it => it.player_id[..])
     == Person.all.filter_map(person => plain_tally(rounds, best, person.name))
   for i, line in table {

@@ -1,7 +1,10 @@
 // What everyone who is signed in may read of the seasons.
 import server/backend { User }
 import ./access
+import ./account
 import ./puzzles { Standing }
+import ./results
+import ./scoring { Cell, Line, Ranking }
 import ./state { Puzzle, Season, State }
 
 // `id` is the puzzle's.
@@ -14,12 +17,24 @@ pub data ListedRound {
   standing: Standing,
 }
 
+// One player's row of the table, with a cell for each of the listed rounds that has closed.
+pub data Row {
+  place: Int,
+  player: Text,
+  is_mine: Bool,
+  is_champion: Bool,
+  total: Int,
+  firsts: Int,
+  cells: List<Cell>,
+}
+
 pub data Standings {
   id: Text,
   title: state.Title,
   best: Int,
   finished_at: Moment?,
   rounds: List<ListedRound>,
+  rows: List<Row>,
 }
 
 pub data PastSeason { key id: Text, title: Text, finished_at: Moment }
@@ -50,12 +65,18 @@ export query finished(_user: User, db: State, cursor: Text?) -> PastPage {
 }
 
 fn standings(db: State, user: User, id: Str, season: Season) -> Standings {
+  rounds = rounds_of(db, id)
+  rankings = rounds
+    .filter(it => it.puzzle.is_closed)
+    .map(it => Ranking { setter_id: it.puzzle.setter_id, places: results.places(db, user, it.id) })
+  rows = scoring.lines(rankings, season.best).map(line => row_of(db, user, season, line))
   Standings {
     id,
     title: season.title,
     best: season.best,
     finished_at: season.finished_at,
-    rounds: rounds_of(db, id).map(it => listed(db, user, it)),
+    rounds: rounds.map(it => listed(db, user, it)),
+    rows: rows.sorted_by(row => (row.place, row.player.lower_ascii())),
   }
 }
 
@@ -80,5 +101,17 @@ fn listed(db: State, user: User, round: RoundPuzzle) -> ListedRound {
     closes_at: puzzle.closes_at,
     is_closed: puzzle.is_closed,
     standing: puzzles.standing(db, user, id, puzzle),
+  }
+}
+
+fn row_of(db: State, user: User, season: Season, line: Line) -> Row {
+  Row {
+    place: line.place,
+    player: account.name_of(db, line.tally.player_id),
+    is_mine: line.tally.player_id == user.id,
+    is_champion: not season.is_running() and scoring.is_champion(line),
+    total: line.tally.total,
+    firsts: line.tally.firsts,
+    cells: line.tally.cells,
   }
 }
