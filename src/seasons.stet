@@ -2,10 +2,12 @@
 import calls { Edit }
 import server/backend { Staff, Tx }
 import ./access
-import ./state { max_rounds, Round, Season, State }
+import ./state { Round, Season, State }
 
 pub type Title = state.Title
 pub type BestCount = state.BestCount
+
+const max_rounds = 30
 
 // Returns the season's id.
 export mutation start(

@@ -72,9 +72,7 @@ pub AttemptIndexes is store.Indexes<(Text, Text), Attempt> {
   }
 }
 
-pub const max_rounds = 30
-
-pub type BestCount = Int where 1 <= it <= max_rounds, "Count from 1 to 30 rounds."
+pub type BestCount = Int where 1 <= it <= 30, "Count from 1 to 30 rounds."
 
 // `best` is how many of each player's best rounds count.
 pub data Season { title: Title, best: BestCount, finished_at: Moment? = none }

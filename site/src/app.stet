@@ -10,6 +10,7 @@ import ./lobby_screen
 import ./people_screen
 import ./puzzle_screen
 import ./reset_screens
+import ./season_screens
 import ./welcome { Welcome }
 import ./workshop_screen
 

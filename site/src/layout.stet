@@ -40,6 +40,9 @@ pub view Shell(children: view()) in Layout {
         <a href="/" aria-current={if @section == "puzzles" { "page" }}>
           <Icon name={icons.target}/>"Puzzles"
         </a>
+        <a href="/seasons" aria-current={if @section == "seasons" { "page" }}>
+          <Icon name={icons.trophy}/>"Seasons"
+        </a>
         <a href="/workshop" aria-current={if @section == "workshop" { "page" }}>
           <Icon name={icons.pencil_ruler}/>"Workshop"
         </a>

@@ -2,7 +2,7 @@
 import widgets/relative_time { RelativeTime }
 import ../../src/puzzles { Posting, PostingPage }
 import ./layout { Shell }
-import ./puzzle_heading { turnout }
+import ./puzzle_heading { StandingBadge, turnout }
 import ./tile { Tile }
 
 view LobbyScreen(cursor: Text? = none) at "/" in Shell {
@@ -57,15 +57,6 @@ view PuzzleTile(puzzle: Posting) {
       <RelativeTime at={puzzle.closes_at} is_past={puzzle.is_closed}/>
     </small>
     <small class="muted">{turnout(puzzle)}</small>
-    match puzzle.standing {
-      :setter => <span class="badge primary">"Your puzzle"</span>
-      :untried => <span class="badge">"Not tried"</span>
-      :trying(shots) | :out_of_shots(shots) => <span class="badge warning">
-        "{shots.with_noun("shot", "shots")} fired"
-      </span>
-      :solved(shots) => <span class="badge success">
-        "Solved in {shots.with_noun("shot", "shots")}"
-      </span>
-    }
+    <StandingBadge standing={puzzle.standing}/>
   </Tile>
 }

@@ -1,7 +1,7 @@
 // A puzzle's title, its setter and its deadline, and what it asks for.
 import locale
 import widgets/dialog
-import ../../src/puzzles { Posting }
+import ../../src/puzzles { Posting, Standing }
 import ../../src/takedown
 
 pub view PuzzleHeading(puzzle: Posting, children: view()) {
@@ -34,6 +34,19 @@ view TakeDownButton(puzzle: Posting) {
   }
 
   <button class="ghost" on.click={await take_down()}>"Take down"</button>
+}
+
+pub view StandingBadge(standing: Standing) {
+  match standing {
+    :setter => <span class="badge primary">"Your puzzle"</span>
+    :untried => <span class="badge">"Not tried"</span>
+    :trying(shots) | :out_of_shots(shots) => <span class="badge warning">
+      "{shots.with_noun("shot", "shots")} fired"
+    </span>
+    :solved(shots) => <span class="badge success">
+      "Solved in {shots.with_noun("shot", "shots")}"
+    </span>
+  }
 }
 
 pub fn turnout(puzzle: Posting) -> Text {

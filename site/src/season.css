@@ -1,0 +1,1 @@
+hgroup, .rounds a { overflow-wrap: anywhere }

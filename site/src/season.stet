@@ -1,0 +1,67 @@
+// One season: its rounds, and how they're scored.
+import locale
+import ../../share/points
+import ../../src/standings { ListedRound, Standings }
+import ./puzzle_heading { StandingBadge }
+
+// The children are the buttons beside its title.
+pub view Season(season: Standings, children: view()) {
+  <header>
+    <hgroup>
+      <h1>{season.title}</h1>
+      <p class="byline">
+        if season.finished_at is some(at) {
+          "This season finished {locale.date_time(at)}."
+        } else {
+          "This season is running."
+        }
+      </p>
+    </hgroup>
+    children()
+  </header>
+  <div class="columns">
+    <section class="stack">
+      <h2>"Rounds"</h2>
+      if season.rounds.is_empty() { <p class="muted">"This season has no rounds."</p> }
+      <ul class="list rounds">
+        for round in season.rounds { <RoundItem round={round}/> }
+      </ul>
+    </section>
+    <Scoring best={season.best}/>
+  </div>
+}
+
+view RoundItem(round: ListedRound) {
+  <li>
+    <div>
+      <a href="/puzzles/{round.id}">"Round {round.number}: {round.title}"</a>
+      <small>
+        if round.is_closed { "Closed " } else { "Closes " }
+        {locale.date_time(round.closes_at)}
+      </small>
+    </div>
+    <StandingBadge standing={round.standing}/>
+  </li>
+}
+
+view Scoring(best: Int) {
+  first_six = List.filled_by(6, i => Text("{points.for_place(i + 1)}")).join(", ")
+
+  <section class="stack scoring">
+    <h2>"Scoring"</h2>
+    <p>
+      "A round scores once it closes. Places 1 to 7 earn {first_six} and {points.for_place(7)} points, and any other solver earns {points.for_place(8)}. Those who share a place each get its points in full."
+    </p>
+    <p>
+      if best == 1 {
+        "Your total is your best round."
+      } else {
+        "Your total is the sum of your best {best} rounds."
+      }
+      " Scores that don't count are struck through, and of equal scores the earlier round counts first."
+    </p>
+    <p>
+      "The table is ordered by total, and then by first places in all the rounds. A 0 is a round that wasn't solved, a dash is one with no shot, and “Set” marks a round's setter."
+    </p>
+  </section>
+}
