@@ -27,6 +27,7 @@ fieldset[name=code] { display: contents }
 .workbench > aside { display: grid; grid-template-columns: minmax(0, 1fr); gap: 1rem }
 .workbench .card { --gap: .7rem; padding: 1rem }
 .workbench h2 { font-size: 1rem; overflow-wrap: anywhere }
+.round { color: var(--primary-text); font-weight: 550 }
 .fire { align-self: center; min-height: 2.9rem; font-size: 1rem }
 .score { border-color: var(--delivered) }
 .screen > blockquote { margin: 0; padding-inline-start: .7rem; border-inline-start: 3px solid var(--primary); color: inherit; overflow-wrap: anywhere }

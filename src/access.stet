@@ -92,6 +92,12 @@ pub fn season(db: State, id: Str) -> Season {
   db.seasons.get(id) else fail calls.not_found("There's no such season.")
 }
 
+// The season, with its id, to which the user is offered to add this puzzle.
+pub fn season_to_add_to(db: State, user: User, id: Str, saved: Puzzle) -> (Text, Season)? {
+  if user.role < Role.staff.rank() or saved.is_closed or db.rounds.has(id) { return none }
+  db.running_season()
+}
+
 // Returns why this player may not fire at the puzzle, or none if they may.
 pub fn shot_refusal(saved: Puzzle, attempt: Attempt, player_id: Str, now: Moment) -> Text? {
   // `State.rules` would hold if every shot were refused, so this says just when one is.

@@ -13,6 +13,9 @@ import ./state { Layout, Puzzle, State }
 // Where the user stands with a puzzle. The numbers are their shots.
 pub type Standing = setter | untried | trying(Int) | out_of_shots(Int) | solved(Int)
 
+pub data SeasonName { id: Text, title: Text }
+pub data RoundName { season: SeasonName, number: Int }
+
 pub data Posting {
   key id: Text,
   title: Text,
@@ -24,6 +27,8 @@ pub data Posting {
   players: Int,
   solvers: Int,
   standing: Standing,
+  round: RoundName?,
+  may_add_to: SeasonName?,
   may_take_down: Bool,
 }
 
@@ -53,7 +58,19 @@ fn posting(db: State, user: User, id: Str, puzzle: Puzzle) -> Posting {
     players: db.attempts.count_under(id),
     solvers: db.attempts.count_by(it => it.solved, id),
     standing: standing(db, user, id, puzzle),
+    round: round_name(db, id),
+    may_add_to: access.season_to_add_to(db, user, id, puzzle)
+      .map(((season_id, season)) => SeasonName { id: season_id, title: season.title }),
     may_take_down: access.may_take_down(user),
+  }
+}
+
+fn round_name(db: State, id: Str) -> RoundName? {
+  round = try db.rounds.get(id)
+  season = db.seasons.get(round.season_id) else panic("a season is never removed")
+  RoundName {
+    season: SeasonName { id: round.season_id, title: season.title },
+    number: round.number,
   }
 }
 

@@ -36,7 +36,10 @@ export mutation retitle(_staff: Staff, edit db: State, id: Text, change: Edit<Ti
 export mutation finish(_staff: Staff, edit db: State, edit tx: Tx, id: Text) {
   season = access.season(db, id)
   if not season.is_running() { return }  // Two of the staff may both ask.
-  if db.has_open_round(id) { fail calls.invalid("A season can't finish while a round is open.") }
+  if db.has_open_round(id) {
+    fail calls.invalid("A season can't finish while a round is open.")
+  }
+
   db.seasons.put(id, Season { ..season, finished_at: tx.now })
 }
 
@@ -52,8 +55,14 @@ export mutation add_round(_staff: Staff, edit db: State, edit tx: Tx, season_id:
     fail calls.invalid("This puzzle was a round of another season.")
   }
 
-  if puzzle.is_closed or tx.now >= puzzle.closes_at { fail calls.invalid("This puzzle has closed.") }
+  if puzzle.is_closed or tx.now >= puzzle.closes_at {
+    fail calls.invalid("This puzzle has closed.")
+  }
+
   number = db.round_count(season_id) + 1
-  if number > max_rounds { fail calls.invalid("A season has up to {max_rounds} rounds.") }
+  if number > max_rounds {
+    fail calls.invalid("A season has up to {max_rounds} rounds.")
+  }
+
   db.rounds.insert(id, Round { season_id, number })
 }

@@ -1,6 +1,5 @@
 import server/scenarios { TestClient, kill, start, wait }
 import ./account { joined, signed_in }
-import ./closing
 import ./main { play }
 import ./people { id_of }
 import ./puzzles { published }

@@ -166,7 +166,12 @@ view DraftScreen(id: Text) at "/workshop/{id}" in Shell {
     }
     <DialPanel work={@work}/>
     <div class="workbench">
-      <BenchConsole work={@work} pieces={@shot.pieces} is_solved={@shot.verdict is :solved} film={@film}/>
+      <BenchConsole
+        work={@work}
+        pieces={@shot.pieces}
+        is_solved={@shot.verdict is :solved}
+        film={@film}
+      />
       <aside>
         <Report title="Your layout" shot={@shot} goal={@work.setup.bench.goal} film={@film}/>
         <Wording title={edit @title} note={edit @note} on.input={save()}/>

@@ -42,7 +42,12 @@ view LearnScreen(edit lesson: Lesson = :split) at "/learn" in Shell {
       view label(tab) { "{Int(tab) + 1}. {tab.title}" }
     </tabs.Tabs>
     <tabs.Panel id="lessons" class="workbench">
-      <BenchConsole work={@work} pieces={@shot.pieces} is_solved={@shot.verdict is :solved} film={@film}/>
+      <BenchConsole
+        work={@work}
+        pieces={@shot.pieces}
+        is_solved={@shot.verdict is :solved}
+        film={@film}
+      />
       <aside>
         <section class="card stack">
           <p>{@lesson.advice()}</p>

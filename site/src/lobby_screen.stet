@@ -2,7 +2,7 @@
 import widgets/relative_time { RelativeTime }
 import ../../src/puzzles { Posting, PostingPage }
 import ./layout { Shell }
-import ./puzzle_heading { StandingBadge, turnout }
+import ./puzzle_heading { StandingBadge, round_label, turnout }
 import ./tile { Tile }
 
 view LobbyScreen(cursor: Text? = none) at "/" in Shell {
@@ -51,6 +51,7 @@ view ClosedPuzzles(page: PostingPage) {
 
 view PuzzleTile(puzzle: Posting) {
   <Tile title={puzzle.title} href="/puzzles/{puzzle.id}" bench={puzzle.bench}>
+    if puzzle.round is some(round) { <small class="round">{round_label(round)}</small> }
     <small class="muted">
       "By {puzzle.setter} · "
       if puzzle.is_closed { "closed " } else { "closes " }

@@ -42,7 +42,13 @@ pub view Play(puzzle: Posting, fired: List<Shot>) {
   <div class="screen" on.keydown={toolbar.press_key(@work, event)}>
     <PuzzleHeading puzzle={puzzle}/>
     <div class="workbench">
-      <BenchConsole work={@work} pieces={@pieces} is_solved={@result?.verdict == :solved} film={@film} is_stale={@matching is none}>
+      <BenchConsole
+        work={@work}
+        pieces={@pieces}
+        is_solved={@result?.verdict == :solved}
+        film={@film}
+        is_stale={@matching is none}
+      >
         if puzzle.standing is :untried | :trying(_) {
           <button
             class="primary fire"

@@ -1,7 +1,8 @@
 // A puzzle's title, its setter and its deadline, and what it asks for.
 import locale
 import widgets/dialog
-import ../../src/puzzles { Posting, Standing }
+import ../../src/puzzles { Posting, RoundName, SeasonName, Standing }
+import ../../src/seasons
 import ../../src/takedown
 
 pub view PuzzleHeading(puzzle: Posting, children: view()) {
@@ -13,11 +14,28 @@ pub view PuzzleHeading(puzzle: Posting, children: view()) {
         if puzzle.is_closed { "closed " } else { "closes " }
         "{locale.date_time(puzzle.closes_at)} · {turnout(puzzle)}"
       </p>
+      if puzzle.round is some(round) {
+        <p class="round"><a href="/seasons/{round.season.id}">{round_label(round)}</a></p>
+      }
     </hgroup>
     children()
+    if puzzle.may_add_to is some(season) {
+      <AddToSeasonButton key={season.id} puzzle={puzzle} season={season}/>
+    }
     if puzzle.may_take_down { <TakeDownButton puzzle={puzzle}/> }
   </header>
   if not puzzle.note.is_blank() { <blockquote>{puzzle.note}</blockquote> }
+}
+
+view AddToSeasonButton(puzzle: Posting, season: SeasonName) {
+  fn add() {
+    detail = "It becomes the next round, and shots already fired count. It can't then be closed early, or removed from the season."
+    if await dialog.confirm("Add “{puzzle.title}” to “{season.title}”?", detail, accept: "Add it") {
+      await Server.seasons.add_round(season.id, puzzle.id)
+    }
+  }
+
+  <button on.click={await add()}>"Add to the season"</button>
 }
 
 view TakeDownButton(puzzle: Posting) {
@@ -48,6 +66,8 @@ pub view StandingBadge(standing: Standing) {
     </span>
   }
 }
+
+pub fn round_label(round: RoundName) -> Text { "Round {round.number} of {round.season.title}" }
 
 pub fn turnout(puzzle: Posting) -> Text {
   if puzzle.players == 0 { return "No shots fired" }

@@ -1,23 +1,32 @@
 // A closed puzzle's solvers in order, and then those who didn't solve it.
 import fields
 import extra/data_table
+import ../../share/points
 import ../../src/results { Entry }
 
-data Row { index: Int, place: Int?, player: Text, shots: Int, parts: Int }
+data Row { index: Int, place: Int?, player: Text, shots: Int, parts: Int, points: Int }
 Row is fields.Fields
 
 fn Row.of(index: Int, entry: Entry) -> Row {
   player = if entry.is_mine { "{entry.player} (you)" } else { entry.player }
-  Row { index, place: entry.place, player, shots: entry.shots, parts: entry.layout.size }
+  Row {
+    index,
+    place: entry.place,
+    player,
+    shots: entry.shots,
+    parts: entry.layout.size,
+    points: points.for_place(entry.place),
+  }
 }
 
-pub view RankingTable(entries: [Entry], on.pick: Entry) {
+pub view RankingTable(entries: [Entry], is_round: Bool, on.pick: Entry) {
   live rows = List.filled_by(entries.size, i => Row.of(i, entries[i]))
   live columns = [
     data_table.column("place", "Place"),
     data_table.column("player", "Player", cell_class: "wrap"),
     data_table.column("shots", "Shots"),
     data_table.column("parts", "Parts"),
+    data_table.column("points", "Points", hidden: not is_round),
   ]
   live table = data_table.table(@rows, row => "{row.index}", @columns)
 

@@ -46,15 +46,21 @@ pub view Review(puzzle: Posting, revealed: Results, fired: List<Shot>) {
       }
     </PuzzleHeading>
     <div class="workbench">
-      <BenchConsole work={@work} pieces={@shot.pieces} is_solved={@shot.verdict is :solved} film={@film}/>
+      <BenchConsole
+        work={@work}
+        pieces={@shot.pieces}
+        is_solved={@shot.verdict is :solved}
+        film={@film}
+      />
       <aside>
         if puzzle.is_closed {
           <RankingTable
             entries={revealed.entries}
+            is_round={puzzle.round is not none}
             on.pick={show("{value.player}'s layout", value.layout)}
           />
         } else {
-          <StillOpen id={puzzle.id}/>
+          <StillOpen id={puzzle.id} is_round={puzzle.round is not none}/>
         }
         <Report title={@title} shot={@shot} goal={puzzle.bench.goal} film={@film}/>
         if not fired.is_empty() {
@@ -79,7 +85,7 @@ fn first_exhibit(puzzle: Posting, revealed: Results) -> Exhibit {
   }
 }
 
-view StillOpen(id: Text) {
+view StillOpen(id: Text, is_round: Bool) {
   fn close_early() {
     detail =
       "Nobody will be able to fire again, and everyone will see the layouts. This can't be undone."
@@ -98,6 +104,10 @@ view StillOpen(id: Text) {
     <p class="muted">
       "Players' layouts are private until it closes, even from you. Moving parts here changes nothing for them."
     </p>
-    <button on.click={await close_early()}>"Close early"</button>
+    if is_round {
+      <p>"A season's round runs to its deadline."</p>
+    } else {
+      <button on.click={await close_early()}>"Close early"</button>
+    }
   </section>
 }

@@ -50,7 +50,9 @@ pub view SeasonControls(season: Standings) {
   if season.finished_at is none {
     <button on.click={await finish(season.id)}>"Finish the season"</button>
   }
-  if @is_retitling { <RetitleDialog season={season} on.close={@is_retitling = false}/> }
+  if @is_retitling {
+    <RetitleDialog season={season} on.close={@is_retitling = false}/>
+  }
 }
 
 view RetitleDialog(season: Standings, on.close) {
