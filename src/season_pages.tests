@@ -75,8 +75,8 @@ test "a late answer about finishing one season doesn't finish the next" {
     tab.click("Finish the season")
     admin.send(Server.seasons.finish(spring))
     summer = started("Summer")
-    wait(5s)
-    if tab.is_visible("Finish it") { tab.click("Finish it") }
+    if each(true, false) { tab.click("Finish it") } else { wait(5s) }
+    expect not tab.is_visible("Finish it")
     expect admin.send(Server.standings.one(summer)).finished_at is none
   })
 }

@@ -56,7 +56,7 @@ pub view RankingTable(entries: [Entry], is_round: Bool, on.pick: Entry) {
   </section>
 }
 
-view Place(place: Int?) {
+pub view Place(place: Int?) {
   if place is some(number) {
     <span class="place place-{number}">"{number}"</span>
   } else {

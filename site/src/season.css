@@ -1,1 +1,1 @@
-hgroup, .rounds a { overflow-wrap: anywhere }
+hgroup, .champions, .rounds a { overflow-wrap: anywhere }

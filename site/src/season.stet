@@ -1,8 +1,10 @@
-// One season: its rounds, and how they're scored.
+// One season: its table, its rounds, and how they're scored.
+import icons { Icon }
 import locale
 import ../../share/points
-import ../../src/standings { ListedRound, Standings }
+import ../../src/standings { ListedRound, Row, Standings }
 import ./puzzle_heading { StandingBadge }
+import ./season_table { SeasonTable }
 
 // The children are the buttons beside its title.
 pub view Season(season: Standings, children: view()) {
@@ -19,6 +21,8 @@ pub view Season(season: Standings, children: view()) {
     </hgroup>
     children()
   </header>
+  if season.finished_at is not none { <Champions rows={season.rows}/> }
+  <SeasonTable season={season}/>
   <div class="columns">
     <section class="stack">
       <h2>"Rounds"</h2>
@@ -29,6 +33,22 @@ pub view Season(season: Standings, children: view()) {
     </section>
     <Scoring best={season.best}/>
   </div>
+}
+
+view Champions(rows: [Row]) {
+  names = rows.filter(row => row.is_champion).map(row => row.player)
+
+  if names.is_empty() {
+    <p class="alert champions">"Nobody scored, so there's no champion."</p>
+  } else {
+    <p class="alert success champions">
+      <Icon name={icons.trophy}/>
+      <strong>
+        if names.size == 1 { "Champion: " } else { "Champions: " }
+        {names.join(", ")}
+      </strong>
+    </p>
+  }
 }
 
 view RoundItem(round: ListedRound) {

@@ -1,0 +1,73 @@
+// Scenes that read back a season's table.
+import test_tabs { BrowserTab, css }
+import server/scenarios { becomes_true, wait }
+import ./account { joined, signed_in }
+import ./main { play }
+import ./rounds { new_round }
+import ./seasons { started }
+import ./shots { solution, stray }
+import ./standings { play_on, spring_begun }
+import ./takedown
+
+with scenarios, test_tabs
+
+fn rows_of(tab: BrowserTab) -> List<Text> {
+  width = tab.count(css(".season-table th"))
+  tab.texts(css(".season-table td")).chunks(width).map(cells => cells.join("|"))
+}
+
+test "a page that's already open shows the table once a round's deadline comes" {
+  play(() => {
+    _ = spring_begun()
+    tab = signed_in("cy").open_tab("/seasons")
+    expect tab.is_visible("Players appear here once a round that they fired at has closed.")
+    expect tab.count(css(".place")) == 0 and not tab.is_visible("Find my row")
+    wait(1h)
+    expect becomes_true(5s, () => tab.count(css(".place")) > 0)
+    expect rows_of(tab)
+      == ["1|di|10|1|10", "2|bo|8|0|8", "2|cy (you)|8|0|8", "4|ed|5|0|5", "5|flo|0|0|0"]
+    expect tab.texts(css("#my-row")) == ["cy (you)"] and tab.count(css(".champions")) == 0
+  })
+}
+
+test "the table strikes through what doesn't count, and follows a finish and a takedown" {
+  play(() => {
+    (season, admin) = (spring_begun(), signed_in("admin"))
+    second = play_on(season)
+    tab = admin.open_tab("/seasons/{season}")
+    expect tab.texts(css(".season-table th")).join("|")
+      == "Place|Player|Total|First places|Round 1|Round 2|Round 3"
+    expect rows_of(tab) == [
+      "1|cy|18|1|8|10|Set",
+      "2|ed|16|1|5|6|10",
+      "3|bo|16|0|8|Set|8",
+      "4|di|15|1|10|0|5",
+      "5|ann|14|0|Set|8|6",
+      "6|flo|0|0|0|–|–",
+    ]
+    expect tab.texts(css(".season-table s")) == ["5", "0"]
+
+    for target in ["Finish the season", "Finish it"] { tab.click(target) }
+    expect tab.texts(css(".champions")) == ["Champion: cy"]
+    admin.send(Server.takedown.take_down(second))
+    wait(5s)
+    expect tab.texts(css(".champions")) == ["Champion: bo"]
+    expect tab.texts(css(".rounds a")) == ["Round 1: Dawn", "Round 3: Dusk"]
+    expect tab.texts(css(".season-table th"))[4..] == ["Round 1", "Round 3"]
+    expect rows_of(tab)[..3] == ["1|bo|16|0|8|8", "2|di|15|1|10|5", "2|ed|15|1|5|10"]
+    expect tab.count(css(".season-table s")) == 0
+  })
+}
+
+test "everyone in first place is named as champion, unless nobody has a point" {
+  (layout, named) =
+    each((solution(), "Champions: bo, cy"), (stray(0), "Nobody scored, so there's no champion."))
+  play(() => {
+    (ann, season) = (joined("ann"), started(best: 1))
+    id = new_round(season, ann)
+    for name in ["cy", "bo"] { joined(name).send(Server.shots.fire(id, layout)) }
+    wait(61m)
+    signed_in("admin").send(Server.seasons.finish(season))
+    expect ann.open_tab("/seasons").texts(css(".champions")) == [named]
+  })
+}
