@@ -9,6 +9,7 @@ import ./puzzles { published }
 import ./results { contest }
 import ./rounds { new_round, runs_to_its_deadline }
 import ./seasons { started }
+import ./shots { solution }
 
 with scenarios, test_tabs
 
@@ -96,5 +97,19 @@ test "a round's ranking shows the points" {
     expect tab.texts(css(".ranking th")) == ["Place", "Player", "Shots", "Parts", "Points"]
     expect tab.texts(css(".ranking td")).join("|")
       == "1|di|1|6|10|2|bo (you)|2|4|8|2|cy|2|4|8|4|ed|2|5|5|Unsolved|flo|1|1|0"
+  })
+}
+
+test "a round's points fit in its ranking, beside a long name" {
+  play(() => {
+    id = new_round(started(), joined("ann"))
+    bo = contest(id)
+    joined("w".repeat(60)).send(Server.shots.fire(id, solution()))
+    wait(61m)
+    tab = bo.open_tab("/puzzles/{id}")
+    for width in [390, 1280] {
+      tab.resize(width, 800)
+      expect not tab.overflows_horizontally(css(".ranking"))
+    }
   })
 }

@@ -6,3 +6,4 @@
 .place-3 { background: #f0b98c; color: #431407 }
 .ranking :global(:is(th, td):not(:first-child)) { padding-inline-start: .4rem }
 .ranking :global(:is(th, td):not(:last-child)) { padding-inline-end: .2rem }
+.ranking :global(.wrap) { min-width: 4.5rem }
