@@ -1,8 +1,9 @@
 // Scenes that read back a season's table.
-import test_tabs { BrowserTab, css }
-import server/scenarios { becomes_true, wait }
+import test_tabs { BoundingBox, BrowserTab, css }
+import server/scenarios { becomes_true, kill, start, wait }
 import ./account { joined, signed_in }
 import ./main { play }
+import ./puzzles { published }
 import ./rounds { new_round }
 import ./seasons { started }
 import ./shots { solution, stray }
@@ -69,5 +70,60 @@ test "everyone in first place is named as champion, unless nobody has a point" {
     wait(61m)
     signed_in("admin").send(Server.seasons.finish(season))
     expect ann.open_tab("/seasons").texts(css(".champions")) == [named]
+  })
+}
+
+// Plays 30 rounds among 200 people. Each "p" solves one round, and the second Admin misses them
+// all. The two Admins stand in for members who were given one name before that was refused.
+pub fn play_largest_season() {
+  kill()
+  start(["ADMIN_EMAIL=second@example.com"])
+  (season, setter) = (started(best: 30), joined("ann"))
+  (admin, second) = (signed_in("admin"), signed_in("second"))
+  ids = List.filled_by(30, _ => published(setter))
+  for id in ids {
+    admin.send(Server.seasons.add_round(season, id))
+    admin.send(Server.shots.fire(id, solution()))
+    second.send(Server.shots.fire(id, stray(0)))
+  }
+
+  for i in 0..198 {
+    name = if i == 0 { "w".repeat(60) } else { "p{i}" }
+    joined(name).send(Server.shots.fire(ids[i % 30], solution() + stray(0)))
+  }
+
+  wait(61m)
+}
+
+// Whether each of these is across the screen's width, and to the right of `from`.
+fn are_in_view(boxes: [BoundingBox], from: F64 = 0.0) -> Bool {
+  not boxes.is_empty() and boxes.all(box => box.x >= from - 1.0 and box.x + box.width <= 390.0)
+}
+
+test "on a phone, a player among 200 finds their row, and reads it across 30 rounds" {
+  set_time_limit(5m)
+  play(() => {
+    play_largest_season()
+    tab = signed_in("second").open_tab("/seasons")
+    tab.resize(390, 800)
+    expect rows_of(tab)[0] == "1|Admin|300|30" + "|10".repeat(30)
+    expect tab.count(css("#my-row")) == 0
+    tab.click("Find my row")
+    expect rows_of(tab).last() == "200|Admin (you)|0|0" + "|0".repeat(30)
+    mine = tab.bounding_box(css("#my-row"))
+    expect mine.y >= 0.0 and mine.y + mine.height <= tab.bounding_box(css(".shell > header nav")).y
+    expect not tab.overflows_horizontally(css("html"))
+
+    // Each round in turn is brought out from under the columns that stay.
+    pinned = css(".season-table td:nth-child(-n + 3)")
+    expect are_in_view(tab.bounding_boxes(pinned)) and not tab.overflows_horizontally(pinned)
+    total = tab.bounding_box(css("tr:has(#my-row) td:nth-child(3)"))
+    for round in 1..=30 {
+      cell = css("tr:has(#my-row) td:nth-child({round + 4})")
+      tab.scroll_by(css("#my-row"), tab.bounding_box(cell).x - total.x - total.width, 0.0)
+      expect are_in_view([tab.bounding_box(cell)], from: total.x + total.width)
+    }
+
+    expect are_in_view(tab.bounding_boxes(pinned))
   })
 }

@@ -73,6 +73,9 @@ pub view SeasonTable(season: Standings) {
       }
     </data_table.Table>
     if @table.page_count > 1 { <data_table.Footer table={@table}/> }
+    if not season.rows.is_empty() {
+      <small class="muted">"If a round is out of sight, scroll the table sideways."</small>
+    }
   </section>
 }
 
