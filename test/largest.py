@@ -1,6 +1,7 @@
 #!/usr/bin/env python3
 """Runs the most that one player can ask of the built server: every one of their shots is the worst
 known tangle, on the largest bench. It also sends benches that the page would never make."""
+import contextlib
 import http.cookiejar
 import itertools
 import json
@@ -85,8 +86,8 @@ class Client:
         return reply.read().decode()
 
 
-def publish(setter):
-    draft = setter.call("drafts/create", title="Largest")
+def publish(setter, title="Largest"):
+    draft = setter.call("drafts/create", title=title)
     seen = setter.call("drafts/one", id=draft)
 
     def design(**changes):
@@ -139,12 +140,26 @@ def open_every_screen(player, puzzle):
         assert not is_drawn, f"the server drew {path}, in {time.monotonic() - began:.2f} s"
 
 
+def fill_season(admin, first_round):
+    """Starts a season with the longest title, gives it all 30 rounds, and returns its id and theirs."""
+    title = "\U0001f3c6" * 60
+    admin.call("seasons/start", status=400, title=title + "!", best=30)
+    season = admin.call("seasons/start", title=title, best=10)
+    rounds = [first_round] + [publish(admin, title="Later") for _ in range(30)]
+    for puzzle in rounds[:30]:
+        admin.call("seasons/add_round", season_id=season, id=puzzle)
+    admin.call("seasons/add_round", status=400, season_id=season, id=rounds[30])
+    assert [it["id"] for it in admin.call("standings/current")["rounds"]] == rounds[:30]
+    assert f"Round 1 of {title}" in admin.document("/")
+    return season, rounds[:30]
+
+
 def take_down(admin, player, puzzle):
     """Scenes don't draw on the server, so this looks for the title in what it draws."""
     player.call("takedown/take_down", status=403, id=puzzle)
     admin.call("takedown/take_down", id=puzzle)
     for person in [admin, player]:
-        assert "Largest" not in person.document("/")
+        assert "Largest" not in person.document("/") + json.dumps(person.call("standings/current"))
         assert "Largest" not in person.document(f"/puzzles/{puzzle}", status=404)
         refusal = person.call("shots/mine", status=404, id=puzzle)
         assert refusal["message"] == "This puzzle has been taken down."
@@ -156,7 +171,6 @@ def play(log_path):
             return re.search(r"/reset#([\w.-]+)", log.read())
 
     setter, player = Client(), Client()
-    wait_for(lambda: setter.opener.open(f"{URL}/healthz", timeout=5))
     setter.call("account/sign_in", email="ann@example.com", password=PASSWORD)
     setter.call("people/invite", name=LONGEST_NAME, email="bo@example.com", role="member")
     setter.call("people/invite", status=400, name=LONGEST_NAME, email="cy@example.com", role="member")
@@ -165,16 +179,26 @@ def play(log_path):
     puzzle = publish(setter)
     fire_every_shot(player, puzzle)
     open_every_screen(player, puzzle)
+    fill_season(setter, puzzle)
     take_down(setter, player, puzzle)
 
 
-with tempfile.TemporaryDirectory() as folder, open(f"{folder}/log", "w") as log:
+@contextlib.contextmanager
+def serving(folder):
+    """Runs the built server in the folder, and gives the path of its log."""
     settings = {"ADMIN_EMAIL": "ann@example.com", "ADMIN_PASSWORD": PASSWORD, "SMTP": "log"}
-    server = subprocess.Popen(
-        [os.environ["PROGRAM"]], cwd=folder, env={**os.environ, **settings}, stdout=log, stderr=log
-    )
-    try:
-        play(log.name)
-    finally:
-        server.terminate()
-        server.wait()
+    with open(f"{folder}/log", "w") as log:
+        server = subprocess.Popen(
+            [os.environ["PROGRAM"]], cwd=folder, env={**os.environ, **settings}, stdout=log, stderr=log
+        )
+        try:
+            wait_for(lambda: Client().opener.open(f"{URL}/healthz", timeout=5))
+            yield log.name
+        finally:
+            server.terminate()
+            server.wait()
+
+
+if __name__ == "__main__":
+    with tempfile.TemporaryDirectory() as folder, serving(folder) as log_path:
+        play(log_path)
