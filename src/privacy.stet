@@ -1,6 +1,6 @@
 // Proves that no reply depends on someone else's private layout. Nothing calls this code. Each
 // function makes a call twice, on data that differs only in a secret, and compares what comes back.
-import calls { Seen }
+import calls { Edit, Seen }
 import server/backend { Staff, Tx, User }
 import server/private_rows { Private }
 import ../share/outcome
@@ -11,7 +11,9 @@ import ./closing
 import ./drafts { Design }
 import ./puzzles
 import ./results
+import ./seasons
 import ./shots
+import ./standings
 import ./state { Draft, Layout, State }
 import ./takedown
 
@@ -129,9 +131,41 @@ pub fn from_results(db: State, user: User, secret: Secret, id: Text) -> ProofOnl
   keeps(db, user, secret, it => results.of(user, it, id))
 }
 
+pub fn from_season(db: State, user: User, secret: Secret, id: Text) -> ProofOnly<Bool>
+    fails nothing {
+  claim result
+
+  proof if is_hidden(db, user, secret) {
+    standings.ignores_open_layouts(db, with_other(db, secret), user, id)
+  }
+
+  keeps(db, user, secret, it => standings.one(user, it, id))
+}
+
+pub fn from_current_season(db: State, user: User, secret: Secret) -> ProofOnly<Bool> fails nothing {
+  claim result
+
+  proof if is_hidden(db, user, secret) and standings.current_season(db) is some((id, _)) {
+    standings.ignores_open_layouts(db, with_other(db, secret), user, id)
+  }
+
+  keeps(db, user, secret, it => standings.current(user, it))
+}
+
+pub fn from_finished_seasons(
+  db: State,
+  user: User,
+  secret: Secret,
+  cursor: Text?,
+) -> ProofOnly<Bool> fails nothing {
+  claim result
+
+  keeps(db, user, secret, it => standings.finished(user, it, cursor))
+}
+
 // ## Mutations
-// Each one for drafts, puzzles and shots has to give the same reply, and to leave the same data
-// apart from the secret. So none can copy a secret to where a query would show it.
+// Each one for drafts, puzzles, shots and seasons has to give the same reply, and to leave the same
+// data apart from the secret. So none can copy a secret to where a query would show it.
 
 fn keeps_in_change<T, E>(
   db: State,
@@ -308,6 +342,79 @@ pub fn from_deleting(
     tx,
     secret,
     (it, its_tx) => drafts.delete(user, edit it, edit its_tx, id, seen),
+  )
+}
+
+pub fn from_starting(
+  db: State,
+  staff: Staff,
+  user: User,
+  tx: Tx,
+  secret: Secret,
+  title: seasons.Title,
+  best: seasons.BestCount,
+) -> ProofOnly<Bool> fails nothing {
+  claim result
+
+  keeps_in_change(
+    db,
+    user,
+    tx,
+    secret,
+    (it, its_tx) => seasons.start(staff, edit it, edit its_tx, title, best),
+  )
+}
+
+pub fn from_retitling(
+  db: State,
+  staff: Staff,
+  user: User,
+  tx: Tx,
+  secret: Secret,
+  id: Text,
+  change: Edit<seasons.Title>,
+) -> ProofOnly<Bool> fails nothing {
+  claim result
+
+  keeps_in_change(db, user, tx, secret, (it, _) => seasons.retitle(staff, edit it, id, change))
+}
+
+pub fn from_finishing(
+  db: State,
+  staff: Staff,
+  user: User,
+  tx: Tx,
+  secret: Secret,
+  id: Text,
+) -> ProofOnly<Bool> fails nothing {
+  claim result
+
+  keeps_in_change(
+    db,
+    user,
+    tx,
+    secret,
+    (it, its_tx) => seasons.finish(staff, edit it, edit its_tx, id),
+  )
+}
+
+pub fn from_adding_a_round(
+  db: State,
+  staff: Staff,
+  user: User,
+  tx: Tx,
+  secret: Secret,
+  season_id: Text,
+  id: Text,
+) -> ProofOnly<Bool> fails nothing {
+  claim result
+
+  keeps_in_change(
+    db,
+    user,
+    tx,
+    secret,
+    (it, its_tx) => seasons.add_round(staff, edit it, edit its_tx, season_id, id),
   )
 }
 

@@ -48,20 +48,32 @@ fn entries(db: State, user: User, id: Str) -> List<Entry> {
 
 // The same ranking for a season to score: the id of everyone who fired, and their place.
 pub fn places(db: State, user: User, id: Str) -> List<(Text, Int?)> {
+  claim result == true_places(db, user, id)
+
   scores = scores_of(db, user, id)
-  solved: List<(Text, Int?)> = scores.map(it => (it.player_id, ranking.place_among(scores, it)))
-  others = players_of(db, id).filter(player_id => not db.attempt(id, player_id).is_solved)
-  solved + others.map(player_id => (player_id, none))
+  players_of(db, id).map(player_id => (player_id, place_of(db, user, id, scores, player_id)))
+}
+
+fn place_of(db: State, user: User, id: Str, scores: [Score], player_id: Str) -> Int? {
+  proved require scores == true_scores(db, id), players_of(db, id).has(player_id)
+  claim result == true_line(db, user, id, player_id).place
+
+  if not db.attempt(id, player_id).is_solved { return none }
+  score = score_of(db, user, id, player_id)
+  proof place_is_true(db, user, id, scores, score)
+  ranking.place_among(scores, score)
 }
 
 fn scores_of(db: State, user: User, id: Str) -> List<Score> {
   claim result == true_scores(db, id)
 
   solvers = players_of(db, id).filter(player_id => db.attempt(id, player_id).is_solved)
-  solvers.map(player_id => {
-    last = entry(db, user, id, player_id)
-    Score { player_id, shots: last.shots, parts: last.layout.size }
-  })
+  solvers.map(player_id => score_of(db, user, id, player_id))
+}
+
+fn score_of(db: State, user: User, id: Str, player_id: Str) -> Score {
+  last = entry(db, user, id, player_id)
+  Score { player_id, shots: last.shots, parts: last.layout.size }
 }
 
 fn players_of(db: State, id: Str) -> List<Text> {
@@ -95,6 +107,11 @@ spec data Line { place: Int?, player: Text, is_mine: Bool, shots: Int, layout: L
 // Everyone who fired is listed once, with their true line, and nobody else is.
 spec fn lists_everyone(db: State, user: User, id: Str, listed: [Entry]) -> Bool {
   is_permutation(listed.map(line_of), players_of(db, id).map(it => true_line(db, user, id, it)))
+}
+
+// Everyone who fired, once, with the place that their line has.
+pub spec fn true_places(db: State, user: User, id: Str) -> [(Text, Int?)] {
+  players_of(db, id).map(it => (it, true_line(db, user, id, it).place))
 }
 
 spec fn line_of(entry: Entry) -> Line {

@@ -1,4 +1,6 @@
 // Works out a season's table from the rankings of its rounds, and from nothing else.
+part proofs/scoring
+
 import ../share/points
 
 // Everyone who fired at a closed round, by id, and their place if they solved it.
@@ -13,12 +15,27 @@ pub data Line { place: Int, tally: Tally }
 // Returns a line for each player, in no order. The rounds are in theirs, and each player's `best`
 // of them count.
 pub fn lines(rounds: [Ranking], best: Int) -> List<Line> {
-  places = rounds.map(round => Map.of(round.places, it => it))
-  tallies = players_in(rounds).map(player_id => {
-    showings = List.filled_by(rounds.size, i => showing(rounds[i].setter_id, places[i], player_id))
-    tally_of(player_id, showings, best)
-  })
+  proved require best >= 1
+  proved require every round in rounds { round.places.all_distinct(it => it.0) }
 
+  // Everyone who fired has one line, and nobody else has any.
+  claim result.all_distinct(line => line.tally.player_id)
+  claim every player_id: Text {
+    result.any(line => line.tally.player_id == player_id)
+      == rounds.any(round => has_fired(round, player_id))
+  }
+
+  claim every line in result { follows_from(line.tally, rounds) }
+  claim every line in result { adds_up_the_best(line.tally, best) }
+  claim every line in result {
+    line.place == 1 + result.count(other => beats(other.tally, line.tally))
+  }
+
+  claim every line in result { is_fair_total(line.tally, best) }
+
+  by_player = rounds.map(round => Map.of(round.places, it => it))
+  prove every i, round in rounds { is_map_of(by_player[i], round) }
+  tallies = players_in(rounds).map(player_id => tally_of(rounds, by_player, best, player_id))
   tallies.map(tally => Line {
     place: 1 + tallies.count(it => rank_key(it) < rank_key(tally)),
     tally,
@@ -28,48 +45,126 @@ pub fn lines(rounds: [Ranking], best: Int) -> List<Line> {
 // Everyone in first place, unless nobody has a point.
 pub fn is_champion(line: Line) -> Bool { line.place == 1 and line.tally.total > 0 }
 
+fn rank_key(tally: Tally) -> (Int, Int) { (-tally.total, -tally.firsts) }
+
 fn players_in(rounds: [Ranking]) -> List<Text> {
-  var seen = Set<Text>(), players = List<Text>()
-  for (player_id, _) in rounds.flat_map(round => round.places) {
-    if seen.add(player_id) { players.push(player_id) }
+  claim result.all_distinct(it => it)
+  claim every player_id: Text {
+    result.has(player_id) == rounds.any(round => has_fired(round, player_id))
   }
 
-  players
+  Map.of(rounds.flat_map(round => round.places), it => it).keys()
 }
 
-// A player's part in one round.
-type Showing = set | no_shot | fired(place: Int?)
+// `by_player` has each round's places again, so that they needn't be searched.
+fn tally_of(rounds: [Ranking], by_player: [Map<Text, Int?>], best: Int, player_id: Str) -> Tally {
+  proved require best >= 1 and by_player.size == rounds.size
+  proved require every i, round in rounds { is_map_of(by_player[i], round) }
+  claim result.player_id == player_id
+  claim follows_from(result, rounds)
+  claim adds_up_the_best(result, best)
+  claim is_fair_total(result, best)
 
-fn showing(setter_id: Str, places: Map<Text, Int?>, player_id: Str) -> Showing {
-  if places.get(player_id) is some(place) { return :fired(place) }
-  if player_id == setter_id { :set } else { :no_shot }
-}
-
-fn tally_of(player_id: Str, showings: [Showing], best: Int) -> Tally {
-  cells: List<Cell> = List.filled_by(showings.size, i => match showings[i] {
-    :set => :set
-    :no_shot => :no_shot
-    :fired(place) if rounds_ahead(showings, i) < best => :counted(points.for_place(place))
-    :fired(place) => :dropped(points.for_place(place))
-  })
-
+  all = List.filled_by(rounds.size, i => cell_of(rounds[i], by_player[i], player_id))
+  cells = keep_best(all, best)
+  proof total_is_bounded(cells, cells.size)
   Tally {
     player_id,
     total: cells.sum(cell => if cell is :counted(earned) { earned } else { 0 }),
-    firsts: showings.count(it => it == :fired(1)),
+    firsts: by_player.count(places => places.get(player_id) is some(some(1))),
     cells,
   }
 }
 
-// How many of a player's scores count before this one. Of two that are equal, the earlier does.
-fn rounds_ahead(showings: [Showing], round: Int) -> Int {
-  own = score(showings[round])
-  showings[..round].count(it => score(it) >= own) + showings[round..].count(it => score(it) > own)
+fn cell_of(round: Ranking, places: Map<Text, Int?>, player_id: Str) -> Cell {
+  if places.get(player_id) is some(place) { return :counted(points.for_place(place)) }
+  if player_id == round.setter_id { :set } else { :no_shot }
+}
+
+// Drops each score that has `best` others ahead of it.
+fn keep_best(all: [Cell], best: Int) -> List<Cell> {
+  proved require best >= 0
+  proved require every it in all { it is :set | :no_shot | :counted(0..=10) }
+  claim result.size == all.size
+  claim every i, it in all {
+    result[i] == it or (it is :counted(earned) and result[i] == :dropped(earned))
+  }
+
+  claim are_the_best(result, best)
+
+  cells: List<Cell> = List.filled_by(all.size, i => match all[i] {
+    :counted(earned) if scores_ahead(all, i) >= best => :dropped(earned)
+    else => all[i]
+  })
+
+  proof ranks_keep_the_best(all, cells, best)
+  cells
+}
+
+// Of two equal scores, the earlier is ahead.
+fn scores_ahead(cells: [Cell], round: Int) -> Int {
+  own = worth(cells[round])
+  cells.count(it => worth(it) > own) + cells[..round].count(it => worth(it) == own)
 }
 
 // A round with no shot is behind any score, even a 0.
-fn score(showing: Showing) -> Int {
-  if showing is :fired(place) { points.for_place(place) } else { -1 }
+fn worth(cell: Cell) -> Int {
+  if cell is :counted(earned) | :dropped(earned) { earned } else { -1 }
 }
 
-fn rank_key(tally: Tally) -> (Int, Int) { (-tally.total, -tally.firsts) }
+// ## What the claims mean
+
+spec fn has_fired(round: Ranking, player_id: Str) -> Bool {
+  round.places.any(it => it.0 == player_id)
+}
+
+// Each cell has what its round's ranking gives the player, and every first place is counted.
+spec fn follows_from(tally: Tally, rounds: [Ranking]) -> Bool {
+  tally.cells.size == rounds.size
+    and tally.firsts == rounds.count(round => round.places.has((tally.player_id, 1)))
+    and every i, round in rounds { is_true_cell(tally.cells[i], round, tally.player_id) }
+}
+
+spec fn is_true_cell(cell: Cell, round: Ranking, player_id: Str) -> Bool {
+  match cell {
+    :set => not has_fired(round, player_id) and player_id == round.setter_id
+    :no_shot => not has_fired(round, player_id) and player_id != round.setter_id
+    :counted(earned) | :dropped(earned) => any it in round.places {
+      it.0 == player_id and earned == promised_points(it.1)
+    }
+  }
+}
+
+spec fn promised_points(place: Int?) -> Int {
+  number = place else return 0
+  if 1 <= number <= 7 { [10, 8, 6, 5, 4, 3, 2][number - 1] } else { 1 }
+}
+
+spec fn adds_up_the_best(tally: Tally, best: Int) -> Bool {
+  are_the_best(tally.cells, best)
+    and tally.total == tally.cells.sum(it => if it is :counted(earned) { earned } else { 0 })
+}
+
+// As many scores count as may, and none is dropped for a worse one or a later equal one.
+spec fn are_the_best(cells: [Cell], best: Int) -> Bool {
+  scores = cells.count(it => it is :counted(_) | :dropped(_))
+  cells.count(it => it is :counted(_)) == min(best, scores) and every i, kept in cells {
+    every j, other in cells {
+      if (kept, other) is (:counted(more), :dropped(less)) {
+        more > less or (more == less and i < j)
+      }
+    }
+  }
+}
+
+// Playing every round can't earn more than `best` wins would, and no total is less than the
+// player's best round.
+spec fn is_fair_total(tally: Tally, best: Int) -> Bool {
+  tally.total <= 10 * best and every cell in tally.cells {
+    if cell is :counted(earned) | :dropped(earned) { earned <= tally.total }
+  }
+}
+
+spec fn beats(a: Tally, b: Tally) -> Bool {
+  a.total > b.total or (a.total == b.total and a.firsts > b.firsts)
+}

@@ -17,6 +17,12 @@ export mutation start(
   title: Title,
   best: BestCount,
 ) -> Text {
+  // `State.rules` would hold if everything here were refused, so each claim says just when it is.
+  claim succeeds == every id: Text { (old db).seasons.row(id)?.is_running() != true }
+  claim if succeeds {
+    db.seasons.row(result) == Season { title, best, finished_at: none }
+  }
+
   if db.running_season() is some((_, running)) {
     fail calls.invalid("“{running.title}” is still running. Finish it first.")
   }
@@ -34,6 +40,11 @@ export mutation retitle(_staff: Staff, edit db: State, id: Text, change: Edit<Ti
 }
 
 export mutation finish(_staff: Staff, edit db: State, edit tx: Tx, id: Text) {
+  claim succeeds
+    == ((old db).seasons.row(id) is some(was)
+      and not (was.is_running() and (old db).has_open_round(id)))
+  claim if succeeds { db.seasons.row(id)?.is_running() == false }
+
   season = access.season(db, id)
   if not season.is_running() { return }  // Two of the staff may both ask.
   if db.has_open_round(id) {
@@ -45,6 +56,10 @@ export mutation finish(_staff: Staff, edit db: State, edit tx: Tx, id: Text) {
 
 // The caller names the season, since another may have started while they were being asked.
 export mutation add_round(_staff: Staff, edit db: State, edit tx: Tx, season_id: Text, id: Text) {
+  claim succeeds == may_add(old db, old tx.now, season_id, id)
+  claim if succeeds { db.rounds.row(id)?.season_id == season_id }
+  claim if (old db).rounds.row(id) is not none { identical(db, old db) }
+
   puzzle = access.puzzle(db, id)
   if not access.season(db, season_id).is_running() {
     fail calls.invalid("That season has finished.")
@@ -65,4 +80,11 @@ export mutation add_round(_staff: Staff, edit db: State, edit tx: Tx, season_id:
   }
 
   db.rounds.insert(id, Round { season_id, number })
+}
+
+spec fn may_add(db: State, now: Moment, season_id: Str, id: Str) -> Bool {
+  puzzle = db.puzzles.row(id) else return false
+  if puzzle.is_taken_down or db.seasons.row(season_id)?.is_running() != true { return false }
+  if db.rounds.row(id) is some(round) { return round.season_id == season_id }
+  not puzzle.is_closed and now < puzzle.closes_at and db.round_count(season_id) < 30
 }

@@ -135,6 +135,14 @@ pub fn State.round_count(self, season_id: Str) -> Int {
 
 // A round that's been taken down doesn't count as open.
 pub fn State.has_open_round(self, season_id: Str) -> Bool {
+  // `finish` and `State.rules` both call this, so only this claim would notice a slip in it.
+  claim result == any id: Text {
+    @rounds.row(id)?.season_id == season_id
+      and @puzzles.row(id) is some(puzzle)
+      and not puzzle.is_closed
+      and not puzzle.is_taken_down
+  }
+
   @rounds.all_with_key(it => it.season, season_id).keys().any(id => {
     @puzzles.get(id) is some(puzzle) and not puzzle.is_closed and not puzzle.is_taken_down
   })

@@ -92,6 +92,7 @@ pub proof fn ignores_other_layouts(db: State, other: State, user: User, id: Str)
   }
 
   claim listing(db, user, id) == listing(other, user, id)
+  claim true_places(db, user, id) == true_places(other, user, id)
 
   prove players_of(db, id) == players_of(other, id)
   prove every player_id: Text {
