@@ -86,6 +86,8 @@ fn standings(db: State, user: User, id: Str, season: Season) -> Standings {
   claim (result.id, result.title, result.best) == (Text(id), season.title, season.best)
   claim result.finished_at == season.finished_at
   claim result.rounds == rounds_of(db, id).map(it => listed(db, user, it))
+  claim result.rounds.map(it => (it.id, it.number, it.is_closed))
+    == rounds_of(db, id).map(it => (it.id, it.number, it.puzzle.is_closed))
   claim is_true_table(db, user, id, season, result.rows)
 
   // Nobody is sent the title of a round that's been taken down.
