@@ -50,7 +50,7 @@ fn main() {
         router => {
           routes.add(edit router)
 
-          // A screen that needs any other query is drawn by the browser. Those show layouts, and
+          // A screen that needs any other query is drawn by the browser. Most show layouts, and
           // following a player's 200 shots again would hold a core for nearly half a second.
           router.public_page("GET /*", page, drawn_queries: ["/_calls/account", "/_calls/puzzles"])
           router.health("/healthz", () => true)
