@@ -46,6 +46,7 @@ Create an account with the code that `stet run` prints in place of mailing it. Y
 - share/proofs/ and src/proofs/ have lemmas, and proofs/ has what `stet prove` saves.
 - site/ is the page, which starts in site/src/app.stet.
 - test/largest.py fires 200 of the worst known tangle at the built server, and checks that loading a page doesn't make it follow them again. Then it makes that puzzle the first of a season's 30 rounds, and takes it down.
+- slow/season.py has 200 players fire at all 30 rounds on the built server, and checks the table. It waits an hour for their deadlines, so run it by hand.
 
 The page uses Stet's look, data table, undo, dialogs, toasts, tabs, tooltips and shortcuts. It leaves out extra/sortable, which orders lists where parts go on fixed squares. It leaves out extra/zoomable, whose drags and double clicks already mean moving and turning a part, and extra/panes, since a bench's size follows from its shape.
 
