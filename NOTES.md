@@ -1,7 +1,7 @@
 # Notes
 
 ## Open questions
-None.
+- **Should someone else's open puzzle be copied at all?** The ticket on copying puts the setter's layout in every copy, but rule 10 hides that layout until the puzzle closes, and a player could fire it to win in one shot. Rule 10 is kept, so such a copy has the title, note and bench, and no parts. It still lets a player try layouts without spending a shot. That was already allowed, but now takes one click, even for a season's round. The other choice is to refuse the copy until the puzzle closes.
 
 ## Rules that must always hold
 ### The light
@@ -35,11 +35,16 @@ None.
 18. One season runs at a time. It isn't finished while a round is open, unless that round has been taken down, and it never runs again.
 19. The number of rounds that count never changes. A season has up to 30 rounds, numbered from 1 as they're added, and none is removed or renumbered.
 
+### Copies
+20. Copying a puzzle, and then editing, publishing or deleting the copy, never changes that puzzle or its ranking.
+21. A copy starts with exactly its puzzle's bench.
+22. Nobody gets more than 50 drafts, by copying or otherwise.
+
 ### Who may see and do what
 | Person | Sees | Does |
 |-|-|-|
 | A visitor | The sign-in page | Joins or signs in |
-| A member | Every published bench that hasn't been taken down, how many have tried and solved it, and their own drafts and shots. Once a puzzle closes, its ranking, each player's last layout and the setter's. Every season, with its rounds and table | Sets puzzles, and plays other people's |
+| A member | Every published bench that hasn't been taken down, how many have tried and solved it, and their own drafts and shots. Once a puzzle closes, its ranking, each player's last layout and the setter's. Every season, with its rounds and table | Sets puzzles, plays other people's, and copies any that they can see |
 | Staff and admins | The same, and the list of accounts | The same, run seasons, take puzzles down, and invite or disable people. Admins give roles |
 
 ## Other rules
@@ -53,7 +58,7 @@ None.
 - Two pieces on the same path don't merge or interfere. Each counts at the target.
 - Every part on the bench counts as used, even one that no light touches.
 - A puzzle stays open for an hour, a day, three days, a week or a month of 30 days. Its setter may close it early, though that cuts short anyone who is still playing, and can't extend it.
-- A setter keeps up to 50 drafts. One who has 100 puzzles that are open or closed in the last 24 hours can't publish another.
+- A setter who has 100 puzzles that are open or closed in the last 24 hours can't publish another.
 - The dialog for publishing names each kind of part that the setter's layout uses with none to spare. It says that players can see the supply, and suggests spares of just those kinds that aren't yet at their limit. The setter may publish anyway.
 - A draft is called saved, and can be published, only while the server has the title, note and bench that are shown. Its setter is asked before they leave one that isn't saved.
 - If another tab or device changes a draft, the workshop says so, and the setter chooses which version to keep. Such a change also stops the draft from being deleted, and the tab's own changes never do.
@@ -71,8 +76,15 @@ None.
 - Someone can be invited again under their own name. Withdrawing an invitation frees its name.
 - "Admin" is always taken, and only the server's settings add admins under it. Accounts that already share a name keep it.
 - Staff and admins can take down any published puzzle, open or closed, even their own, and are asked to confirm. A setter who is only a member can't.
-- A puzzle that's taken down is in neither list, and takes up no place on their pages. Its page says only "This puzzle has been taken down.", and a shot or an early closing is refused with those words.
+- A puzzle that's taken down is in neither list, and takes up no place on their pages. Its page says only "This puzzle has been taken down.", and a shot, a copy or an early closing is refused with those words.
 - Taking a puzzle down deletes nothing. It counts toward its setter's 100 until a day after its closing time, as it would have.
+
+### Copying a puzzle
+- "Copy to my workshop" makes a new draft each time, and opens it. It has the puzzle's title, note and bench, and none of the parts that the person has placed or fired there.
+- It has the setter's layout if the puzzle has closed, or is the person's own. Otherwise it has no parts, even for a solver, staff or an admin, and they're told why. It doesn't gain the layout when the puzzle closes.
+- Someone who has 50 drafts is refused in the same words as for a new one, and stays on the puzzle's page.
+- Copying isn't a shot, and doesn't make anyone a player.
+- A copy is an ordinary draft, with no tie to its puzzle. Publishing it makes a new puzzle under its owner's name, which has no shots and isn't a round. Taking a puzzle down leaves the copies already made, and any puzzles published from them.
 
 ### Running a season
 - A season has a title of up to 60 characters, and counts each player's best 1 to 30 rounds. Two seasons may have the same title, and a finished one can still be retitled.
@@ -91,4 +103,5 @@ None.
 - A row has a cell for each closed round: the points, 0 for unsolved, a dash for no shot, or "Set". Scores that don't count are struck through.
 - The table follows changes without a reload. A player's own row stands out, and "Find my row" goes to it. Place, name and total stay in view while the rounds scroll sideways.
 - A finished season names everyone in first place as champion, unless nobody has a point.
-- "Seasons" shows the running season, or else the latest, and lists the finished ones twelve at a time, newest first. An open round in a season's list shows its deadline, and whether the reader has solved it.
+- "Seasons" shows the running season, or else the latest, and lists the finished ones twelve at a time, newest first.
+- A season's open rounds are above its table, with the soonest deadline first, and the lower number on a tie. Each shows its deadline, and whether the reader has solved it. Closed rounds are below the table, by number, and a round moves there without a reload.
