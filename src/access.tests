@@ -23,7 +23,7 @@ test "each route keeps users apart" with scenarios {
     :shared("/_calls/puzzles/closed"),
     :shared("/_calls/puzzles/one"),
     :shared("/_calls/standings/*"),
-    :shared_input("/_calls/shots/* /_calls/results/of", "id"),
+    :shared_input("/_calls/shots/* /_calls/results/of /_calls/drafts/copy_puzzle", "id"),
   ])
 }
 
@@ -100,6 +100,7 @@ test "while a puzzle is open, nobody else can tell how its setter solved it" wit
     expect bo.send(Server.puzzles.publish(draft_id, seen, :day)) fails _
     id = ann.send(Server.puzzles.publish(draft_id, seen_draft(ann, draft_id), :day))
     bo.send(Server.shots.fire(id, shots.solution()))
+    _ = bo.send(Server.drafts.one(bo.send(Server.drafts.copy_puzzle(id)).id))
   })
 }
 

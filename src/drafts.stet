@@ -15,6 +15,9 @@ pub data Design { title: Title, note: Note, setup: Setup }
 
 pub data OwnDraft { key id: Text, design: Design }
 
+// A new draft that was made from a puzzle, and whether it got the setter's layout.
+pub data Copied { id: Text, has_layout: Bool }
+
 const max_drafts = 50
 
 pub fn Design.of(draft: Draft) -> Design {
@@ -30,12 +33,26 @@ export query one(user: User, db: State, id: Text) -> Design {
 }
 
 export mutation create(edit db: State, edit tx: Tx, title: Title) -> Text {
+  setup = Setup { bench: Bench.blank(), layout: [] }
+  add(edit db, edit tx, Draft { title, note: "", setup })
+}
+
+// Someone who may not see the setter's layout yet gets the bench with no parts on it.
+export mutation copy_puzzle(user: User, edit db: State, edit tx: Tx, id: Text) -> Copied {
+  puzzle = access.puzzle(db, id)
+  solution = access.solution(db, user, id)
+  setup = Setup { bench: puzzle.bench, layout: solution else [] }
+  draft = Draft { title: puzzle.title, note: puzzle.note, setup }
+  Copied { id: add(edit db, edit tx, draft), has_layout: solution is not none }
+}
+
+// Saves a new draft of the caller's, and returns its id.
+fn add(edit db: State, edit tx: Tx, take draft: Draft) -> Text {
   if db.drafts.count_under(tx.user_id) >= max_drafts {
     fail calls.invalid("You have {max_drafts} drafts. Publish or delete one first.")
   }
 
   id = tx.new_id()
-  draft = Draft { title, note: "", setup: Setup { bench: Bench.blank(), layout: [] } }
   db.drafts.insert((tx.user_id, id), Private(tx.user_id, draft))
   id
 }

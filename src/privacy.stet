@@ -306,6 +306,19 @@ pub fn from_creating(
   keeps_in_change(db, user, tx, secret, (it, its_tx) => drafts.create(edit it, edit its_tx, title))
 }
 
+pub fn from_copying(db: State, user: User, tx: Tx, secret: Secret, id: Text) -> ProofOnly<Bool>
+    fails nothing {
+  claim result
+
+  keeps_in_change(
+    db,
+    user,
+    tx,
+    secret,
+    (it, its_tx) => drafts.copy_puzzle(user, edit it, edit its_tx, id),
+  )
+}
+
 pub fn from_saving(
   db: State,
   user: User,

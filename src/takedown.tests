@@ -22,6 +22,7 @@ fn expect_gone_for(person: TestClient, id: Str) {
   expect person.send(Server.shots.mine(id)) fails e and e.message == taken_down
   expect person.send(Server.shots.fire(id, stray(1))) fails e and e.message == taken_down
   expect person.send(Server.closing.close_early(id)) fails e and e.message == taken_down
+  expect person.send(Server.drafts.copy_puzzle(id)) fails e and e.message == taken_down
   listed = person.send(Server.puzzles.open(none)).postings
     + person.send(Server.puzzles.closed(none)).postings
   expect listed.all(posting => posting.id != id)
