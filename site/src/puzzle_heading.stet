@@ -1,6 +1,9 @@
 // A puzzle's title, its setter and its deadline, and what it asks for.
 import locale
+import router
 import widgets/dialog
+import widgets/toasts
+import ../../src/drafts
 import ../../src/puzzles { Posting, RoundName, SeasonName, Standing }
 import ../../src/seasons
 import ../../src/takedown
@@ -19,12 +22,29 @@ pub view PuzzleHeading(puzzle: Posting, children: view()) {
       }
     </hgroup>
     children()
+    <CopyButton id={puzzle.id}/>
     if puzzle.may_add_to is some(season) {
       <AddToSeasonButton key={season.id} puzzle={puzzle} season={season}/>
     }
     if puzzle.may_take_down { <TakeDownButton puzzle={puzzle}/> }
   </header>
   if not puzzle.note.is_blank() { <blockquote>{puzzle.note}</blockquote> }
+}
+
+view CopyButton(id: Text) {
+  fn make_copy() {
+    copied = await Server.drafts.copy_puzzle(id)
+    if not copied.has_layout {
+      toasts.show(
+        "Copied without the setter's layout, which is private until the puzzle closes.",
+        duration: 10s,
+      )
+    }
+
+    router.push("/workshop/{copied.id}")
+  }
+
+  <button on.click={await make_copy()}>"Copy to my workshop"</button>
 }
 
 view AddToSeasonButton(puzzle: Posting, season: SeasonName) {
