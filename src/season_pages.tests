@@ -1,9 +1,10 @@
 // Scenes in which people read a season, and staff run one.
 import test_tabs { css }
-import server/scenarios { anonymous, wait }
+import server/scenarios { anonymous, becomes_true, wait }
 import ./account { joined, signed_in }
 import ./main { play }
 import ./people { invited }
+import ./puzzles { published }
 import ./rounds { new_round }
 import ./seasons { started }
 import ./shots { solution, stray }
@@ -93,12 +94,12 @@ test "a season's page explains the scoring, and lists its rounds with how the re
 
     tab = bo.open_tab("/seasons/{season}")
     expect tab.texts(css(".rounds a"))
-      == ["Round 1: Past", "Round 2: Won", "Round 3: Missed", "Round 4: Own"]
+      == ["Round 2: Won", "Round 3: Missed", "Round 4: Own", "Round 1: Past"]
     expect tab.texts(css(".rounds .badge"))
-      == ["Not tried", "Solved in 1 shot", "1 shot fired", "Your puzzle"]
+      == ["Solved in 1 shot", "1 shot fired", "Your puzzle", "Not tried"]
     times = tab.texts(css(".rounds small"))
-    expect times[0].starts_with("Closed Mar 1, 2027, 10:00")
-    expect times[1].starts_with("Closes Mar 1, 2027, 11:01")
+    expect times[3].starts_with("Closed Mar 1, 2027, 10:00")
+    expect times[0].starts_with("Closes Mar 1, 2027, 11:01")
     for words in ["10, 8, 6, 5, 4, 3 and 2 points", "any other solver earns 1", "best 3 rounds"] {
       expect tab.has_text(css(".scoring"), words)
     }
@@ -106,6 +107,50 @@ test "a season's page explains the scoring, and lists its rounds with how the re
     tab.click("Round 3: Missed")
     expect tab.address() == "/puzzles/{missed}"
     expect not anonymous().open_tab("/seasons/{season}").received_text().contains("Spring")
+  })
+}
+
+test "on a phone, open rounds are above the table, soonest first, and move below as they close" {
+  set_time_limit(120s)
+  play(() => {
+    (ann, bo, season) = (joined("ann"), joined("bo"), started())
+    for title in ["Dawn", "Noon"] {
+      bo.send(Server.shots.fire(new_round(season, ann, title), solution()))
+    }
+
+    wait(61m)
+    signed_in("admin").send(Server.seasons.add_round(season, published(ann, "Slow", :week)))
+    bo.send(Server.shots.fire(new_round(season, ann, "Quick"), solution()))
+    tab = bo.open_tab(each("/seasons", "/seasons/{season}"))
+    tab.resize(390, 800)
+    expect tab.texts(css(".open-rounds a")) == ["Round 4: Quick", "Round 3: Slow"]
+    expect tab.texts(css(".open-rounds .badge")) == ["Solved in 1 shot", "Not tried"]
+    times = tab.texts(css(".open-rounds small"))
+    expect times[0].starts_with("Closes Mar 1, 2027, 11:01")
+    expect times[1].starts_with("Closes Mar 8, 2027, 10:01")
+    expect tab.texts(css(".closed-rounds a")) == ["Round 1: Dawn", "Round 2: Noon"]
+
+    boxes = [".open-rounds", ".season-table", ".closed-rounds"].map(it => tab.bounding_box(css(it)))
+    for i in 0..2 { expect boxes[i].y + boxes[i].height <= boxes[i + 1].y }
+    expect not tab.overflows_horizontally(css("html"))
+
+    wait(1h)
+    expect becomes_true(5s, () => tab.texts(css(".open-rounds a")) == ["Round 3: Slow"])
+    expect tab.texts(css(".closed-rounds a"))
+      == ["Round 1: Dawn", "Round 2: Noon", "Round 4: Quick"]
+  })
+}
+
+test "a season's page has a list of open rounds only while one is open" {
+  play(() => {
+    ann = joined("ann")
+    _ = new_round(started(), ann)
+    tab = ann.open_tab("/seasons")
+    expect tab.texts(css("main h2")) == ["Open rounds", "Table", "Closed rounds", "Scoring"]
+    expect tab.texts(css(".closed-rounds p")) == ["No round has closed yet."]
+    wait(61m)
+    expect tab.texts(css("main h2")) == ["Table", "Closed rounds", "Scoring"]
+    expect tab.count(css(".closed-rounds p")) == 0
   })
 }
 

@@ -1,4 +1,4 @@
-// One season: its table, its rounds, and how they're scored.
+// One season: its open rounds, its table, its closed rounds, and how they're scored.
 import icons { Icon }
 import locale
 import ../../share/points
@@ -8,6 +8,9 @@ import ./season_table { SeasonTable }
 
 // The children are the buttons beside its title.
 pub view Season(season: Standings, children: view()) {
+  open = season.rounds.filter(it => not it.is_closed).sorted_by(it => (it.closes_at, it.number))
+  closed = season.rounds.filter(it => it.is_closed)
+
   <header>
     <hgroup>
       <h1>{season.title}</h1>
@@ -22,14 +25,22 @@ pub view Season(season: Standings, children: view()) {
     children()
   </header>
   if season.finished_at is not none { <Champions rows={season.rows}/> }
+  if not open.is_empty() {
+    <section class="stack open-rounds">
+      <h2>"Open rounds"</h2>
+      <RoundList rounds={open}/>
+    </section>
+  }
   <SeasonTable season={season}/>
   <div class="columns">
-    <section class="stack">
-      <h2>"Rounds"</h2>
-      if season.rounds.is_empty() { <p class="muted">"This season has no rounds."</p> }
-      <ul class="list rounds">
-        for round in season.rounds { <RoundItem round={round}/> }
-      </ul>
+    <section class="stack closed-rounds">
+      <h2>"Closed rounds"</h2>
+      if season.rounds.is_empty() {
+        <p class="muted">"This season has no rounds."</p>
+      } else if closed.is_empty() {
+        <p class="muted">"No round has closed yet."</p>
+      }
+      <RoundList rounds={closed}/>
     </section>
     <Scoring best={season.best}/>
   </div>
@@ -49,6 +60,12 @@ view Champions(rows: [Row]) {
       </strong>
     </p>
   }
+}
+
+view RoundList(rounds: [ListedRound]) {
+  <ul class="list rounds">
+    for round in rounds { <RoundItem round={round}/> }
+  </ul>
 }
 
 view RoundItem(round: ListedRound) {
