@@ -39,6 +39,22 @@ export mutation create(edit db: State, edit tx: Tx, title: Title) -> Text {
 
 // Someone who may not see the setter's layout yet gets the bench with no parts on it.
 export mutation copy_puzzle(user: User, edit db: State, edit tx: Tx, id: Text) -> Copied {
+  claim succeeds
+    == ((old db).puzzles.row(id)?.is_taken_down == false
+      and (old db).drafts.count_under(old tx.user_id) < 50)
+  claim only_drafts_differ(old db, db)
+
+  // The copy is a new draft, and every other is left as it was.
+  claim if succeeds { (old db).drafts.row((tx.user_id, result.id)) is none }
+  claim every key: (Text, Text) {
+    identical(db.drafts.row(key), (old db).drafts.row(key))
+      or (succeeds and key == (tx.user_id, result.id))
+  }
+
+  claim if succeeds and tx.user_id == user.id {
+    access.own_draft(db, user, result.id) is some(made) and is_copy(old db, user, id, made)
+  }
+
   puzzle = access.puzzle(db, id)
   solution = access.solution(db, user, id)
   setup = Setup { bench: puzzle.bench, layout: solution else [] }
@@ -66,12 +82,16 @@ export mutation save(
   seen: Seen<Design>,
   design: Design,
 ) {
+  claim only_drafts_differ(old db, db)
+
   _ = as_seen(db, user, id, seen)
   draft = Draft { title: design.title, note: design.note, setup: design.setup }
   db.drafts.put((tx.user_id, id), Private(tx.user_id, draft))
 }
 
 export mutation delete(user: User, edit db: State, edit tx: Tx, id: Text, seen: Seen<Design>) {
+  claim only_drafts_differ(old db, db)
+
   _ = as_seen(db, user, id, seen)
   db.drafts.remove((tx.user_id, id))
 }
@@ -84,4 +104,25 @@ pub fn as_seen(db: State, user: User, id: Str, seen: Seen<Design>) -> Draft {
     message: "This draft has been changed in another tab or on another device.",
   )
   draft
+}
+
+// ## What the claims mean
+
+spec fn only_drafts_differ(before: State, after: State) -> Bool {
+  identical(after, State { ..before, drafts: after.drafts })
+}
+
+// A copy has the setter's layout if that's the user's own or the puzzle has closed, and else no
+// parts.
+spec fn is_copy(db: State, user: User, id: Str, draft: Draft) -> Bool {
+  puzzle = db.puzzles.row(id) else return false
+  stored = db.solutions.row(id)
+  has_layout = stored is not none and (puzzle.is_closed or stored?.owner == user.id)
+  (draft.title, draft.note) == (puzzle.title, puzzle.note)
+    and draft.setup.bench == puzzle.bench
+    and if has_layout {
+      access.parts_in(stored) == draft.setup.layout
+    } else {
+      draft.setup.layout.is_empty()
+    }
 }

@@ -147,6 +147,21 @@ export mutation publish(
       and access.parts_in(db.solutions.row(result)) == shown.setup.layout
   }
 
+  // Publishing a copy can't touch its original, or anyone's shots.
+  claim identical(db, State {
+    ..old db,
+    drafts: db.drafts,
+    puzzles: db.puzzles,
+    solutions: db.solutions,
+  })
+
+  claim every other: Text {
+    if (old db).puzzles.row(other) is not none {
+      identical(db.puzzles.row(other), (old db).puzzles.row(other))
+        and identical(db.solutions.row(other), (old db).solutions.row(other))
+    }
+  }
+
   draft = drafts.as_seen(db, user, draft_id, seen)
   if not outcome.solves(draft.setup.bench, draft.setup.layout) {
     fail calls.invalid("Your own layout has to solve the bench before you can publish it.")

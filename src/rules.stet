@@ -24,6 +24,12 @@ pub fn only_own_drafts(before: State, after: State, user_id: Str) -> Bool {
   })
 }
 
+pub fn drafts_have_room(before: State, after: State) -> Bool {
+  after.drafts.all_changes(before.drafts, (key, old_draft, _) => {
+    old_draft is not none or after.drafts.count_under(key.0) <= 50
+  })
+}
+
 pub fn solved_by_setter(before: State, after: State, user_id: Str) -> Bool {
   after.puzzles.all_changes(before.puzzles, (id, old_puzzle, new_puzzle) => {
     if old_puzzle is not none { return true }

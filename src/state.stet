@@ -199,6 +199,10 @@ pub State is saved_state.Stored {
     )
     proved require kept_drafts
 
+    kept_few =
+      tx.keeps_rule("nobody gets more than 50 drafts", rules.drafts_have_room(before, after))
+    proved require kept_few
+
     kept_solved = tx.keeps_rule(
       "a bench is published only if its setter's layout solves it",
       rules.solved_by_setter(before, after, tx.user_id),

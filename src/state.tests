@@ -82,6 +82,15 @@ test "only its setter can change a draft" {
   expect not is_allowed("bo", db => db.drafts.put(("ann", "1"), Private(each("ann", "bo"), draft)))
 }
 
+test "nobody gets more than 50 drafts" {
+  draft = Draft { title: "Detour", note: "", setup: sketch.read(detour) }
+  for (count, is_fine) in [(50, true), (51, false)] {
+    expect is_fine == is_allowed("ann", db => {
+      for i in 0..count { db.drafts.put(("ann", "{i}"), Private("ann", draft)) }
+    })
+  }
+}
+
 test "a bench is published only if its setter's layout solves it" {
   expect is_allowed("bo", db => force_publish(edit db, "q", "bo", solution()))
   expect not is_allowed("bo", db => force_publish(edit db, "q", "ann", solution()))
