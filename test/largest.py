@@ -1,6 +1,7 @@
 #!/usr/bin/env python3
 """Runs the most that one player can ask of the built server: every one of their shots is the worst
 known tangle, on the largest bench. It also sends benches that the page would never make."""
+import concurrent.futures
 import contextlib
 import http.cookiejar
 import itertools
@@ -140,6 +141,37 @@ def open_every_screen(player, puzzle):
         assert not is_drawn, f"the server drew {path}, in {time.monotonic() - began:.2f} s"
 
 
+def fullest_design():
+    """The longest title and note, every part, and an obstacle on each square that the light can spare."""
+    spares = [part(mark, i % 12, i // 12) for i, mark in enumerate("/" * 10 + "Z" * 4 + "D" * 8)]
+    taken = [it["cell"] for it in spares] + [BENCH["laser"]]
+    obstacles = [
+        cell(column, row)
+        for column, row in itertools.product(range(12), repeat=2)
+        if cell(column, row) not in taken and not (column <= 3 and 3 <= row <= 8)
+    ]
+    setup = {"bench": {**BENCH, "obstacles": obstacles}, "layout": SOLUTION + spares}
+    return {"title": "\U0001f4a1" * 60, "note": "\U0001f4a1" * 300, "setup": setup}
+
+
+def fill_workshop(setter, player):
+    """The player, who has one draft, copies the fullest puzzle once while it's open, and then until refused."""
+    design, draft = fullest_design(), setter.call("drafts/create", title="Fullest")
+    setter.call("drafts/save", id=draft, seen=setter.call("drafts/one", id=draft), design=design)
+    puzzle = setter.call("puzzles/publish", draft_id=draft, seen=design, open_for="hour")
+    bare = player.call("drafts/one", id=player.call("drafts/copy_puzzle", id=puzzle)["id"])
+    assert bare == {**design, "setup": {**design["setup"], "layout": []}}
+
+    setter.call("closing/close_early", id=puzzle)
+    began = time.monotonic()
+    with concurrent.futures.ThreadPoolExecutor(4) as pool:
+        list(pool.map(lambda _: player.call("drafts/copy_puzzle", id=puzzle), range(48)))
+    print(f"48 copies took {time.monotonic() - began:.1f} s")
+    refusal = player.call("drafts/copy_puzzle", status=400, id=puzzle)
+    assert refusal["message"] == "You have 50 drafts. Publish or delete one first."
+    assert [it["design"] for it in player.call("drafts/list")][:-1] == [design] * 48 + [bare]
+
+
 def fill_season(admin, first_round):
     """Starts a season with the longest title, gives it all 30 rounds, and returns its id and theirs."""
     title = "\U0001f3c6" * 60
@@ -179,6 +211,7 @@ def play(log_path):
     puzzle = publish(setter)
     fire_every_shot(player, puzzle)
     open_every_screen(player, puzzle)
+    fill_workshop(setter, player)
     fill_season(setter, puzzle)
     take_down(setter, player, puzzle)
 
