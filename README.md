@@ -2,7 +2,7 @@
 
 A mirror puzzle for several people. One laser pulse has to be split and delayed so that its pieces reach a target together, with equal strength.
 
-A setter builds a bench in the workshop, solves it, and publishes it for an hour to a month. Players place the supplied mirrors, splitters and delay blocks, and fire. Each shot is drawn piece by piece, and can be replayed a tick at a time. When the puzzle closes, its solvers are ranked by shots and then by parts, and the layouts are revealed. Staff can join puzzles into a season, which has one table and a champion. Three lessons teach the game. NOTES.md has the rules.
+A setter builds a bench in the workshop, solves it, and publishes it for an hour to a month. Players place the supplied mirrors, splitters and delay blocks, and fire. Each shot is drawn piece by piece, and can be replayed a tick at a time. When the puzzle closes, its solvers are ranked by shots and then by parts, and the layouts are revealed. Anyone can copy a puzzle to their workshop, and set a twist on it. Staff can join puzzles into a season, which has one table and a champion. Three lessons teach the game. NOTES.md has the rules.
 
     stet run --watch    # serves it at http://127.0.0.1:8081, with no settings or data
     stet test           # runs the tests; --scripts also tries the built server
@@ -11,7 +11,8 @@ A setter builds a bench in the workshop, solves it, and publishes it for an hour
 Create an account with the code that `stet run` prints in place of mailing it. You need Node 22.15 or later, and for some tests Chromium and Python 3.
 
 ## Running a contest
-- **Only shots fired at the puzzle count.** A player can try layouts on paper, in a second account or on a copy in their own workshop, and then solve the puzzle in one shot.
+- **Only shots fired at the puzzle count.** A player can try layouts on paper, in a second account or on a copy in their own workshop, and then solve the puzzle in one shot. "Copy to my workshop" gives them an open puzzle's bench, but not its setter's layout.
+- **A published copy is a separate puzzle.** When either closes, its layouts are revealed, and they may solve the other too. Taking one down leaves the other up.
 - **Nobody can join or be invited under a name that another account has,** ignoring spaces and the case of A to Z. Look-alike letters count as different, such as a Cyrillic А and a Latin A. So do É and é, and names that differ by an invisible character. Accounts that already shared a name keep it, and every admin that the settings add is called Admin.
 - **Staff can take a puzzle down** from its page, and that can't be undone.
 - **Staff start a season from "Seasons",** and make an open puzzle its next round from that puzzle's page. A round can't be closed early or removed. Taking one down is the only way to stop it counting, and that can change a finished season's champion.
@@ -22,7 +23,8 @@ Create an account with the code that `stet run` prints in place of mailing it. Y
 | Energy delivered, lost and still circling adds up to exactly one pulse. None is negative, and each piece is counted under the heading for its fate. | Writing those amounts as fractions is tested. |
 | For any layout that a bench allows, each piece has the route, ticks, strength and fate that share/laws.stet prescribes. Every splitter halves it exactly, no piece is listed twice, and tracing always ends. | That those laws are the right ones is tested against a separate plain model, on 70,000 benches of every size, aim and delay. How long tracing takes is only tried, on the worst known tangle. |
 | A layout solves a bench just when it keeps to the supply and the free squares, enough pieces arrive, all on one tick and equally strong, and none is circling. | Which fault is reported for a shot that fails is tested. |
-| Nothing the server does can publish a bench that its setter's layout doesn't solve, change a published bench, or change someone else's draft. A setter's solved draft is published when they ask, with the title, note, bench and layout that the call names, and for its term. The one exception is a setter who has 100 recent puzzles, for whom nothing can publish another. | That the page sends what it shows is tested, as is each of the five terms. So are counting a setter's recent puzzles, and the limit of 50 drafts. |
+| Nothing the server does can publish a bench that its setter's layout doesn't solve, change a published bench, or change someone else's draft. A setter's solved draft is published when they ask, with the title, note, bench and layout that the call names, and for its term. The one exception is a setter who has 100 recent puzzles, for whom nothing can publish another. | That the page sends what it shows is tested, as is each of the five terms. So is counting a setter's recent puzzles. |
+| Nothing the server does gives anyone more than 50 drafts. Anyone with fewer can copy any puzzle that hasn't been taken down, and no other. That adds one draft of theirs, with exactly the puzzle's title, note and bench. It has the setter's layout if that's their own or the puzzle has closed, and otherwise no parts. Copying, saving and deleting a draft change nothing but drafts. Publishing one changes no earlier puzzle or its setter's layout, and no shot, score, round or season. | That the page opens the copy, and says when it has no layout, is tested. So are the refusals' words, that a published copy has no shots and isn't a round, and that a repeated request makes one draft. |
 | A list of open or closed puzzles has at most twelve, and none that's been taken down. | That its pages are full and reach every other puzzle, in order, is tested. A ranking isn't limited, and is sent whole. |
 | A puzzle opens for one of the five terms. Nothing the server does can extend or reopen it, or close it early for anyone but its setter, who can unless it's a round or has been taken down. | That the server wakes to close a puzzle on time is tested, for each term, and after a restart for an hour's. |
 | A saved shot is its player's own, in time, within the supply, counted once and never changed. Setters and solvers can't fire. A shot at a puzzle that hasn't been taken down is accepted just when it's also not empty, not a repeat and within the player's 200, and it's saved as it was sent. While a puzzle is open, the standing that a player is sent invites a shot just when they may fire one. | That the page follows that standing is tested. That a shot is saved only once if the network repeats it or the server crashes is tested. |
@@ -45,7 +47,7 @@ Create an account with the code that `stet run` prints in place of mailing it. Y
 - src/ is the server. state.stet has the saved data, rules.stet what every change has to keep, and access.stet who may see and do what. privacy.stet proves that layouts stay hidden, and names.stet keeps people's names apart. seasons.stet runs a season, scoring.stet works out its table, and standings.stet sends it.
 - share/proofs/ and src/proofs/ have lemmas, and proofs/ has what `stet prove` saves.
 - site/ is the page, which starts in site/src/app.stet.
-- test/largest.py fires 200 of the worst known tangle at the built server, and checks that loading a page doesn't make it follow them again. Then it makes that puzzle the first of a season's 30 rounds, and takes it down.
+- test/largest.py fires 200 of the worst known tangle at the built server, and checks that loading a page doesn't make it follow them again. Then it makes that puzzle the first of a season's 30 rounds, and takes it down. It also fills a workshop with copies of the fullest bench.
 - slow/season.py has 200 players fire at all 30 rounds on the built server, and checks the table. It waits an hour for their deadlines, so run it by hand.
 
 The page uses Stet's look, data table, undo, dialogs, toasts, tabs, tooltips and shortcuts. It leaves out extra/sortable, which orders lists where parts go on fixed squares. It leaves out extra/zoomable, whose drags and double clicks already mean moving and turning a part, and extra/panes, since a bench's size follows from its shape.
