@@ -2,6 +2,7 @@
 
 ## Open questions
 - **Should someone else's open puzzle be copied at all?** The ticket on copying puts the setter's layout in every copy, but rule 10 hides that layout until the puzzle closes, and a player could fire it to win in one shot. Rule 10 is kept, so such a copy has the title, note and bench, and no parts. It still lets a player try layouts without spending a shot. That was already allowed, but now takes one click, even for a season's round. The other choice is to refuse the copy until the puzzle closes.
+- **Should taking a puzzle down reach the copies already made?** For now it doesn't, since a copy is an ordinary draft, which only its owner may change or delete (rule 4). So its owner still has the title, note and bench, and can publish them. Staff would have to take that puzzle down too.
 
 ## Rules that must always hold
 ### The light

@@ -29,7 +29,7 @@ Create an account with the code that `stet run` prints in place of mailing it. Y
 | A puzzle opens for one of the five terms. Nothing the server does can extend or reopen it, or close it early for anyone but its setter, who can unless it's a round or has been taken down. | That the server wakes to close a puzzle on time is tested, for each term, and after a restart for an hour's. |
 | A saved shot is its player's own, in time, within the supply, counted once and never changed. Setters and solvers can't fire. A shot at a puzzle that hasn't been taken down is accepted just when it's also not empty, not a repeat and within the player's 200, and it's saved as it was sent. While a puzzle is open, the standing that a player is sent invites a shot just when they may fire one. | That the page follows that standing is tested. That a shot is saved only once if the network repeats it or the server crashes is tested. |
 | Unless it's been taken down, a closed puzzle's results list everyone who fired, once, with their saved count of shots and their last layout. Solvers come first, in order, each placed at one more than the number who beat them. | The counts of players and solvers on a puzzle's tile are tested. |
-| Nothing the server does lets anyone but staff and admins take a puzzle down, puts one back, or saves a shot at one that's down. Staff can take down any puzzle. From then on, the calls for its page, its results and a player's shots are refused, and no query can read its layouts. | A new query could still read its title or bench, if it didn't ask src/access.stet. The refusal's words are tested, as is that the puzzle still counts toward its setter's 100. |
+| Nothing the server does lets anyone but staff and admins take a puzzle down, puts one back, or saves a shot at one that's down. Staff can take down any puzzle. From then on, the calls for its page, its results and a player's shots are refused, and no query can read its layouts. | A new query could still read its title or bench, if it didn't ask src/access.stet. Drafts that were copied from it earlier stay with their owners. The refusal's words are tested, as is that the puzzle still counts toward its setter's 100. |
 | Nothing the server does lets anyone but staff and admins change a season or add a round, or starts a season while one is running. Nor can it finish one while a round that's still up is open, reopen or remove one, or change how many rounds count. Staff can start or finish one whenever those rules allow. | Retitling is tested, as are which season "Seasons" shows and the list of finished ones. |
 | A puzzle becomes a round only while it's open, in time and not taken down, and its season is running. It gets the next number, up to 30, is never removed or renumbered, and never closes early. Staff can add any such puzzle that isn't yet a round, and adding a round again changes nothing. | Counting a season's rounds is tested, as are the refusals' words and who is offered each button. |
 | A season's table is made from the rankings of just its closed rounds that haven't been taken down, with the places that each round's own results give. Each account that fired at one has one row, with the right cell for each, and its count of first places. As many of its scores count as may, none is dropped for a worse or a later equal one, and its total is their sum. Rows are in order, each placed at one more than the number who beat it. Champions are just those in first place with a point, once the season has finished. Its list of rounds has all that haven't been taken down, and no others. | That the page puts each cell under its round is tested. So are the points in a round's ranking, the order of those who tie, and each listed round's title, deadline and badge. A table isn't limited. It's worked out for each request, and sent whole. |
