@@ -18,29 +18,71 @@ Create an account with the code that `stet run` prints in place of mailing it. Y
 - **Staff start a season from "Seasons",** and make an open puzzle its next round from that puzzle's page. A round can't be closed early or removed. Taking one down is the only way to stop it counting, and that can change a finished season's champion.
 
 ## What's proved, and what's tested
-| Proved | Where the proof stops, and what's only tested |
-|-|-|
-| Energy delivered, lost and still circling adds up to exactly one pulse. None is negative, and each piece is counted under the heading for its fate. | Writing those amounts as fractions is tested. |
-| For any layout that a bench allows, each piece has the route, ticks, strength and fate that share/laws.stet prescribes. Every splitter halves it exactly, no piece is listed twice, and tracing always ends. | That those laws are the right ones is tested against a separate plain model, on 70,000 benches of every size, aim and delay. How long tracing takes is only tried, on the worst known tangle. |
-| A layout solves a bench just when it keeps to the supply and the free squares, enough pieces arrive, all on one tick and equally strong, and none is circling. | Which fault is reported for a shot that fails is tested. |
-| Nothing the server does can publish a bench that its setter's layout doesn't solve, change a published bench, or change someone else's draft. A setter's solved draft is published when they ask, with the title, note, bench and layout that the call names, and for its term. The one exception is a setter who has 100 recent puzzles, for whom nothing can publish another. | That the page sends what it shows is tested, as is each of the five terms. So is counting a setter's recent puzzles. |
-| Nothing the server does gives anyone more than 50 drafts. Anyone with fewer can copy any puzzle that hasn't been taken down, and no other. That adds one draft of theirs, with exactly the puzzle's title, note and bench. It has the setter's layout if that's their own or the puzzle has closed, and otherwise no parts. Copying, saving and deleting a draft change nothing but drafts. Publishing one changes no earlier puzzle or its setter's layout, and no shot, score, round or season. | That the page opens the copy, and says when it has no layout, is tested. So are the refusals' words, that a published copy has no shots and isn't a round, and that a repeated request makes one draft. |
-| A list of open or closed puzzles has at most twelve, and none that's been taken down. | That its pages are full and reach every other puzzle, in order, is tested. A ranking isn't limited, and is sent whole. |
-| A puzzle opens for one of the five terms. Nothing the server does can extend or reopen it, or close it early for anyone but its setter, who can unless it's a round or has been taken down. | That the server wakes to close a puzzle on time is tested, for each term, and after a restart for an hour's. |
-| A saved shot is its player's own, in time, within the supply, counted once and never changed. Setters and solvers can't fire. A shot at a puzzle that hasn't been taken down is accepted just when it's also not empty, not a repeat and within the player's 200, and it's saved as it was sent. While a puzzle is open, the standing that a player is sent invites a shot just when they may fire one. | That the page follows that standing is tested. That a shot is saved only once if the network repeats it or the server crashes is tested. |
-| Unless it's been taken down, a closed puzzle's results list everyone who fired, once, with their saved count of shots and their last layout. Solvers come first, in order, each placed at one more than the number who beat them. | The counts of players and solvers on a puzzle's tile are tested. |
-| Nothing the server does lets anyone but staff and admins take a puzzle down, puts one back, or saves a shot at one that's down. Staff can take down any puzzle. From then on, the calls for its page, its results and a player's shots are refused, and no query can read its layouts. | A new query could still read its title or bench, if it didn't ask src/access.stet. Drafts that were copied from it earlier stay with their owners. The refusal's words are tested, as is that the puzzle still counts toward its setter's 100. |
-| Nothing the server does lets anyone but staff and admins change a season or add a round, or starts a season while one is running. Nor can it finish one while a round that's still up is open, reopen or remove one, or change how many rounds count. Staff can start or finish one whenever those rules allow. | Retitling is tested, as are which season "Seasons" shows and the list of finished ones. |
-| A puzzle becomes a round only while it's open, in time and not taken down, and its season is running. It gets the next number, up to 30, is never removed or renumbered, and never closes early. Staff can add any such puzzle that isn't yet a round, and adding a round again changes nothing. | Counting a season's rounds is tested, as are the refusals' words and who is offered each button. |
-| A season's table is made from the rankings of just its closed rounds that haven't been taken down, with the places that each round's own results give. Each account that fired at one has one row, with the right cell for each, and its count of first places. As many of its scores count as may, none is dropped for a worse or a later equal one, and its total is their sum. Rows are in order, each placed at one more than the number who beat it. Champions are just those in first place with a point, once the season has finished. Its list of rounds has all that haven't been taken down, and no others. | That the page puts each cell under its round is tested. So are the points in a round's ranking, the order of those who tie, and each listed round's title, deadline and badge. A table isn't limited. It's worked out for each request, and sent whole. |
-| Nothing the server does gives an account a new name that another has, or "Admin", unless an admin gives that one to themselves, as the settings do. The function that names those who join or are invited refuses no other name. | Which names count as the same is tested, and so is that withdrawing an invitation frees its name. |
-| Queries can read a saved layout only through functions that give it to its owner, or to anyone once its puzzle has closed. No reply or refusal about drafts, puzzles, shots, results or seasons depends on someone else's draft, or on their layout for an open puzzle. Saving, publishing or firing a layout leaves no trace of it in any other row of the app's tables, apart from the shot's count and whether it solved the bench. | src/privacy.stet names each call that it covers, and says nothing of timing, the log or a job that a call might queue. The account routes and any new call are only tested, by comparing outsiders' replies in two worlds that differ in a solution, a miss or a draft. That the next person at a browser doesn't see unfired parts is tested. |
+The proofs cover the light and the server. These limits apply to all of them:
+- **The page is only tested.** Its tests read back the beams, tables and totals that it shows, and check what it sends and which buttons it offers.
+- **Also only tested** are joining, signing in and giving roles, the words of each refusal, and that a shot or a copy is saved once if the network repeats it or the server crashes.
+- **No proof rules out a panic,** which ends just that request and saves nothing.
+- **They trust Stet's store and its sign-in.** The rules for saved data are also checked as each change is saved. Nothing checks what another release saved.
 
-- **The proofs are about calls that return.** None rules out a panic, which ends just that request and saves nothing.
-- **They trust Stet's store and its sign-in.** The rules for saved data are proved of every change, and checked again as each is saved. Nothing checks rows that another release saved.
-- **Only checked at run time,** as each change is saved: that only staff can set someone else's name. A bench's limits are checked as it arrives, and so are a season's title and its number of best rounds.
-- **What the page shows is only tested,** by scenes that read back its beams, tables and totals. So are accounts and roles, and what the dialog for publishing says of the supply.
-- **Saving a draft is only tested.** src/saving.tests draws runs of edits, outages and changes from another device, and checks that the workshop says truly what's saved and loses nothing unasked. It also draws runs in which one tab hurries over a bad connection, and checks that it's never told of a change elsewhere, and can delete or publish. Those don't reload the page, which then counts as another tab.
+### The light
+| Proved | Only tested |
+|-|-|
+| Energy delivered, lost and still circling adds up to exactly one pulse. No amount is negative, and each piece counts under the right one. | Writing the amounts as fractions. |
+| On any allowed layout, each piece's route, timing, strength and fate follow the laws in share/laws.stet. A splitter halves it exactly, no piece is listed twice, and every shot comes to an end. | That those are the right laws, against a separate model on 70,000 benches. How long a shot takes, on the worst known tangle. |
+| A layout solves a bench just when it keeps to the supply and the free squares, enough pieces arrive, all on one tick and equally strong, and none is circling. | Which fault is reported for a miss. |
+
+### Setting and copying
+| Proved | Only tested |
+|-|-|
+| Only its setter can change a draft, and nobody gets more than 50. | That the workshop saves it, as described below. |
+| A bench is published only if its setter's layout solves it, and never changes afterwards. | |
+| A solved draft is published when its setter asks, just as they saw it and for the time that they chose. It's refused only if it has since changed or gone, or they have 100 recent puzzles. Nobody with that many can publish. | Counting their recent puzzles. |
+| Anyone with fewer than 50 drafts can copy a puzzle, unless it's been taken down. They get one new draft, with exactly its title, note and bench. That has the setter's layout if they set the puzzle or it has closed, and otherwise no parts. | That a published copy has no shots and isn't a round. |
+| Copying a puzzle, or editing, deleting or publishing a draft, changes no earlier puzzle, and no shot, score, round or season. | |
+
+The workshop is tested with random runs of edits, outages and changes from a second device. They check that it says truly what's saved, loses nothing unasked, and reports a change elsewhere only when there was one. In those runs the page is never reloaded, and the second device only adds a part. **Changes can be lost if another device publishes or deletes the draft, or puts back an earlier version,** as REVIEWS.md shows.
+
+### Playing
+| Proved | Only tested |
+|-|-|
+| A puzzle opens for one of the five lengths of time, and is never extended or reopened. Only its setter can close it early, and they can unless it's a round or has been taken down. | That the server closes it on time, even after a restart. |
+| A shot is accepted just when three things hold. The puzzle is open, before its deadline and not taken down. The player didn't set it, hasn't solved it and has fired fewer than 200. The layout fits, isn't empty and is new for them. | |
+| While a puzzle is open, the server tells each person truly whether they may fire. | |
+| A shot is saved as it was sent, counts once against its player, and never changes. | The counts of players and solvers shown for a puzzle. |
+| A closed puzzle's ranking lists everyone who fired, once, with their number of shots and their last layout. Solvers come first, by fewest shots and then fewest parts, and those who tie share a place. | |
+| A page of open or closed puzzles has at most twelve. | That the pages are full, in order, and leave no puzzle out. |
+
+### Private layouts
+| Proved | Only tested |
+|-|-|
+| A saved layout can be read only by its owner until its puzzle closes. | That the next person at a browser doesn't see unfired parts. |
+| Nothing that you're told about drafts, puzzles, shots, rankings or seasons depends on someone else's draft, or on their layout for an open puzzle. Their layout leaves no other trace in the app's tables, apart from their count of shots and whether they solved it. | The same for the calls about accounts, and for any new call that src/privacy.stet doesn't name. |
+
+These proofs say nothing of timing, the server's log or background jobs. Nor do they cover what a setter chooses to publish. A supply with no spares gives away how many parts they used, and a copy that closes first reveals layouts that may solve its original.
+
+### Seasons
+| Proved | Only tested |
+|-|-|
+| Only staff and admins can change a season or add a round. One season runs at a time, and none is reopened or removed. The number of rounds that count never changes. | Retitling, which season "Seasons" shows, and the list of finished ones. |
+| Staff can start a season whenever none is running. They can finish it just when each of its rounds has closed or been taken down. | |
+| Staff can make a puzzle a round just when it's open, not taken down and not yet a round, and the season is running and has fewer than 30. Adding it again changes nothing. | Counting a season's rounds. |
+| A round gets the next number, is never removed or renumbered, and never closes early. A season lists all of its rounds that haven't been taken down. | Each listed round's title, deadline and badge. |
+| The table comes only from the rankings of closed rounds that haven't been taken down. Everyone who fired at one has one row, with the right points for each round and their count of first places. | The points shown in a round's own ranking. |
+| A total is the sum of the player's best rounds, up to the season's number. Of equal scores, the earlier counts first. Rows go by total and then by first places, and those who tie share a place. | The order of names within a tie. |
+| Once a season has finished, its champions are those in first place who have a point. | |
+
+Rankings and tables have no size limit, and are worked out and sent whole for each request.
+
+### Taking down, and names
+| Proved | Only tested |
+|-|-|
+| Only staff and admins can take a puzzle down, and they can take down any. It's never put back, and takes no more shots. | That it still counts toward its setter's 100. |
+| From then on it's in no list, and requests for its page, its ranking, a player's shots or a copy are refused. | |
+| Nobody is given a name that another account has, apart from "Admin", which only an admin can take. The check for a taken name refuses no other. | Which names count as the same, and that withdrawing an invitation frees its name. |
+
+The proof about taking down covers today's calls. A new one could still send the puzzle's title or bench, or someone's own layout for it. Copies made earlier stay with their owners.
+
+A few rules aren't proved, but are checked on every call: that only staff can set someone else's name, and the limits on a bench, a title, a note and a season's number of best rounds.
 
 ## Where things are
 - share/ has the bench and its optics, which the server and the page both use. Start at light.stet and outcome.stet. laws.stet says what the light has to do.
