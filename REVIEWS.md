@@ -32,3 +32,39 @@ README.md or NOTES.md names the first four as gaps. I tried each, and each could
 - **Play:** a shot that arrives just before or after the deadline, a server that's down at the deadline, two devices, a takedown or a closing under an open page or dialog, and sorting and paging the tables.
 - **The built server:** data saved by a release from before names and takedowns, calls by visitors, staff acting on an admin, 14 taken names with one code, extreme squares, ids and cursors, and markup in a title.
 - **Size:** 200 shots of the worst tangle in Chromium, and the longest titles and names at 390 wide. A season of 1,000 players and 30 rounds gave its table in about 0.25 s, and 50 tables at once in under 2 s. That run used a build whose hour was cut to six minutes.
+
+## 2027-01-09, a second review, of e964c12
+The first review tried the page mostly in scenes. So I ran the built server with Chromium, and looked at accounts, devices, mail and running the server. I found two more small bugs, and none in the light, the rankings, the season's table or who may see what. The code hasn't changed since the first review, so its two bugs are still open.
+
+### Bugs
+Both were seen in Chromium, against the built server.
+
+**1. A player's unfired parts are erased, though they haven't signed out.**
+- Input: Bo places mirrors on A4 and B4 of Ann's open puzzle "Detour", and doesn't fire. They're still there after a reload. Then one of these happens:
+  - He has forgotten his password, and opens the mailed link in that browser. He sets a new one, presses "Sign in with it", and signs in.
+  - His session ends, which I caused by disabling and enabling him. Cy signs in at that browser and signs out, and then Bo signs in.
+  - He opens the puzzle in a second tab, adds C4, D4 and E4 there, and closes it. In the first tab he turns A4, and reloads.
+- Right answer: his parts are still there, or he's told before they go. NOTES.md says that they "stay on their device until they sign out".
+- What it did: in the first two cases the bench had no parts, and in the third it had only A4 and B4. Nothing was said. If he opens the link on another device, the parts are kept.
+
+**2. A setter's name can turn their puzzle's deadline back to front, for everyone.**
+- Input: a stranger joins as "Eve" followed by U+202E, which is invisible and makes text run from right to left. They publish a puzzle for an hour.
+- Right answer: the name is refused, or the tile reads "By Eve · closes in 59 minutes". A name shouldn't change the app's own words and figures.
+- What it did: the tile read "By Evesetunim 95 ni sesolc ·". With that name given by an invitation, the puzzle's page showed "2:49 PM" as "MP 94:2", and "12 players" as "sreyalp 21". That line is the page's only mention of the deadline, and nobody can rename a member.
+- It also works on "People", where an admin gives roles. The name "Bo (bo@example.com) " followed by U+202E was listed as "Bo (bo@example.com) (moc.elpmaxe@lam)", with its real address reversed.
+
+### For the owner to decide
+README.md or NOTES.md allows the first two. I tried each of these, and each could hurt someone.
+- **Staff who play can make themselves champion.** In a scene, one of the staff was the only solver of an ordinary puzzle, and added it to the season a minute before its deadline, for 10 points. They finished second, 18 to 20, and then took down a round that only the champion had solved. The finished season then named them champion. The question before a takedown doesn't say that it will change a season.
+- **One stranger can bury the open puzzles.** A new account published 100 for a day, which moved a puzzle that was open for a week to page 9. Disabling the account left them all there, and staff can only take them down one at a time.
+- **Looking at an earlier shot replaces a player's unfired parts.** Undo brings them back, but not after a reload.
+- **"Fewer columns" drops the parts and obstacles in the last column, and says nothing.** "More columns" doesn't bring them back, so only Undo can.
+- **An open season's page makes each save costly, even one to a private draft.** With 200 players and 29 closed rounds, a note saved five times a second took 0.01 of a core. It took 1.6 cores while 20 people had the table open, and over 2 with 50 or more. With 200, the log had many lines of "the read ran out of time". Players would hardly notice yet, since shots took under 30 ms. A change to the season showed within 2 s, even with STET_CORES=1.
+
+### What else I tried
+- **Accounts:** staff inviting over a member or an invited admin, a disabled invitee's link, two admins disabling or demoting each other at once, and ADMIN_EMAIL set to a member's address. Also Back after signing out, and another account signing in while a player's tab was offline.
+- **The browser:** real taps, drags and keys, Undo under a dialog, the time slider, nine windows on one puzzle, and plain http under a LAN name. Also another time zone, screens of 320 by 640 and 740 by 360, and a workshop of 50 worst tangles. A device whose clock is three hours fast lists an open puzzle with "closes 2 hours ago", but can still fire.
+- **One tab's saves:** 200 random scenes of eight steps, with Redo, restarts, repeated requests, and requests up to 70 s late. Each ended with the saved draft as shown, and none blamed another device.
+- **Running it:** four `kill -9`s during 2,562 accepted shots lost none and doubled none. It refused to start on a journal that was cut short, damaged or in use, and on missing data with DATA_THERE set. A relay that refused, deferred or hung on some addresses didn't delay mail to others.
+- **The worst tangle:** a search of my own found none above 2,688 pieces, which agrees with share/bench.stet.
+- **Not tried:** backups, `stet deploy docker` and the verifying step of `stet release --verify`, whose tools aren't in this copy of Stet. The release itself passed.
