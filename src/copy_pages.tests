@@ -1,15 +1,18 @@
 // Scenes in which people copy a puzzle from its page, and work on the copy.
-import test_tabs { BrowserTab, css }
+import test_tabs { BrowserTab, css, role }
 import server/scenarios { TestClient, anonymous, wait }
 import ./account { joined, signed_in }
 import ./closing
-import ./copying { add_drafts, designs_of, original, published_original, workshop_is_full }
+import ./copying {
+  add_drafts, designs_of, not_closed, original, published_original, workshop_is_full,
+}
 import ./main { play }
 import ./puzzles
 import ./results
 import ./seasons { started }
 import ./shots { solution, stray }
 import ./standings
+import ./takedown
 import ./workshop { place }
 import ./drafts
 
@@ -113,6 +116,52 @@ test "a player's copy of an open puzzle has no parts, and they're told why" {
 
     tab.back()
     expect parts_on(tab) == ["A4: rising mirror"] and tab.is_enabled("Fire shot 1")
+  })
+}
+
+test "only its setter may copy an open puzzle, and everyone may as soon as it closes" {
+  play(() => {
+    (ann, bo) = (joined("ann"), joined("bo"))
+    id = published_original(ann)
+    bo.send(Server.shots.fire(id, solution() + stray(0)))
+    for other in [copy bo, joined("cy"), signed_in("admin")] {
+      expect other.open_tab("/puzzles/{id}").count(role(:button, copy_button)) == 0
+      expect other.send(Server.drafts.copy_puzzle(id)) fails e and e.message == not_closed
+      expect designs_of(other).is_empty()
+    }
+
+    (anns, bos) = (ann.open_tab("/puzzles/{id}"), bo.open_tab("/puzzles/{id}"))
+    anns.click(copy_button)
+    expect parts_on(anns) == setters_parts
+    ann.send(Server.closing.close_early(id))
+    wait(2s)
+    bos.click(copy_button)
+    expect is_at_newest_draft(bos, bo) and parts_on(bos) == setters_parts
+  })
+}
+
+test "even its setter can't copy an open round, though an earlier copy stays" {
+  play(() => {
+    (ann, bo, admin) = (joined("ann"), joined("bo"), signed_in("admin"))
+    id = published_original(ann)
+    _ = ann.send(Server.drafts.copy_puzzle(id))
+    tab = ann.open_tab("/puzzles/{id}")
+    expect tab.is_visible(copy_button)
+    admin.send(Server.seasons.add_round(started(), id))
+    wait(2s)
+    expect not tab.is_visible(copy_button)
+    expect ann.send(Server.drafts.copy_puzzle(id)) fails e and e.message == not_closed
+    expect designs_of(ann) == [original()]
+
+    if each(false, true) {
+      admin.send(Server.takedown.take_down(id))
+      expect ann.send(Server.drafts.copy_puzzle(id)) fails e
+        and e.message == "This puzzle has been taken down."
+    } else {
+      wait(61m)
+      for page in [tab, bo.open_tab("/puzzles/{id}")] { page.click(copy_button) }
+      expect designs_of(ann) == [original(), original()] and designs_of(bo) == [original()]
+    }
   })
 }
 

@@ -16,6 +16,7 @@ import ./takedown
 with scenarios
 
 pub const workshop_is_full = "You have 50 drafts. Publish or delete one first."
+pub const not_closed = "This puzzle can be copied once it has closed."
 
 pub fn original() -> Design {
   Design { title: "Detour", note: "Mind the gap", setup: with_spares(sketch.read(detour)) }
