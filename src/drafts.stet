@@ -44,6 +44,12 @@ export mutation copy_puzzle(user: User, edit db: State, edit tx: Tx, id: Text) -
       and (old db).drafts.count_under(old tx.user_id) < 50)
   claim only_drafts_differ(old db, db)
 
+  // While people can still fire at a puzzle, no copy gives them free tries, and no copy of a round
+  // can be published to reveal its answer.
+  claim if succeeds and (old db).puzzles.row(id) is some(puzzle) and not puzzle.is_closed {
+    puzzle.setter_id == user.id and (old db).rounds.row(id) is none
+  }
+
   // The copy is a new draft, and every other is left as it was.
   claim if succeeds { (old db).drafts.row((tx.user_id, result.id)) is none }
   claim every key: (Text, Text) {
