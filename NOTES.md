@@ -1,8 +1,7 @@
 # Notes
 
 ## Open questions
-- **Should someone else's open puzzle be copied at all?** The ticket on copying puts the setter's layout in every copy, but rule 10 hides that layout until the puzzle closes, and a player could fire it to win in one shot. Rule 10 is kept, so such a copy has the title, note and bench, and no parts. It still lets a player try layouts without spending a shot. That was already allowed, but now takes one click, even for a season's round. The other choice is to refuse the copy until the puzzle closes.
-- **Should taking a puzzle down reach the copies already made?** For now it doesn't, since a copy is an ordinary draft, which only its owner may change or delete (rule 4). So its owner still has the title, note and bench, and can publish them. Staff would have to take that puzzle down too.
+None.
 
 ## Rules that must always hold
 ### The light
@@ -24,7 +23,7 @@
 
 ### People and staff
 12. Nobody who joins or is invited gets a name that another account has.
-13. Only staff and admins take a puzzle down, and from then on nobody can open it or fire at it. Nobody is sent its title, note, bench, ranking or layouts again, and it's never put back.
+13. Only staff and admins take a puzzle down, and from then on nobody can open it or fire at it. Nobody is sent its title, note, bench, ranking or layouts again, and it's never put back. That doesn't reach copies already made, or puzzles published from them.
 
 ### Drafts
 14. A setter is told that a draft changed elsewhere only when it did. A reloaded page is another tab.
@@ -40,12 +39,13 @@
 20. Copying a puzzle, and then editing, publishing or deleting the copy, never changes that puzzle or its ranking.
 21. A copy starts with exactly its puzzle's bench.
 22. Nobody gets more than 50 drafts, by copying or otherwise.
+23. Nobody copies an open round, or someone else's open puzzle.
 
 ### Who may see and do what
 | Person | Sees | Does |
 |-|-|-|
 | A visitor | The sign-in page | Joins or signs in |
-| A member | Every published bench that hasn't been taken down, how many have tried and solved it, and their own drafts and shots. Once a puzzle closes, its ranking, each player's last layout and the setter's. Every season, with its rounds and table | Sets puzzles, plays other people's, and copies any that they can see |
+| A member | Every published bench that hasn't been taken down, how many have tried and solved it, and their own drafts and shots. Once a puzzle closes, its ranking, each player's last layout and the setter's. Every season, with its rounds and table | Sets puzzles, plays other people's, and copies closed ones, or their own open ones that aren't rounds |
 | Staff and admins | The same, and the list of accounts | The same, run seasons, take puzzles down, and invite or disable people. Admins give roles |
 
 ## Other rules
@@ -81,11 +81,11 @@
 - Taking a puzzle down deletes nothing. It counts toward its setter's 100 until a day after its closing time, as it would have.
 
 ### Copying a puzzle
-- "Copy to my workshop" makes a new draft each time, and opens it. It has the puzzle's title, note and bench, and none of the parts that the person has placed or fired there.
-- It has the setter's layout if the puzzle has closed, or is the person's own. Otherwise it has no parts, even for a solver, staff or an admin, and they're told why. It doesn't gain the layout when the puzzle closes.
+- "Copy to my workshop" makes a new draft each time, and opens it. It has the puzzle's title, note and bench and its setter's layout, and none of the parts that the person has placed or fired there.
+- Until a puzzle closes, only its setter may copy it, and not if it's a round. Otherwise the button isn't offered, and a copy is refused with "This puzzle can be copied once it has closed." That goes for solvers, staff and admins too.
 - Someone who has 50 drafts is refused in the same words as for a new one, and stays on the puzzle's page.
 - Copying isn't a shot, and doesn't make anyone a player.
-- A copy is an ordinary draft, with no tie to its puzzle. Publishing it makes a new puzzle under its owner's name, which has no shots and isn't a round. Taking a puzzle down leaves the copies already made, and any puzzles published from them.
+- A copy is an ordinary draft, with no tie to its puzzle. Publishing it makes a new puzzle under its owner's name, which has no shots and isn't a round. It stays if its puzzle becomes a round.
 
 ### Running a season
 - A season has a title of up to 60 characters, and counts each player's best 1 to 30 rounds. Two seasons may have the same title, and a finished one can still be retitled.

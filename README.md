@@ -2,7 +2,7 @@
 
 A mirror puzzle for several people. One laser pulse has to be split and delayed so that its pieces reach a target together, with equal strength.
 
-A setter builds a bench in the workshop, solves it, and publishes it for an hour to a month. Players place the supplied mirrors, splitters and delay blocks, and fire. Each shot is drawn piece by piece, and can be replayed a tick at a time. When the puzzle closes, its solvers are ranked by shots and then by parts, and the layouts are revealed. Anyone can copy a puzzle to their workshop, and set a twist on it. Staff can join puzzles into a season, which has one table and a champion. Three lessons teach the game. NOTES.md has the rules.
+A setter builds a bench in the workshop, solves it, and publishes it for an hour to a month. Players place the supplied mirrors, splitters and delay blocks, and fire. Each shot is drawn piece by piece, and can be replayed a tick at a time. When the puzzle closes, its solvers are ranked by shots and then by parts, and the layouts are revealed. Anyone can then copy it to their workshop, and set a twist on it. Staff can join puzzles into a season, which has one table and a champion. Three lessons teach the game. NOTES.md has the rules.
 
     stet run --watch    # serves it at http://127.0.0.1:8081, with no settings or data
     stet test           # runs the tests; --scripts also tries the built server
@@ -11,11 +11,13 @@ A setter builds a bench in the workshop, solves it, and publishes it for an hour
 Create an account with the code that `stet run` prints in place of mailing it. You need Node 22.15 or later, and for some tests Chromium and Python 3.
 
 ## Running a contest
-- **Only shots fired at the puzzle count.** A player can try layouts on paper, in a second account or on a copy in their own workshop, and then solve the puzzle in one shot. "Copy to my workshop" gives them an open puzzle's bench, but not its setter's layout.
-- **A published copy is a separate puzzle.** When either closes, its layouts are revealed, and they may solve the other too. Taking one down leaves the other up.
+- **Only shots fired at the puzzle count.** A player can try layouts on paper or in a second account, and then solve the puzzle in one shot.
+- **Until a puzzle closes, only its setter can copy it, and not if it's a round.** But copies already made stay. An earlier copy, or a bench rebuilt by hand, can still be used to try layouts for free, or be published and closed early to show everyone a solution.
+- **A published copy is a separate puzzle.** When either closes, its layouts are revealed, and they may solve the other too. So a round may be a copy whose answer is already public, and nothing warns the staff who add it. Taking a puzzle down doesn't reach its copies.
 - **Nobody can join or be invited under a name that another account has,** ignoring spaces and the case of A to Z. Look-alike letters count as different, such as a Cyrillic А and a Latin A. So do É and é, and names that differ by an invisible character. Accounts that already shared a name keep it, and every admin that the settings add is called Admin.
 - **Staff can take a puzzle down** from its page, and that can't be undone.
 - **Staff start a season from "Seasons",** and make an open puzzle its next round from that puzzle's page. A round can't be closed early or removed. Taking one down is the only way to stop it counting, and that can change a finished season's champion.
+- **Staff who play can swing a season,** by adding a round that they've already solved, or taking down one in which a rival did well.
 
 ## What's proved, and what's tested
 The proofs cover the light and the server. These limits apply to all of them:
@@ -37,7 +39,7 @@ The proofs cover the light and the server. These limits apply to all of them:
 | Only its setter can change a draft, and nobody gets more than 50. | That the workshop saves it, as described below. |
 | A bench is published only if its setter's layout solves it, and never changes afterwards. | |
 | A solved draft is published when its setter asks, just as they saw it and for the time that they chose. It's refused only if it has since changed or gone, or they have 100 recent puzzles. Nobody with that many can publish. | Counting their recent puzzles. |
-| Anyone with fewer than 50 drafts can copy a puzzle, unless it's been taken down. They get one new draft, with exactly its title, note and bench. That has the setter's layout if they set the puzzle or it has closed, and otherwise no parts. | That a published copy has no shots and isn't a round. |
+| Nobody can copy an open round, someone else's open puzzle or one that's been taken down. Anyone with fewer than 50 drafts can copy any other. They get one new draft, with exactly its title, note, bench and setter's layout. | That a published copy has no shots and isn't a round. |
 | Copying a puzzle, or editing, deleting or publishing a draft, changes no earlier puzzle, and no shot, score, round or season. | |
 
 The workshop is tested with random runs of edits, outages and changes from a second device. They check that it says truly what's saved, loses nothing unasked, and reports a change elsewhere only when there was one. In those runs the page is never reloaded, and the second device only adds a part. **Changes can be lost if another device publishes or deletes the draft, or puts back an earlier version,** as REVIEWS.md shows.

@@ -87,6 +87,21 @@ pub fn puzzle_to_close(db: State, user_id: Str, id: Str) -> Puzzle {
   saved
 }
 
+// A copy of an open puzzle would give a player free tries. A round's setter could publish one and
+// close it early, to reveal the answer.
+pub fn may_copy(db: State, user: User, id: Str, saved: Puzzle) -> Bool {
+  saved.is_closed or (saved.setter_id == user.id and not db.rounds.has(id))
+}
+
+pub fn puzzle_to_copy(db: State, user: User, id: Str) -> Puzzle {
+  saved = puzzle(db, id)
+  if not may_copy(db, user, id, saved) {
+    fail calls.forbidden("This puzzle can be copied once it has closed.")
+  }
+
+  saved
+}
+
 // Every member may read a season.
 pub fn season(db: State, id: Str) -> Season {
   db.seasons.get(id) else fail calls.not_found("There's no such season.")

@@ -100,7 +100,7 @@ test "while a puzzle is open, nobody else can tell how its setter solved it" wit
     expect bo.send(Server.puzzles.publish(draft_id, seen, :day)) fails _
     id = ann.send(Server.puzzles.publish(draft_id, seen_draft(ann, draft_id), :day))
     bo.send(Server.shots.fire(id, shots.solution()))
-    _ = bo.send(Server.drafts.one(bo.send(Server.drafts.copy_puzzle(id)).id))
+    expect bo.send(Server.drafts.copy_puzzle(id)) fails _
   })
 }
 

@@ -13,13 +13,11 @@ import ./seasons { started }
 import ./shots { solution, stray }
 import ./standings
 import ./takedown
-import ./workshop { place }
 import ./drafts
 
 with scenarios, test_tabs
 
 const copy_button = "Copy to my workshop"
-const no_layout = "Copied without the setter's layout, which is private until the puzzle closes."
 
 const setters_parts: List<Text> = [
   "B1: falling splitter",
@@ -47,7 +45,7 @@ test "a setter's copy opens saved and solved, and can be published at once" {
     wait(1m)
     tab = ann.open_tab("/puzzles/{id}")
     tab.click(copy_button)
-    expect is_at_newest_draft(tab, ann) and not tab.is_visible(no_layout)
+    expect is_at_newest_draft(tab, ann)
     expect tab.texts(css("hgroup > *")) == ["Detour", "Draft saved. Only you can see it."]
     expect tab.value("Note for players") == "Mind the gap"
     expect tab.texts(css("output")) == ["2", "2", "5", "4", "5", "4", "1"]
@@ -103,27 +101,12 @@ test "a player's copy of a closed round has its setter's parts, and becomes a pu
   })
 }
 
-test "a player's copy of an open puzzle has no parts, and they're told why" {
-  play(() => {
-    (id, bo) = (published_original(joined("ann")), joined("bo"))
-    expect not anonymous().open_tab("/puzzles/{id}").is_visible(copy_button)
-    tab = bo.open_tab("/puzzles/{id}")
-    place(tab, "Mirror", "A4")
-    tab.click(copy_button)
-    expect is_at_newest_draft(tab, bo) and tab.is_visible(no_layout)
-    expect tab.is_visible("C3: obstacle") and parts_on(tab).is_empty()
-    expect tab.is_disabled("Publish")
-
-    tab.back()
-    expect parts_on(tab) == ["A4: rising mirror"] and tab.is_enabled("Fire shot 1")
-  })
-}
-
 test "only its setter may copy an open puzzle, and everyone may as soon as it closes" {
   play(() => {
     (ann, bo) = (joined("ann"), joined("bo"))
     id = published_original(ann)
     bo.send(Server.shots.fire(id, solution() + stray(0)))
+    expect not anonymous().open_tab("/puzzles/{id}").is_visible(copy_button)
     for other in [copy bo, joined("cy"), signed_in("admin")] {
       expect other.open_tab("/puzzles/{id}").count(role(:button, copy_button)) == 0
       expect other.send(Server.drafts.copy_puzzle(id)) fails e and e.message == not_closed
@@ -190,18 +173,18 @@ test "a repeated request or a second press makes one draft" {
   })
 }
 
-test "a slow copy is opened though its puzzle closes meanwhile, but not if the player has left" {
+test "a slow copy is opened though its puzzle closes meanwhile, but not if the setter has left" {
   play(() => {
-    (ann, bo) = (joined("ann"), joined("bo"))
+    ann = joined("ann")
     id = published_original(ann)
-    tab = bo.open_tab("/puzzles/{id}")
+    tab = ann.open_tab("/puzzles/{id}")
     tab.set_network(:late_request(8s), only: "copy_puzzle")
     tab.click(copy_button)
     has_left = each(false, true)
     if has_left { tab.click("Seasons") }
     ann.send(Server.closing.close_early(id))
     wait(10s)
-    expect designs_of(bo) == [original()] and not tab.is_visible(no_layout)
-    expect if has_left { tab.address() == "/seasons" } else { is_at_newest_draft(tab, bo) }
+    expect designs_of(ann) == [original()]
+    expect if has_left { tab.address() == "/seasons" } else { is_at_newest_draft(tab, ann) }
   })
 }

@@ -33,7 +33,7 @@ pub fn add_drafts(setter: TestClient, count: Int) {
   for _ in 0..count { _ = setter.send(Server.drafts.create("Another")) }
 }
 
-fn copied(person: TestClient, id: Str) -> Text { person.send(Server.drafts.copy_puzzle(id)).id }
+fn copied(person: TestClient, id: Str) -> Text { person.send(Server.drafts.copy_puzzle(id)) }
 
 pub fn designs_of(person: TestClient) -> List<Design> {
   person.send(Server.drafts.list()).map(own => own.design)
@@ -45,7 +45,7 @@ test "a setter's copy of their open puzzle has all of it, and outlasts a restart
     id = published_original(ann)
     posting = ann.send(Server.puzzles.one(id))
     wait(1m)
-    expect ann.send(Server.drafts.copy_puzzle(id)).has_layout
+    _ = copied(ann, id)
     kill()
     start([])
     expect designs_of(ann) == [original()]
@@ -53,18 +53,15 @@ test "a setter's copy of their open puzzle has all of it, and outlasts a restart
   })
 }
 
-test "anyone else's copy has no parts until the puzzle closes, even if they've solved it" {
+test "nobody else can copy a puzzle until it closes, even if they've solved it" {
   play(() => {
     (ann, (bo, _)) = (joined("ann"), invited("bo", each(:member, :staff, :admin)))
     id = published_original(ann)
     if each(false, true) { bo.send(Server.shots.fire(id, solution() + stray(0))) }
-    expect not bo.send(Server.drafts.copy_puzzle(id)).has_layout
+    expect copied(bo, id) fails e and e.message == not_closed
     if each(false, true) { ann.send(Server.closing.close_early(id)) } else { wait(61m) }
-    expect bo.send(Server.drafts.copy_puzzle(id)).has_layout
-
-    var bare = original()
-    bare.setup.layout = []
-    expect designs_of(bo) == [original(), bare]
+    _ = copied(bo, id)
+    expect designs_of(bo) == [original()]
   })
 }
 
@@ -121,6 +118,7 @@ test "of two copies and a new draft at once, only one gets the last of the 50 pl
       expect designs_of(ann).size == 50
     })
 
+    ann.send(Server.closing.close_early(id))
     _ = copied(joined("bo"), id)
   })
 }

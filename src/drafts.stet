@@ -15,9 +15,6 @@ pub data Design { title: Title, note: Note, setup: Setup }
 
 pub data OwnDraft { key id: Text, design: Design }
 
-// A new draft that was made from a puzzle, and whether it got the setter's layout.
-pub data Copied { id: Text, has_layout: Bool }
-
 const max_drafts = 50
 
 pub fn Design.of(draft: Draft) -> Design {
@@ -37,10 +34,12 @@ export mutation create(edit db: State, edit tx: Tx, title: Title) -> Text {
   add(edit db, edit tx, Draft { title, note: "", setup })
 }
 
-// Someone who may not see the setter's layout yet gets the bench with no parts on it.
-export mutation copy_puzzle(user: User, edit db: State, edit tx: Tx, id: Text) -> Copied {
+// Returns the new draft's id.
+export mutation copy_puzzle(user: User, edit db: State, edit tx: Tx, id: Text) -> Text {
   claim succeeds
-    == ((old db).puzzles.row(id)?.is_taken_down == false
+    == ((old db).puzzles.row(id) is some(puzzle)
+      and not puzzle.is_taken_down
+      and (puzzle.is_closed or (puzzle.setter_id == user.id and (old db).rounds.row(id) is none))
       and (old db).drafts.count_under(old tx.user_id) < 50)
   claim only_drafts_differ(old db, db)
 
@@ -51,21 +50,20 @@ export mutation copy_puzzle(user: User, edit db: State, edit tx: Tx, id: Text) -
   }
 
   // The copy is a new draft, and every other is left as it was.
-  claim if succeeds { (old db).drafts.row((tx.user_id, result.id)) is none }
+  claim if succeeds { (old db).drafts.row((tx.user_id, result)) is none }
   claim every key: (Text, Text) {
     identical(db.drafts.row(key), (old db).drafts.row(key))
-      or (succeeds and key == (tx.user_id, result.id))
+      or (succeeds and key == (tx.user_id, result))
   }
 
   claim if succeeds and tx.user_id == user.id {
-    access.own_draft(db, user, result.id) is some(made) and is_copy(old db, user, id, made)
+    access.own_draft(db, user, result) is some(made) and is_copy(old db, id, made)
   }
 
-  puzzle = access.puzzle(db, id)
-  solution = access.solution(db, user, id)
-  setup = Setup { bench: puzzle.bench, layout: solution else [] }
-  draft = Draft { title: puzzle.title, note: puzzle.note, setup }
-  Copied { id: add(edit db, edit tx, draft), has_layout: solution is not none }
+  puzzle = access.puzzle_to_copy(db, user, id)
+  layout = access.solution(db, user, id) else panic("whoever may copy a puzzle may see its layout")
+  setup = Setup { bench: puzzle.bench, layout }
+  add(edit db, edit tx, Draft { title: puzzle.title, note: puzzle.note, setup })
 }
 
 // Saves a new draft of the caller's, and returns its id.
@@ -118,17 +116,9 @@ spec fn only_drafts_differ(before: State, after: State) -> Bool {
   identical(after, State { ..before, drafts: after.drafts })
 }
 
-// A copy has the setter's layout if that's the user's own or the puzzle has closed, and else no
-// parts.
-spec fn is_copy(db: State, user: User, id: Str, draft: Draft) -> Bool {
+spec fn is_copy(db: State, id: Str, draft: Draft) -> Bool {
   puzzle = db.puzzles.row(id) else return false
-  stored = db.solutions.row(id)
-  has_layout = stored is not none and (puzzle.is_closed or stored?.owner == user.id)
   (draft.title, draft.note) == (puzzle.title, puzzle.note)
     and draft.setup.bench == puzzle.bench
-    and if has_layout {
-      access.parts_in(stored) == draft.setup.layout
-    } else {
-      draft.setup.layout.is_empty()
-    }
+    and access.parts_in(db.solutions.row(id)) == draft.setup.layout
 }

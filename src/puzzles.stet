@@ -28,6 +28,7 @@ pub data Posting {
   solvers: Int,
   standing: Standing,
   round: RoundName?,
+  may_copy: Bool,
   may_add_to: SeasonName?,
   may_take_down: Bool,
 }
@@ -59,6 +60,7 @@ fn posting(db: State, user: User, id: Str, puzzle: Puzzle) -> Posting {
     solvers: db.attempts.count_by(it => it.solved, id),
     standing: standing(db, user, id, puzzle),
     round: round_name(db, id),
+    may_copy: access.may_copy(db, user, id, puzzle),
     may_add_to: access.season_to_add_to(db, user, id, puzzle)
       .map(((season_id, season)) => SeasonName { id: season_id, title: season.title }),
     may_take_down: access.may_take_down(user),

@@ -155,21 +155,21 @@ def fullest_design():
 
 
 def fill_workshop(setter, player):
-    """The player, who has one draft, copies the fullest puzzle once while it's open, and then until refused."""
+    """The player, who has one draft, waits for the fullest puzzle to close, and then copies it until refused."""
     design, draft = fullest_design(), setter.call("drafts/create", title="Fullest")
     setter.call("drafts/save", id=draft, seen=setter.call("drafts/one", id=draft), design=design)
     puzzle = setter.call("puzzles/publish", draft_id=draft, seen=design, open_for="hour")
-    bare = player.call("drafts/one", id=player.call("drafts/copy_puzzle", id=puzzle)["id"])
-    assert bare == {**design, "setup": {**design["setup"], "layout": []}}
+    refusal = player.call("drafts/copy_puzzle", status=403, id=puzzle)
+    assert refusal["message"] == "This puzzle can be copied once it has closed."
 
     setter.call("closing/close_early", id=puzzle)
     began = time.monotonic()
     with concurrent.futures.ThreadPoolExecutor(4) as pool:
-        list(pool.map(lambda _: player.call("drafts/copy_puzzle", id=puzzle), range(48)))
-    print(f"48 copies took {time.monotonic() - began:.1f} s")
+        list(pool.map(lambda _: player.call("drafts/copy_puzzle", id=puzzle), range(49)))
+    print(f"49 copies took {time.monotonic() - began:.1f} s")
     refusal = player.call("drafts/copy_puzzle", status=400, id=puzzle)
     assert refusal["message"] == "You have 50 drafts. Publish or delete one first."
-    assert [it["design"] for it in player.call("drafts/list")][:-1] == [design] * 48 + [bare]
+    assert [it["design"] for it in player.call("drafts/list")][:-1] == [design] * 49
 
 
 def fill_season(admin, first_round):

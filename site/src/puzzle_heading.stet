@@ -2,7 +2,6 @@
 import locale
 import router
 import widgets/dialog
-import widgets/toasts
 import ../../src/drafts
 import ../../src/puzzles { Posting, RoundName, SeasonName, Standing }
 import ../../src/seasons
@@ -22,7 +21,7 @@ pub view PuzzleHeading(puzzle: Posting, children: view()) {
       }
     </hgroup>
     children()
-    <CopyButton id={puzzle.id}/>
+    if puzzle.may_copy { <CopyButton id={puzzle.id}/> }
     if puzzle.may_add_to is some(season) {
       <AddToSeasonButton key={season.id} puzzle={puzzle} season={season}/>
     }
@@ -33,15 +32,8 @@ pub view PuzzleHeading(puzzle: Posting, children: view()) {
 
 view CopyButton(id: Text) {
   fn make_copy() {
-    copied = await Server.drafts.copy_puzzle(id)
-    if not copied.has_layout {
-      toasts.show(
-        "Copied without the setter's layout, which is private until the puzzle closes.",
-        duration: 10s,
-      )
-    }
-
-    router.push("/workshop/{copied.id}")
+    draft_id = await Server.drafts.copy_puzzle(id)
+    router.push("/workshop/{draft_id}")
   }
 
   <button on.click={await make_copy()}>"Copy to my workshop"</button>
