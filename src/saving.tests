@@ -45,7 +45,7 @@ fn take_step(setter: TestClient, id: Str, tab: BrowserTab, step: Step) {
   wait(40s)  // By now a save has either worked or been given up.
 }
 
-fn click_if_offered(tab: BrowserTab, button: Str) {
+pub fn click_if_offered(tab: BrowserTab, button: Str) {
   if tab.is_visible(button) { tab.click(button) }
 }
 
@@ -127,13 +127,13 @@ fn can_publish(tab: BrowserTab) -> Bool {
 // ## One tab, in a hurry
 // These runs don't wait for a save to end before the next press, and nobody else touches the draft.
 
-type Line = fine | late_replies | late_requests | lost_reply | no_replies | offline
+pub type Line = fine | late_replies | late_requests | lost_reply | no_replies | offline
 type Press = click_square | undo | retitle | save_this_version | load_saved_version | edit_and_leave
 type Pause = not_at_all | briefly | until_given_up
 type Ending = delete | publish
 data Round { line: Line, press: Press, pause: Pause }
 
-table mode_of(line: Line) -> test_server.NetworkMode {
+pub table mode_of(line: Line) -> test_server.NetworkMode {
   :fine          => :ok
   :late_replies  => :late_reply(3s)
   :late_requests => :late_request(3s)
