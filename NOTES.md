@@ -63,6 +63,7 @@ None.
 - The dialog for publishing names each kind of part that the setter's layout uses with none to spare. It says that players can see the supply, and suggests spares of just those kinds that aren't yet at their limit. The setter may publish anyway.
 - A draft is called saved, and can be published, only while the server has the title, note and bench that are shown. Its setter is asked before they leave one that isn't saved.
 - If another tab or device changes a draft, the workshop says so, and the setter chooses which version to keep. Such a change also stops the draft from being deleted, and the tab's own changes never do.
+- That holds even if the other device only undid a save whose reply was lost. A tab that knows what it saved ignores changes elsewhere that came back to just that.
 - A setter who reloads past the browser's warning is told that the draft changed elsewhere if their last save arrives after the page has loaded, and chooses a version.
 - A setter who comes back to a draft while its saves are still on their way sees "Saving your last changes…" until those have ended.
 - Puzzles are listed twelve at a time: open ones by which closes soonest, and closed ones by which closed last.

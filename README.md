@@ -37,12 +37,13 @@ The proofs cover the light and the server. These limits apply to all of them:
 | Proved | Only tested |
 |-|-|
 | Only its setter can change a draft, and nobody gets more than 50. | That the workshop saves it, as described below. |
+| A draft is saved over or deleted just when the request names the version that the server has. A save is stored as it was sent. | That a tab names only versions of its own, or one that the setter chose. |
 | A bench is published only if its setter's layout solves it, and never changes afterwards. | |
 | A solved draft is published when its setter asks, just as they saw it and for the time that they chose. It's refused only if it has since changed or gone, or they have 100 recent puzzles. Nobody with that many can publish. | Counting their recent puzzles. |
 | Nobody can copy an open round, someone else's open puzzle or one that's been taken down. Anyone with fewer than 50 drafts can copy any other. They get one new draft, with exactly its title, note, bench and setter's layout. | That a published copy has no shots and isn't a round. |
 | Copying a puzzle, or editing, deleting or publishing a draft, changes no earlier puzzle, and no shot, score, round or season. | |
 
-The workshop is tested with random runs of edits, outages and changes from a second device. They check that it says truly what's saved, loses nothing unasked, and reports a change elsewhere only when there was one. In those runs the page is never reloaded, and the second device only adds a part. **Changes can be lost if another device publishes or deletes the draft, or puts back an earlier version,** as REVIEWS.md shows.
+The workshop is tested with random runs of edits, outages and changes from a second device. They check that it says truly what's saved, loses nothing unasked, and reports a change elsewhere only when there was one. The second device adds a part, retitles the draft or puts back an earlier version. In those runs the page is never reloaded. **Changes can be lost if another device publishes or deletes the draft,** as REVIEWS.md shows.
 
 ### Playing
 | Proved | Only tested |
@@ -108,6 +109,6 @@ For a hosting service, run `stet release --verify --target x86_64-linux-gnu` and
 - ADMIN_EMAIL and ADMIN_PASSWORD add an admin. Use an address that's yours, since its mail can reset the password. If no admin can sign in, a new address adds another.
 - SMTP is the mail relay's HOST:PORT, and SMTP_LOGIN is user:password@HOST if it needs a login. MAIL_FROM is the sender's address, and SITE_URL is where a mail's links lead.
 
-Once a puzzle has been taken down, a release from before that feature refuses to start on the data. Forcing it to would put the puzzle back. A release from before seasons refuses once a season has been started.
+Once a puzzle has been taken down, a release from before that feature refuses to start on the data. Forcing it to would put the puzzle back. A release from before seasons refuses once a season has been started, and one from before `Draft.stamp` once a draft has been saved.
 
 The log's `render:` lines about `drawn_queries` are expected, since screens that show a layout or a season are left for the browser to draw.

@@ -1,10 +1,11 @@
+import calls { Seen }
 import server/access_test { Customer }
 import server/scenarios { anonymous }
 import server/two_worlds
 import ../share/outcome { detour }
 import ../share/sketch
 import ./account { joined, signed_in }
-import ./drafts { drafted, seen_draft }
+import ./drafts { drafted, seen_draft, seen_version }
 import ./main { play }
 import ./people { invited }
 import ./puzzles { published }
@@ -83,11 +84,9 @@ test "while a puzzle is open, nobody else can tell how its setter solved it" wit
   two_worlds.run(play, worlds => {
     (ann, bo) = (joined("ann"), joined("bo"))
     draft_id = drafted(ann, detour)
-    seen = seen_draft(ann, draft_id)
-    other = drafts.Design {
-      ..seen.value,
-      setup: drafts.with_spares(sketch.read(detour.replace(". D", "D ."))),
-    }
+    seen = seen_version(ann, draft_id)
+    var other = copy seen.value
+    other.design.setup = drafts.with_spares(sketch.read(detour.replace(". D", "D .")))
 
     _ = worlds.secretly_either(
       owner: ann,
@@ -97,7 +96,7 @@ test "while a puzzle is open, nobody else can tell how its setter solved it" wit
     )
     expect bo.send(Server.drafts.save(draft_id, seen, other)) fails _
     expect bo.send(Server.drafts.delete(draft_id, seen)) fails _
-    expect bo.send(Server.puzzles.publish(draft_id, seen, :day)) fails _
+    expect bo.send(Server.puzzles.publish(draft_id, Seen.of(seen.value.design), :day)) fails _
     id = ann.send(Server.puzzles.publish(draft_id, seen_draft(ann, draft_id), :day))
     bo.send(Server.shots.fire(id, shots.solution()))
     expect bo.send(Server.drafts.copy_puzzle(id)) fails _

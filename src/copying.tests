@@ -5,7 +5,7 @@ import ../share/outcome { detour }
 import ../share/sketch
 import ./account { joined, signed_in }
 import ./closing
-import ./drafts { Design, drafted, seen_draft, with_spares }
+import ./drafts { Design, drafted, save_design, seen_draft, with_spares }
 import ./main { play }
 import ./people { invited }
 import ./puzzles
@@ -25,7 +25,7 @@ pub fn original() -> Design {
 // Publishes the original for an hour, and returns its id.
 pub fn published_original(setter: TestClient) -> Text {
   id = drafted(setter, detour)
-  setter.send(Server.drafts.save(id, seen_draft(setter, id), original()))
+  save_design(setter, id, original())
   setter.send(Server.puzzles.publish(id, seen_draft(setter, id), :hour))
 }
 
@@ -72,7 +72,7 @@ test "two copies are two drafts, and whoever made them isn't a player" {
     wait(61m)
     (first, _) = (copied(cy, id), copied(cy, id))
     edited = Design { ..original(), title: "Twist" }
-    cy.send(Server.drafts.save(first, seen_draft(cy, first), edited))
+    save_design(cy, first, edited)
     expect designs_of(cy) == [original(), edited]
 
     posting = cy.send(Server.puzzles.one(id))

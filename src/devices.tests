@@ -5,7 +5,7 @@ import server/scenarios { TestClient, wait }
 import ../share/outcome { detour }
 import ./account { joined }
 import ./copying { designs_of }
-import ./drafts { Design, drafted, seen_draft }
+import ./drafts { Design, drafted, save_design }
 import ./main { play }
 import ./saving { Line, click_if_offered, mode_of }
 import ./workshop { changed_elsewhere, place }
@@ -53,6 +53,18 @@ test "a change that undoes a save whose reply was lost isn't overwritten unasked
   })
 }
 
+test "a tab with nothing unsaved doesn't mind a change elsewhere that has been taken back" {
+  play(() => {
+    (ann, laptop, phone) = on_two_devices()
+    place(phone, "Mirror", "E4")
+    phone.click("Undo")
+    wait(2s)
+    expect laptop.has_text(css("hgroup"), "Draft saved.")
+    always(() => not laptop.is_visible(changed_elsewhere), () => place(laptop, "Mirror", "A4"))
+    expect saved_squares(ann) == "B1 D1 B2 E2 A4"
+  })
+}
+
 // ## Drawn runs
 // In each turn the laptop changes the draft over some line, and then the phone may change it too.
 
@@ -82,9 +94,7 @@ fn change_elsewhere(setter: TestClient, id: Str, elsewhere: Elsewhere, history: 
     :go_back(versions) => history[max(0, history.size - 1 - versions)]
   }
 
-  if design != latest {
-    setter.send(Server.drafts.save(id, seen_draft(setter, id), design))
-  }
+  if design != latest { save_design(setter, id, design) }
 }
 
 fn note_change(edit history: List<Design>, setter: TestClient) {

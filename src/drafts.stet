@@ -13,20 +13,29 @@ pub type Note = state.Note
 // All that a setter chooses about a draft.
 pub data Design { title: Title, note: Note, setup: Setup }
 
+// A design as one save left it. By the stamp, a tab can tell its own save from another device's
+// that has the same design.
+pub data Version { design: Design, stamp: Int }
+
 pub data OwnDraft { key id: Text, design: Design }
 
 const max_drafts = 50
+const changed_elsewhere = "This draft has been changed in another tab or on another device."
 
 pub fn Design.of(draft: Draft) -> Design {
   Design { title: draft.title, note: draft.note, setup: draft.setup }
+}
+
+pub fn Version.of(draft: Draft) -> Version {
+  Version { design: Design.of(draft), stamp: draft.stamp }
 }
 
 export query list(user: User, db: State) -> List<OwnDraft> {
   access.drafts(db, user).map(((id, draft)) => OwnDraft { id, design: Design.of(draft) })
 }
 
-export query one(user: User, db: State, id: Text) -> Design {
-  Design.of(access.draft(db, user, id))
+export query one(user: User, db: State, id: Text) -> Version {
+  Version.of(access.draft(db, user, id))
 }
 
 export mutation create(edit db: State, edit tx: Tx, title: Title) -> Text {
@@ -77,36 +86,42 @@ fn add(edit db: State, edit tx: Tx, take draft: Draft) -> Text {
   id
 }
 
-// `seen` is the draft that these changes began from, so one tab can't undo another's work unasked.
+// `seen` is the version that these changes began from, so one tab can't undo another's work
+// unasked.
 export mutation save(
   user: User,
   edit db: State,
   edit tx: Tx,
   id: Text,
-  seen: Seen<Design>,
-  design: Design,
+  seen: Seen<Version>,
+  version: Version,
 ) {
+  claim succeeds == has_version(old db, user, id, seen.value)
+  claim if succeeds and tx.user_id == user.id { has_version(db, user, id, version) }
   claim only_drafts_differ(old db, db)
 
-  _ = as_seen(db, user, id, seen)
-  draft = Draft { title: design.title, note: design.note, setup: design.setup }
+  check_version(db, user, id, seen)
+  Design { title, note, setup } = version.design
+  draft = Draft { title, note, setup, stamp: version.stamp }
   db.drafts.put((tx.user_id, id), Private(tx.user_id, draft))
 }
 
-export mutation delete(user: User, edit db: State, edit tx: Tx, id: Text, seen: Seen<Design>) {
+export mutation delete(user: User, edit db: State, edit tx: Tx, id: Text, seen: Seen<Version>) {
+  claim succeeds == has_version(old db, user, id, seen.value)
   claim only_drafts_differ(old db, db)
 
-  _ = as_seen(db, user, id, seen)
+  check_version(db, user, id, seen)
   db.drafts.remove((tx.user_id, id))
 }
 
-// Returns the user's draft, and refuses if it isn't the one that they were looking at.
+fn check_version(db: State, user: User, id: Str, seen: Seen<Version>) {
+  seen.check_unchanged(Version.of(access.draft(db, user, id)), message: changed_elsewhere)
+}
+
+// Returns the user's draft, and refuses if it isn't the design that they were looking at.
 pub fn as_seen(db: State, user: User, id: Str, seen: Seen<Design>) -> Draft {
   draft = access.draft(db, user, id)
-  seen.check_unchanged(
-    Design.of(draft),
-    message: "This draft has been changed in another tab or on another device.",
-  )
+  seen.check_unchanged(Design.of(draft), message: changed_elsewhere)
   draft
 }
 
@@ -114,6 +129,12 @@ pub fn as_seen(db: State, user: User, id: Str, seen: Seen<Design>) -> Draft {
 
 spec fn only_drafts_differ(before: State, after: State) -> Bool {
   identical(after, State { ..before, drafts: after.drafts })
+}
+
+spec fn has_version(db: State, user: User, id: Str, version: Version) -> Bool {
+  draft = access.own_draft(db, user, id) else return false
+  Design { title, note, setup } = version.design
+  (draft.title, draft.note, draft.setup, draft.stamp) == (title, note, setup, version.stamp)
 }
 
 spec fn is_copy(db: State, id: Str, draft: Draft) -> Bool {

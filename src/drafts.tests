@@ -11,8 +11,14 @@ with scenarios
 pub fn drafted(setter: TestClient, picture: Str, title: Title = "Detour") -> Text {
   id = setter.send(Server.drafts.create(title))
   design = Design { title, note: "", setup: with_spares(sketch.read(picture)) }
-  setter.send(Server.drafts.save(id, seen_draft(setter, id), design))
+  save_design(setter, id, design)
   id
+}
+
+// Saves over whatever the draft is now, as a tab that's up to date would.
+pub fn save_design(setter: TestClient, id: Str, design: Design) {
+  seen = seen_version(setter, id)
+  setter.send(Server.drafts.save(id, seen, Version { design, stamp: seen.value.stamp + 1 }))
 }
 
 pub fn with_spares(take setup: Setup) -> Setup {
@@ -25,8 +31,12 @@ pub fn with_spares(take setup: Setup) -> Setup {
   setup
 }
 
-pub fn seen_draft(setter: TestClient, id: Str) -> Seen<Design> {
+pub fn seen_version(setter: TestClient, id: Str) -> Seen<Version> {
   Seen.of(setter.send(Server.drafts.one(id)))
+}
+
+pub fn seen_draft(setter: TestClient, id: Str) -> Seen<Design> {
+  Seen.of(seen_version(setter, id).value.design)
 }
 
 test "the workshop lists a setter's own drafts, newest first" with test_tabs {
@@ -64,7 +74,7 @@ test "a saved draft outlasts a restart" {
     id = drafted(ann, detour)
     kill()
     start([])
-    expect ann.send(Server.drafts.one(id)).setup == with_spares(sketch.read(detour))
+    expect seen_draft(ann, id).value.setup == with_spares(sketch.read(detour))
   })
 }
 
@@ -72,7 +82,7 @@ test "nobody else can read, save or delete a draft" {
   play(() => {
     (ann, other) = (joined("ann"), signed_in("admin"))
     id = drafted(ann, detour)
-    seen = seen_draft(ann, id)
+    seen = seen_version(ann, id)
     expect other.send(Server.drafts.one(id)) fails e and e.kind is :not_found
     expect other.send(Server.drafts.save(id, seen, seen.value)) fails e and e.kind is :not_found
     expect other.send(Server.drafts.delete(id, seen)) fails e and e.kind is :not_found
@@ -85,8 +95,9 @@ test "a draft that has changed since it was seen isn't overwritten or deleted" {
   play(() => {
     ann = joined("ann")
     id = drafted(ann, detour)
-    seen = seen_draft(ann, id)
-    ann.send(Server.drafts.save(id, seen, Design { ..seen.value, title: "Renamed" }))
+    seen = seen_version(ann, id)
+    save_design(ann, id, Design { ..seen.value.design, title: "Renamed" })
+    if each(false, true) { save_design(ann, id, seen.value.design) }
     expect ann.send(Server.drafts.save(id, seen, seen.value)) fails e
       and e.code == "changed_elsewhere"
     expect ann.send(Server.drafts.delete(id, seen)) fails e and e.code == "changed_elsewhere"

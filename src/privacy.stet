@@ -8,7 +8,7 @@ import ../share/parts { Part }
 import ../share/term { Term }
 import ./account
 import ./closing
-import ./drafts { Design }
+import ./drafts { Design, Version }
 import ./puzzles
 import ./results
 import ./seasons
@@ -325,8 +325,8 @@ pub fn from_saving(
   tx: Tx,
   secret: Secret,
   id: Text,
-  seen: Seen<Design>,
-  design: Design,
+  seen: Seen<Version>,
+  version: Version,
 ) -> ProofOnly<Bool> fails nothing {
   claim result
 
@@ -335,7 +335,7 @@ pub fn from_saving(
     user,
     tx,
     secret,
-    (it, its_tx) => drafts.save(user, edit it, edit its_tx, id, seen, design),
+    (it, its_tx) => drafts.save(user, edit it, edit its_tx, id, seen, version),
   )
 }
 
@@ -345,7 +345,7 @@ pub fn from_deleting(
   tx: Tx,
   secret: Secret,
   id: Text,
-  seen: Seen<Design>,
+  seen: Seen<Version>,
 ) -> ProofOnly<Bool> fails nothing {
   claim result
 
@@ -463,14 +463,15 @@ pub fn saving_leaves_no_hint(
   user: User,
   tx: Tx,
   id: Text,
-  seen: Seen<Design>,
-  design: Design,
+  seen: Seen<Version>,
+  version: Version,
 ) -> ProofOnly<Bool> fails nothing {
   claim result
 
   (_, after) =
-    run(db, tx, (it, its_tx) => drafts.save(user, edit it, edit its_tx, id, seen, design))
-  saved = Draft { title: design.title, note: design.note, setup: design.setup }
+    run(db, tx, (it, its_tx) => drafts.save(user, edit it, edit its_tx, id, seen, version))
+  Design { title, note, setup } = version.design
+  saved = Draft { title, note, setup, stamp: version.stamp }
   proof_only(differ_only_in(db, after, :draft(tx.user_id, id, saved)))
 }
 

@@ -5,7 +5,7 @@ import ../share/outcome { detour }
 import ../share/sketch
 import ./account { joined, signed_in }
 import ./closing
-import ./drafts { drafted, seen_draft }
+import ./drafts { drafted, save_design, seen_draft }
 import ./main { play }
 
 with scenarios
@@ -48,7 +48,7 @@ fn asked_to_publish(picture: Str, stock: Stock) -> BrowserTab {
   id = ann.send(Server.drafts.create("Detour"))
   var setup = sketch.read(picture)
   setup.bench.stock = stock
-  ann.send(Server.drafts.save(id, seen_draft(ann, id), Design { title: "Detour", note: "", setup }))
+  save_design(ann, id, Design { title: "Detour", note: "", setup })
   tab = ann.open_tab("/workshop/{id}")
   tab.click("Publish")
   tab
@@ -107,7 +107,7 @@ test "a draft is published once, by its setter, and only as they saw it" {
     seen = seen_draft(ann, id)
     expect joined("bo").send(Server.puzzles.publish(id, seen, :day)) fails e
       and e.kind is :not_found
-    ann.send(Server.drafts.save(id, seen, Design { ..seen.value, note: "New" }))
+    save_design(ann, id, Design { ..seen.value, note: "New" })
     expect ann.send(Server.puzzles.publish(id, seen, :day)) fails e
       and e.code == "changed_elsewhere"
 

@@ -6,7 +6,7 @@ import ../share/grid { Cell }
 import ../share/outcome { detour }
 import ../share/parts { Setup }
 import ./account { joined }
-import ./drafts { Design, drafted, seen_draft }
+import ./drafts { Design, drafted, save_design, seen_draft }
 import ./main { play }
 import ./puzzles
 import ./shots { stray }
@@ -70,7 +70,7 @@ fn add_phones_mirror(setter: TestClient, id: Str) {
   seen = seen_draft(setter, id)
   if has_phones_mirror(seen.value) { return }
   setup = Setup { ..seen.value.setup, layout: seen.value.setup.layout + stray(4) }
-  setter.send(Server.drafts.save(id, seen, Design { ..seen.value, setup }))
+  save_design(setter, id, Design { ..seen.value, setup })
 }
 
 fn has_phones_mirror(design: Design) -> Bool { design.setup.layout.has(stray(4)[0]) }
@@ -94,7 +94,7 @@ test "the workshop says truly what's saved, and loses no work unasked" (steps: [
     tab = ann.open_tab("/workshop/{id}")
     var is_online = true, chose_to_overwrite = false
     for step in steps[..] + [Step.regain_network, :save_this_version] {
-      before = ann.send(Server.drafts.one(id))
+      before = seen_draft(ann, id).value
 
       // An outage can delay the overwrite. The choice lasts until that's done, or is taken back.
       if not has_phones_mirror(before) or step is :load_saved_version { chose_to_overwrite = false }
@@ -103,7 +103,7 @@ test "the workshop says truly what's saved, and loses no work unasked" (steps: [
       }
 
       take_step(ann, id, tab, step)
-      stored = ann.send(Server.drafts.one(id))
+      stored = seen_draft(ann, id).value
       expect has_phones_mirror(stored) or not has_phones_mirror(before) or chose_to_overwrite
 
       // A tab that's offline can't know what another device has saved.

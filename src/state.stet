@@ -26,8 +26,9 @@ pub NameIndexes is store.Indexes<Text, UserName> {
   fn add_keys(edit self, _id: Text, name: UserName) { @key.add(key_of(name)) }
 }
 
-// A bench that's being built, with its setter's own layout. The note is for its players.
-pub data Draft { title: Title, note: Note, setup: Setup }
+// A bench that's being built, with its setter's own layout. The note is for its players. The
+// stamp is a number that the tab which last saved it drew for that save.
+pub data Draft { title: Title, note: Note, setup: Setup, stamp: Int = 0 }
 
 pub data Puzzle {
   setter_id: Text,

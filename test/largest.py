@@ -92,7 +92,7 @@ def publish(setter, title="Largest"):
     seen = setter.call("drafts/one", id=draft)
 
     def design(**changes):
-        return {**seen, "setup": {"bench": {**BENCH, **changes}, "layout": SOLUTION}}
+        return {**seen["design"], "setup": {"bench": {**BENCH, **changes}, "layout": SOLUTION}}
 
     for invalid in [
         design(width=13),
@@ -103,8 +103,8 @@ def publish(setter, title="Largest"):
         design(stock={**BENCH["stock"], "splitters": 6}),
         design(stock={**BENCH["stock"], "mirrors": 1}),
     ]:
-        setter.call("drafts/save", status=400, id=draft, seen=seen, design=invalid)
-    setter.call("drafts/save", id=draft, seen=seen, design=design())
+        setter.call("drafts/save", status=400, id=draft, seen=seen, version={"design": invalid, "stamp": 1})
+    setter.call("drafts/save", id=draft, seen=seen, version={"design": design(), "stamp": 1})
     return setter.call("puzzles/publish", draft_id=draft, seen=design(), open_for="hour")
 
 
@@ -157,7 +157,8 @@ def fullest_design():
 def fill_workshop(setter, player):
     """The player, who has one draft, waits for the fullest puzzle to close, and then copies it until refused."""
     design, draft = fullest_design(), setter.call("drafts/create", title="Fullest")
-    setter.call("drafts/save", id=draft, seen=setter.call("drafts/one", id=draft), design=design)
+    seen = setter.call("drafts/one", id=draft)
+    setter.call("drafts/save", id=draft, seen=seen, version={"design": design, "stamp": 2**52 - 1})
     puzzle = setter.call("puzzles/publish", draft_id=draft, seen=design, open_for="hour")
     refusal = player.call("drafts/copy_puzzle", status=403, id=puzzle)
     assert refusal["message"] == "This puzzle can be copied once it has closed."

@@ -3,7 +3,7 @@ import calls { Seen }
 import router
 import widgets/dialog
 import ../../share/outcome { Outcome }
-import ../../src/drafts { Design, Note, Title }
+import ../../src/drafts { Design, Note, Title, Version }
 import ./console { BenchConsole }
 import ./dial_panel { DialPanel }
 import ./editor { editor }
@@ -15,9 +15,9 @@ import ./toolbar
 
 view DraftScreen(id: Text) at "/workshop/{id}" in Shell {
   live stored = await Server.drafts.one(id)
-  var title: Text = @stored.title
-  var note: Text = @stored.note
-  live work = editor(@stored.setup, :setter, on.change: {
+  var title: Text = @stored.design.title
+  var note: Text = @stored.design.note
+  live work = editor(@stored.design.setup, :setter, on.change: {
     @film.finish()
     save()
   })
@@ -25,22 +25,24 @@ view DraftScreen(id: Text) at "/workshop/{id}" in Shell {
   live shot = Outcome.of(@work.setup.bench, @work.setup.layout)
   live film = playback(@shot.pieces)
 
-  // What this tab last loaded or saved, and its later saves that may have worked, oldest first.
-  // If the server has any other version, that came from elsewhere.
+  // What this tab last loaded or saved, its later saves that may have worked, oldest first, and the
+  // one that's on its way. If the server has any other version, that came from elsewhere.
   var saved = @stored
-  var unconfirmed = List<Design>()
-  live own_versions = [@saved] + @unconfirmed
-  live is_changed_elsewhere = not @own_versions.has(@stored)
+  var unconfirmed = List<Version>()
+  var sending: Version? = none
+  live earlier = [@saved] + @unconfirmed
+  live own_versions = if @sending is some(latest) { @earlier + [latest] } else { @earlier }
+  live is_changed_elsewhere = @sending != @stored and not may_replace(@earlier, @stored)
 
   // Text that isn't valid stays in its field, and everything else is still saved.
   live design = Design {
-    title: Title.of(@title) else @saved.title,
-    note: Note.of(@note) else @saved.note,
+    title: Title.of(@title) else @saved.design.title,
+    note: Note.of(@note) else @saved.design.note,
     setup: @work.setup,
   }
 
   live is_text_valid = @design.title == @title and @design.note == @note
-  live needs_saving = @own_versions != [@design]
+  live needs_saving = @own_versions.map(it => it.design) != [@design]
   live is_saved = @is_text_valid and not @needs_saving and not @is_changed_elsewhere
 
   // Another tab's change is told first, since "Save this version" would overwrite it.
@@ -76,25 +78,27 @@ view DraftScreen(id: Text) at "/workshop/{id}" in Shell {
     queue if running
 
     if @is_deleting { return }
-    sending = @design
+
+    // The same design keeps its stamp, or other tabs would take it for a change.
+    stamp = if @design == @saved.design { @saved.stamp } else { Random.below(1 << 52) }
+    version = Version { design: @design, stamp }
     if @needs_saving {
-      earlier = copy @own_versions
-      @unconfirmed.push(sending)
-      await write_over(earlier, :save(sending)) catch error {
-        if error.kind is not :uncertain { _ = @unconfirmed.pop() }
-        @failure = error.message
+      @sending = version
+      await write_over(@earlier, :save(version)) catch error {
+        if error.kind is :uncertain { @unconfirmed.push(version) }
+        (@sending, @failure) = (none, error.message)
         return
       }
     }
 
-    (@saved, @unconfirmed, @failure) = (sending, [], none)
+    (@saved, @unconfirmed, @sending, @failure) = (version, [], none, none)
   }
 
   // Replaces whichever of these versions the server has, and is refused if it has another. That's
   // usually the last of them, and a refusal brings `stored` up to date.
-  fn write_over(versions: List<Design>, write: Write) {
+  fn write_over(versions: List<Version>, write: Write) {
     await send(id, versions[versions.size - 1], write) catch error {
-      if error.code != "changed_elsewhere" or not versions.has(@stored) { fail error }
+      if error.code != "changed_elsewhere" or not may_replace(versions, @stored) { fail error }
       await send(id, @stored, write)
     }
   }
@@ -106,9 +110,9 @@ view DraftScreen(id: Text) at "/workshop/{id}" in Shell {
   }
 
   fn use_stored() {
-    (@title, @note, @saved) = (@stored.title, @stored.note, @stored)
+    (@title, @note, @saved) = (@stored.design.title, @stored.design.note, @stored)
     @failure = none
-    @work.load(@stored.setup)
+    @work.load(@stored.design.setup)
     save()  // An earlier save may still be on its way.
   }
 
@@ -180,13 +184,19 @@ view DraftScreen(id: Text) at "/workshop/{id}" in Shell {
   </div>
 }
 
-type Write = save(Design) | delete
+// Whether a tab that has these versions would undo nobody's work by replacing the stored one. If
+// it's sure of what it last saved, it doesn't mind changes elsewhere that came back to that design.
+fn may_replace(versions: [Version], stored: Version) -> Bool {
+  versions.has(stored) or versions.map(it => it.design) == [stored.design]
+}
 
-fn send(id: Str, expected: Design, write: Write) {
+type Write = save(Version) | delete
+
+fn send(id: Str, expected: Version, write: Write) {
   // allow(unchecked-edit): this is one of the tab's own versions, which no refresh changes.
   seen = Seen.of(expected)
   match write {
-    :save(design) => await Server.drafts.save(id, seen, design)
+    :save(version) => await Server.drafts.save(id, seen, version)
     :delete => await Server.drafts.delete(id, seen)
   }
 }
