@@ -19,7 +19,7 @@ with scenarios, test_tabs
 
 const copy_button = "Copy to my workshop"
 
-const setters_parts: List<Text> = [
+pub const setters_parts: List<Text> = [
   "B1: falling splitter",
   "D1: delay block",
   "B2: falling mirror",
@@ -27,14 +27,14 @@ const setters_parts: List<Text> = [
 ]
 
 // The labels of the squares that have a part on them.
-fn parts_on(tab: BrowserTab) -> List<Text> {
+pub fn parts_on(tab: BrowserTab) -> List<Text> {
   names = ["1", "2", "3", "4"].flat_map(row => ["A", "B", "C", "D", "E"].map(it => it + row))
   names
     .map(name => tab.name_of(css(`.squares [aria-label^="` + name + `:"]`)))
     .filter(label => ["mirror", "splitter", "delay"].any(kind => label.contains(kind)))
 }
 
-fn is_at_newest_draft(tab: BrowserTab, owner: TestClient) -> Bool {
+pub fn is_at_newest_draft(tab: BrowserTab, owner: TestClient) -> Bool {
   tab.address() == "/workshop/{owner.send(Server.drafts.list())[0].id}"
 }
 

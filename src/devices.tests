@@ -4,13 +4,19 @@ import test_tabs { BrowserTab, css }
 import server/scenarios { TestClient, wait }
 import ../share/outcome { detour }
 import ./account { joined }
-import ./copying { designs_of }
+import ./copy_pages { is_at_newest_draft, parts_on, setters_parts }
+import ./copying { add_drafts, designs_of, workshop_is_full }
 import ./drafts { Design, drafted, save_design }
 import ./main { play }
+import ./puzzles
+import ./results
 import ./saving { Line, click_if_offered, mode_of }
 import ./workshop { changed_elsewhere, place }
 
 with scenarios, test_tabs
+
+const gone_elsewhere = "This draft has been published or deleted elsewhere."
+const no_such_draft = "You have no such draft. It may have been published or deleted."
 
 // Ann, and her draft "Detour" on her laptop and her phone.
 fn on_two_devices() -> (TestClient, BrowserTab, BrowserTab) {
@@ -62,6 +68,62 @@ test "a tab with nothing unsaved doesn't mind a change elsewhere that has been t
     expect laptop.has_text(css("hgroup"), "Draft saved.")
     always(() => not laptop.is_visible(changed_elsewhere), () => place(laptop, "Mirror", "A4"))
     expect saved_squares(ann) == "B1 D1 B2 E2 A4"
+  })
+}
+
+test "work done offline can be kept as a new draft, after another device has published the old one" {
+  play(() => {
+    (ann, laptop, phone) = on_two_devices()
+    bench = designs_of(ann)[0].setup.bench
+    laptop.set_network(:offline)
+    place(laptop, "Mirror", "A4 B4 C4")
+    laptop.type("Note for players", "Hello")
+    wait(3m)
+    for target in ["Publish", "Publish now"] { phone.click(target) }
+    laptop.set_network(:ok)
+    wait(20s)
+    all_seven = setters_parts + ["A4: rising mirror", "B4: rising mirror", "C4: rising mirror"]
+    expect laptop.is_visible(gone_elsewhere)
+    expect parts_on(laptop) == all_seven and laptop.value("Note for players") == "Hello"
+
+    laptop.click("Keep as a new draft")
+    expect is_at_newest_draft(laptop, ann) and laptop.has_text(css("hgroup"), "Draft saved.")
+    expect parts_on(laptop) == all_seven and laptop.texts(css("[role=alert]")).join("") == ""
+    expect designs_of(ann).map(it => (it.title, it.note, it.setup.bench))
+      == [("Detour", "Hello", bench)]
+    expect saved_squares(ann) == "B1 D1 B2 E2 A4 B4 C4"
+
+    published = copy ann.send(Server.puzzles.open(none)).postings[0]
+    expect published.note == "" and ann.send(Server.results.of(published.id)).solution?.size == 4
+  })
+}
+
+test "work that clashed with another device's outlasts its deletion, until it's discarded" {
+  play(() => {
+    (ann, laptop, phone) = on_two_devices()
+    (address, idle) = (laptop.address(), ann.open_tab(laptop.address()))
+    place(phone, "Mirror", "E4")
+    place(laptop, "Mirror", "A4")
+    expect laptop.is_visible("Save this version")
+    for target in ["Delete draft", "Delete"] { phone.click(target) }
+    wait(2s)
+    expect laptop.is_visible(gone_elsewhere) and laptop.is_visible("A4: rising mirror")
+    expect idle.is_visible(no_such_draft) and not idle.is_visible(gone_elsewhere)
+
+    laptop.click("Learn")
+    expect laptop.browser_messages() == ["Your changes aren't saved yet. Leave anyway?"]
+    expect laptop.address() == address
+
+    others = each(0, 50)
+    add_drafts(ann, others)
+    if others == 50 {
+      laptop.click("Keep as a new draft")
+      expect laptop.is_visible(workshop_is_full) and laptop.is_visible("A4: rising mirror")
+    }
+
+    laptop.click("Discard")
+    expect laptop.address() == "/workshop" and laptop.browser_messages().size == 1
+    expect designs_of(ann).size == others
   })
 }
 
