@@ -2,11 +2,13 @@
 import test_server
 import test_tabs { BrowserTab, css }
 import server/scenarios { TestClient, wait }
+import ../share/grid { Cell }
 import ../share/outcome { detour }
+import ../share/parts
 import ./account { joined }
 import ./copy_pages { is_at_newest_draft, parts_on, setters_parts }
 import ./copying { add_drafts, designs_of, workshop_is_full }
-import ./drafts { Design, drafted, save_design }
+import ./drafts { Design, drafted, save_design, seen_draft, seen_version }
 import ./main { play }
 import ./puzzles
 import ./results
@@ -143,9 +145,10 @@ fn change_over(laptop: BrowserTab, line: Line, change: Change) {
     :write_note => laptop.paste("Note for players", "Hi")
     :undo => if laptop.is_enabled("Undo") { laptop.click("Undo") }
   }
-
-  wait(50s)  // By now its save has either worked or been given up.
 }
+
+// By then a save has either worked or been given up.
+const settling = 50s
 
 // `history` is each design that the server has had, oldest first.
 fn change_elsewhere(setter: TestClient, id: Str, elsewhere: Elsewhere, history: [Design]) {
@@ -180,6 +183,7 @@ test "a change made elsewhere stays until the setter chooses a version" (
     for turn in turns {
       before = designs_of(ann)
       change_over(laptop, turn.line, turn.change)
+      wait(settling)
       if before == known { known = designs_of(ann) } else { expect designs_of(ann) == before }
 
       note_change(edit history, ann)
@@ -210,5 +214,56 @@ test "a change made elsewhere stays until the setter chooses a version" (
 
     wait(2s)
     if last != known { expect designs_of(ann) == last }
+  })
+}
+
+// All that a Change can touch: the note, and what's on A4.
+fn work_on(laptop: BrowserTab) -> (Text, Text) {
+  (laptop.value("Note for players"), laptop.name_of(css("#square-0-3")))
+}
+
+fn work_in(design: Design) -> (Text, Text) {
+  mirror = parts.part_at(design.setup.layout, Cell(0, 3)).map(it => Text("{it.slant.name} mirror"))
+  (design.note, "A4: {mirror else "empty"}")
+}
+
+test "however a draft goes, work that the server never had stays on the screen and can be kept" (
+  changes: [(Line, Change); 2],
+  phone_goes_first: Bool,
+  is_hurried: Bool,
+  is_published: Bool,
+) {
+  set_time_limit(5m)
+  play(() => {
+    ann = joined("ann")
+    id = drafted(ann, detour)
+    laptop = ann.open_tab("/workshop/{id}")
+    var history = designs_of(ann)
+    if phone_goes_first { change_elsewhere(ann, id, :retitle, history) }
+    for (line, change) in changes {
+      wait(settling)
+      note_change(edit history, ann)
+      change_over(laptop, line, change)
+    }
+
+    if not is_hurried { wait(settling) }
+    note_change(edit history, ann)
+    (work, is_saved) = (work_on(laptop), laptop.has_text(css("hgroup"), "Draft saved."))
+    if is_published {
+      _ = ann.send(Server.puzzles.publish(id, seen_draft(ann, id), :hour))
+    } else {
+      ann.send(Server.drafts.delete(id, seen_version(ann, id)))
+    }
+
+    laptop.set_network(:ok)
+    wait(settling)
+    is_offered = laptop.is_visible(gone_elsewhere)
+    expect is_offered or history.any(design => work_in(design) == work)
+    expect if is_offered { not is_saved } else { laptop.has_text(css("h1"), no_such_draft) }
+    if is_offered {
+      expect work_on(laptop) == work
+      laptop.click("Keep as a new draft")
+      expect designs_of(ann).map(work_in) == [work]
+    }
   })
 }
