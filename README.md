@@ -38,12 +38,13 @@ The proofs cover the light and the server. These limits apply to all of them:
 |-|-|
 | Only its setter can change a draft, and nobody gets more than 50. | That the workshop saves it, as described below. |
 | A draft is saved over or deleted just when the request names the version that the server has. A save is stored as it was sent. | That a tab names only versions of its own, or one that the setter chose. |
+| Anyone with fewer than 50 drafts can keep their work as a new one, which is stored as it was sent. | That a tab offers to when its draft has gone, and sends what it shows. |
 | A bench is published only if its setter's layout solves it, and never changes afterwards. | |
 | A solved draft is published when its setter asks, just as they saw it and for the time that they chose. It's refused only if it has since changed or gone, or they have 100 recent puzzles. Nobody with that many can publish. | Counting their recent puzzles. |
 | Nobody can copy an open round, someone else's open puzzle or one that's been taken down. Anyone with fewer than 50 drafts can copy any other. They get one new draft, with exactly its title, note, bench and setter's layout. | That a published copy has no shots and isn't a round. |
 | Copying a puzzle, or editing, deleting or publishing a draft, changes no earlier puzzle, and no shot, score, round or season. | |
 
-The workshop is tested with random runs of edits, outages and changes from a second device. They check that it says truly what's saved, loses nothing unasked, and reports a change elsewhere only when there was one. The second device adds a part, retitles the draft or puts back an earlier version. In those runs the page is never reloaded. **Changes can be lost if another device publishes or deletes the draft,** as REVIEWS.md shows.
+The workshop is tested with random runs of edits, outages and changes from a second device. They check that it says truly what's saved, loses nothing unasked, and reports a change elsewhere only when there was one. The second device adds a part, retitles the draft, puts back an earlier version, publishes it or deletes it. In those runs the page is never reloaded. Unsaved work is only in its tab, so it goes if the browser closes or crashes.
 
 ### Playing
 | Proved | Only tested |

@@ -44,14 +44,18 @@ fn draft_rows(db: State, user: User) -> List<((Text, Text), Private<Draft>)> {
   rows
 }
 
+pub fn draft_if_any(db: State, user: User, id: Str) -> Draft? {
+  claim result == own_draft(db, user, id)
+
+  stored = try db.drafts.get((user.id, id))
+  own(user, stored)
+}
+
 pub fn draft(db: State, user: User, id: Str) -> Draft {
   claim if succeeds { own_draft(db, user, id) == result } else { own_draft(db, user, id) is none }
 
-  if db.drafts.get((user.id, id)) is some(stored) and own(user, stored) is some(found) {
-    return found
-  }
-
-  fail calls.not_found("You have no such draft. It may have been published or deleted.")
+  draft_if_any(db, user, id)
+    else fail calls.not_found("You have no such draft. It may have been published or deleted.")
 }
 
 pub fn may_take_down(user: User) -> Bool { user.role >= Role.staff.rank() }

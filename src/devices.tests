@@ -111,6 +111,8 @@ test "work that clashed with another device's outlasts its deletion, until it's 
     wait(2s)
     expect laptop.is_visible(gone_elsewhere) and laptop.is_visible("A4: rising mirror")
     expect idle.is_visible(no_such_draft) and not idle.is_visible(gone_elsewhere)
+    idle.reload()
+    expect idle.is_visible(no_such_draft) and idle.browser_messages().is_empty()
 
     laptop.click("Learn")
     expect laptop.browser_messages() == ["Your changes aren't saved yet. Leave anyway?"]
@@ -126,6 +128,76 @@ test "work that clashed with another device's outlasts its deletion, until it's 
     laptop.click("Discard")
     expect laptop.address() == "/workshop" and laptop.browser_messages().size == 1
     expect designs_of(ann).size == others
+  })
+}
+
+test "work whose draft has gone stays through Undo, and is kept whole and once" {
+  play(() => {
+    (ann, laptop, phone) = on_two_devices()
+    laptop.set_network(:offline)
+    place(laptop, "Mirror", "A4")
+    for target in ["Delete draft", "Delete"] { phone.click(target) }
+    laptop.set_network(:ok)
+    wait(20s)
+    for target in ["Undo", "Redo"] { laptop.click(target) }
+    laptop.paste("Note for players", "x".repeat(301))
+    expect laptop.is_disabled("Keep as a new draft")
+    laptop.paste("Title", "!")
+    laptop.type("Note for players", "Hi")
+
+    shown = (laptop.value("Title"), laptop.value("Note for players"), parts_on(laptop))
+    laptop.set_network(each(:late_request(1s), :lost_reply(1)))
+    laptop.click("Keep as a new draft")
+    laptop.press("ctrl+z")
+    expect parts_on(laptop) == shown.2 and laptop.count(css("[inert] .squares")) == 1
+    wait(10s)
+    expect is_at_newest_draft(laptop, ann) and designs_of(ann).size == 1
+    expect (laptop.value("Title"), laptop.value("Note for players"), parts_on(laptop)) == shown
+  })
+}
+
+test "text that couldn't be saved counts as unsaved work" {
+  play(() => {
+    (_, laptop, phone) = on_two_devices()
+    laptop.paste("Note for players", "x".repeat(301))
+    for target in ["Delete draft", "Delete"] { phone.click(target) }
+    wait(2s)
+    expect laptop.is_visible(gone_elsewhere) and laptop.value("Note for players").size == 301
+  })
+}
+
+test "a tab that publishes or deletes its own draft never says that it has gone" {
+  play(() => {
+    (ann, laptop, _) = on_two_devices()
+    is_publishing = each(false, true)
+    if not is_publishing { laptop.paste("Note for players", "x".repeat(301)) }
+    laptop.set_network(each(:ok, :late_reply(3s), :lost_reply(1)))
+    steps: [Str] = if is_publishing {
+      ["Publish", "Publish now"]
+    } else {
+      ["Delete draft", "Delete"]
+    }
+
+    always(
+      () => not laptop.screen().contains("published or deleted"),
+      () => {
+        for target in steps { laptop.click(target) }
+        wait(5s)
+      },
+    )
+
+    expect designs_of(ann).is_empty() and not laptop.address().starts_with("/workshop/")
+  })
+}
+
+test "a deletion whose replies are all lost isn't blamed on another device" {
+  play(() => {
+    (ann, laptop, _) = on_two_devices()
+    laptop.paste("Note for players", "x".repeat(301))
+    laptop.set_network(:lost_reply(test_server.every_time))
+    for target in ["Delete draft", "Delete"] { laptop.click(target) }
+    wait(1m)
+    expect designs_of(ann).is_empty() and laptop.address() == "/workshop"
   })
 }
 

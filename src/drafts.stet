@@ -34,13 +34,25 @@ export query list(user: User, db: State) -> List<OwnDraft> {
   access.drafts(db, user).map(((id, draft)) => OwnDraft { id, design: Design.of(draft) })
 }
 
-export query one(user: User, db: State, id: Text) -> Version {
-  Version.of(access.draft(db, user, id))
+// This isn't refused once the draft has gone, since that would close a tab's editor.
+export query one(user: User, db: State, id: Text) -> Version? {
+  access.draft_if_any(db, user, id).map(Version.of)
 }
 
 export mutation create(edit db: State, edit tx: Tx, title: Title) -> Text {
   setup = Setup { bench: Bench.blank(), layout: [] }
   add(edit db, edit tx, Draft { title, note: "", setup })
+}
+
+// Saves work whose own draft has been published or deleted, and returns the new draft's id.
+export mutation keep(user: User, edit db: State, edit tx: Tx, design: Design) -> Text {
+  claim succeeds == ((old db).drafts.count_under(old tx.user_id) < 50)
+  claim only_drafts_differ(old db, db)
+  claim if succeeds and tx.user_id == user.id {
+    has_version(db, user, result, Version { design, stamp: 0 })
+  }
+
+  add(edit db, edit tx, Draft { title: design.title, note: design.note, setup: design.setup })
 }
 
 // Returns the new draft's id.

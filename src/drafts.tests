@@ -32,7 +32,7 @@ pub fn with_spares(take setup: Setup) -> Setup {
 }
 
 pub fn seen_version(setter: TestClient, id: Str) -> Seen<Version> {
-  Seen.of(setter.send(Server.drafts.one(id)))
+  Seen.of(setter.send(Server.drafts.one(id)) else panic("the draft has gone"))
 }
 
 pub fn seen_draft(setter: TestClient, id: Str) -> Seen<Design> {
@@ -83,7 +83,7 @@ test "nobody else can read, save or delete a draft" {
     (ann, other) = (joined("ann"), signed_in("admin"))
     id = drafted(ann, detour)
     seen = seen_version(ann, id)
-    expect other.send(Server.drafts.one(id)) fails e and e.kind is :not_found
+    expect other.send(Server.drafts.one(id)) is none
     expect other.send(Server.drafts.save(id, seen, seen.value)) fails e and e.kind is :not_found
     expect other.send(Server.drafts.delete(id, seen)) fails e and e.kind is :not_found
     ann.send(Server.drafts.delete(id, seen))

@@ -2,7 +2,9 @@
 import calls { Seen }
 import router
 import widgets/dialog
+import ../../share/bench { Bench }
 import ../../share/outcome { Outcome }
+import ../../share/parts { Setup }
 import ../../src/drafts { Design, Note, Title, Version }
 import ./console { BenchConsole }
 import ./dial_panel { DialPanel }
@@ -14,10 +16,13 @@ import ./report { Report }
 import ./toolbar
 
 view DraftScreen(id: Text) at "/workshop/{id}" in Shell {
-  live stored = await Server.drafts.one(id)
-  var title: Text = @stored.design.title
-  var note: Text = @stored.design.note
-  live work = editor(@stored.design.setup, :setter, on.change: {
+  // This is none once the draft has been published or deleted.
+  live found = await Server.drafts.one(id)
+  live is_gone = @found is none
+  var first = @found else placeholder()
+  var title: Text = @first.design.title
+  var note: Text = @first.design.note
+  live work = editor(@first.design.setup, :setter, on.change: {
     @film.finish()
     save()
   })
@@ -27,7 +32,8 @@ view DraftScreen(id: Text) at "/workshop/{id}" in Shell {
 
   // What this tab last loaded or saved, its later saves that may have worked, oldest first, and the
   // one that's on its way. If the server has any other version, that came from elsewhere.
-  var saved = @stored
+  var saved = @first
+  live stored = @found else @saved
   var unconfirmed = List<Version>()
   var sending: Version? = none
   live earlier = [@saved] + @unconfirmed
@@ -43,7 +49,8 @@ view DraftScreen(id: Text) at "/workshop/{id}" in Shell {
 
   live is_text_valid = @design.title == @title and @design.note == @note
   live needs_saving = @own_versions.map(it => it.design) != [@design]
-  live is_saved = @is_text_valid and not @needs_saving and not @is_changed_elsewhere
+  live has_unsaved_work = @needs_saving or not @is_text_valid
+  live is_saved = not @has_unsaved_work and not @is_changed_elsewhere and not @is_gone
 
   // Another tab's change is told first, since "Save this version" would overwrite it.
   var failure: Text? = none
@@ -54,11 +61,25 @@ view DraftScreen(id: Text) at "/workshop/{id}" in Shell {
   }
 
   var is_publishing = false
-  var is_deleting = false
+
+  // Once this tab deletes or publishes the draft, the editor stays until the next screen has come.
+  var is_removing = false
+
+  // Unsaved work whose draft has gone stays until the setter keeps or discards it, even if they go
+  // on to undo it.
+  var was_stranded = false
+  live is_stranded = @is_gone and not @is_removing and (@has_unsaved_work or @was_stranded)
+  var is_keeping = false
+
+  task stay_stranded {
+    run while @is_stranded
+
+    @was_stranded = true
+  }
 
   // This asks even while a save is on its way, since that may yet fail.
   task guard_unsaved_work {
-    run while @needs_saving or not @is_text_valid
+    run while @has_unsaved_work or @is_stranded
 
     await router.ask_before_leaving("Your changes aren't saved yet. Leave anyway?")
   }
@@ -77,7 +98,7 @@ view DraftScreen(id: Text) at "/workshop/{id}" in Shell {
   action save() {
     queue if running
 
-    if @is_deleting { return }
+    if @is_removing or @is_gone { return }
 
     // The same design keeps its stamp, or other tabs would take it for a change.
     stamp = if @design == @saved.design { @saved.stamp } else { Random.below(1 << 52) }
@@ -118,9 +139,11 @@ view DraftScreen(id: Text) at "/workshop/{id}" in Shell {
 
   fn delete() {
     if await dialog.confirm("Delete “{@design.title}”?", accept: "Delete", is_destructive: true) {
-      @is_deleting = true
+      @is_removing = true
       await write_over(@own_versions, :delete) catch error {
-        @is_deleting = false
+        // Its reply was lost, and it seems to have worked.
+        if error.kind is :uncertain and @is_gone { return router.replace("/workshop") }
+        @is_removing = false
         save()  // Changes were held back meanwhile.
         fail error
       }
@@ -129,13 +152,32 @@ view DraftScreen(id: Text) at "/workshop/{id}" in Shell {
     }
   }
 
+  fn keep_as_new() {
+    @is_keeping = true
+    new_id = await Server.drafts.keep(@design) catch error {
+      @is_keeping = false
+      fail error
+    }
+
+    router.replace("/workshop/{new_id}")
+  }
+
+  if @is_gone and not @is_stranded and not @is_removing {
+    <div class="outside stack">
+      <h1>"You have no such draft. It may have been published or deleted."</h1>
+      <a href="/">"Go to the puzzles"</a>
+    </div>
+    return
+  }
+
   <title>{@design.title}</title>
   if @is_catching_up {
     <p role="status">"Saving your last changes…"</p>
     return
   }
 
-  <div class="screen" on.keydown={toolbar.press_key(@work, event)}>
+  // A change that's made while the work is being kept would be left behind.
+  <div class="screen" on.keydown={if not @is_keeping { toolbar.press_key(@work, event) }}>
     <header>
       <hgroup>
         <h1>{@design.title}</h1>
@@ -144,44 +186,66 @@ view DraftScreen(id: Text) at "/workshop/{id}" in Shell {
           if @shot.verdict is not :solved { " Solve it yourself to publish it." }
         </p>
       </hgroup>
-      <button class="ghost" on.click={await delete()}>"Delete draft"</button>
-      <button
-        class="primary"
-        disabled={@shot.verdict is not :solved or not @is_text_valid or @problem is not none}
-        on.click={@is_publishing = true}
-      >
-        "Publish"
-      </button>
+      if not @is_stranded {
+        <button class="ghost" on.click={await delete()}>"Delete draft"</button>
+        <button
+          class="primary"
+          disabled={@shot.verdict is not :solved or not @is_text_valid or @problem is not none}
+          on.click={@is_publishing = true}
+        >
+          "Publish"
+        </button>
+      }
     </header>
-    if @is_publishing {
+    if @is_publishing and not @is_stranded {
       <PublishDialog
         draft_id={id}
         design={@design}
         is_saved={@is_saved}
         on.close={@is_publishing = false}
+        on.publish={
+          @is_removing = true
+          router.replace("/puzzles/{value}")
+        }
       />
     }
-    if @problem is some(problem) {
+    if @is_stranded {
+      <div class="alert warning row" role="alert">
+        <p>"This draft has been published or deleted elsewhere."</p>
+        <button class="end" disabled={not @is_text_valid} on.click={await keep_as_new()}>
+          "Keep as a new draft"
+        </button>
+        <button disabled={@is_keeping} on.click={router.replace("/workshop")}>"Discard"</button>
+      </div>
+    } else if @problem is some(problem) {
       <div class="alert warning row" role="alert">
         <p>{problem}</p>
         <button class="end" on.click={keep_mine()}>"Save this version"</button>
         <button on.click={use_stored()}>"Load the saved version"</button>
       </div>
     }
-    <DialPanel work={@work}/>
-    <div class="workbench">
-      <BenchConsole
-        work={@work}
-        pieces={@shot.pieces}
-        is_solved={@shot.verdict is :solved}
-        film={@film}
-      />
-      <aside>
-        <Report title="Your layout" shot={@shot} goal={@work.setup.bench.goal} film={@film}/>
-        <Wording title={edit @title} note={edit @note} on.input={save()}/>
-      </aside>
+    <div class="screen" inert={@is_keeping}>
+      <DialPanel work={@work}/>
+      <div class="workbench">
+        <BenchConsole
+          work={@work}
+          pieces={@shot.pieces}
+          is_solved={@shot.verdict is :solved}
+          film={@film}
+        />
+        <aside>
+          <Report title="Your layout" shot={@shot} goal={@work.setup.bench.goal} film={@film}/>
+          <Wording title={edit @title} note={edit @note} on.input={save()}/>
+        </aside>
+      </div>
     </div>
   </div>
+}
+
+// What the editor holds, and never shows, if the draft had gone before the screen opened.
+fn placeholder() -> Version {
+  setup = Setup { bench: Bench.blank(), layout: [] }
+  Version { design: Design { title: "Draft", note: "", setup }, stamp: 0 }
 }
 
 // Whether a tab that has these versions would undo nobody's work by replacing the stored one. If

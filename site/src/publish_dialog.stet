@@ -1,6 +1,5 @@
 // Asks a setter how long their puzzle should stay open, and publishes it.
 import calls { Seen }
-import router
 import widgets/dialog
 import ../../share/parts { Kind, Setup }
 import ../../share/term { Term }
@@ -8,13 +7,13 @@ import ../../src/drafts { Design }
 import ../../src/puzzles
 import ./dials
 
-pub view PublishDialog(draft_id: Text, design: Design, is_saved: Bool, on.close) {
+pub view PublishDialog(draft_id: Text, design: Design, is_saved: Bool, on.close, on.publish: Text) {
   <dialog.Dialog aria-label="Publish this bench" on.close={on.close()}>
     <form
       on.submit={
         // allow(unchecked-edit): this is the tab's own copy, which no refresh changes.
         id = await Server.puzzles.publish(draft_id, Seen.of(design), form)
-        router.replace("/puzzles/{id}")
+        await on.publish(id)
       }
     >
       <h2>"Publish “{design.title}”?"</h2>
