@@ -141,7 +141,7 @@ test "the next person at a browser doesn't see the parts that the last one left 
 }
 
 // A new password ends someone's other sessions.
-fn end_sessions_of(name: Str) {
+pub fn end_sessions_of(name: Str) {
   signed_in(name).send(Server.account.change_password("a-password", "another-password"))
   wait(2m)
 }
