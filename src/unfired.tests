@@ -4,6 +4,7 @@ import server/scenarios { anonymous, checkpoint, wait }
 import ./account { joined, mailed_code, sign_in_by_form, signed_in }
 import ./copy_pages { parts_on }
 import ./main { play }
+import ./people { id_of }
 import ./puzzles { published }
 import ./reset
 import ./shots
@@ -60,5 +61,74 @@ test "unfired parts outlast a password reset, unless someone else then signs in"
     tab.click("Detour")
     expect parts_on(tab) == if signs_in == "bo" { two_mirrors } else { [] }
     expect signed_in("bo").send(Server.shots.mine(id)).is_empty()
+  })
+}
+
+// ## Drawn runs
+// Bo has the puzzle in two tabs, and does anything but sign out.
+
+type Square = a4 | b4 | c4
+
+type Step =
+  | click(Square)
+  | remove_all
+  | reload
+  | leave_and_return
+  | hide_other_and_click(Square)
+  | lose_session
+  | reset_password
+
+// Each click moves a square on from empty to rising, to falling, and back to empty.
+fn after_clicks(clicks: [Square]) -> List<Text> {
+  Square.all.filter_map(square => match clicks.count(it => it == square) % 3 {
+    0 => none
+    1 => some(Text("{square.name.upper_ascii()}: rising mirror"))
+    else => some(Text("{square.name.upper_ascii()}: falling mirror"))
+  })
+}
+
+test "until a player signs out, each tab has all that they've placed" (steps: [(Bool, Step); 5]) {
+  set_time_limit(5m)
+  play(() => {
+    (id, first) = bo_begins()
+    (second, admin) = (open_tab("/puzzles/{id}"), signed_in("admin"))
+    var clicks: List<Square> = [:a4, :b4]
+    for (is_in_first, step) in steps {
+      (tab, other) = if is_in_first { (first, second) } else { (second, first) }
+      match step {
+        :click(square) | :hide_other_and_click(square) => {
+          if step is :hide_other_and_click(_) { other.hide() }
+          place(tab, "Mirror", square.name.upper_ascii())
+          clicks.push(square)
+          other.show()
+        }
+        :remove_all => {
+          if tab.is_enabled("Remove all parts") { tab.click("Remove all parts") }
+          clicks.clear()
+        }
+        :reload => tab.reload()
+        :leave_and_return => {
+          tab.click("Learn")
+          tab.back()
+        }
+        :lose_session => {
+          for is_disabled in [true, false] {
+            admin.send(Server.people.set_disabled(id_of(admin, "bo"), is_disabled))
+          }
+
+          wait(1m)
+          sign_in_by_form(tab, "bo", "a-password")
+        }
+        :reset_password => {
+          wait(11m)  // A link is sent at most every ten minutes.
+          reset_password(tab, "bo")
+          sign_in_by_form(tab, "bo", "a-password")
+          tab.click("Detour")
+        }
+      }
+
+      wait(5s)
+      expect parts_on(tab) == after_clicks(clicks) and parts_on(other) == after_clicks(clicks)
+    }
   })
 }

@@ -17,6 +17,9 @@ import ./workshop_screen
 // The page's settings, which an ordinary app leaves as they are.
 const config = site.Config {}
 
+// Signing out erases a player's unfired parts, so it's done only when they ask for that.
+claim never uses Server.sign_out except [layout.SignOutButton]
+
 // This takes a screen's place if there's no such address, or if a query that the screen awaits is
 // refused.
 view ErrorPage(error: CallError) at else in Layout {

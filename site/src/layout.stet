@@ -55,11 +55,15 @@ pub view Shell(children: view()) in Layout {
           <Avatar name={@name}/>
           <span class="wide-only">{@name}</span>
         </a>
-        <button class="ghost small" on.click={Server.sign_out("/")}>"Sign out"</button>
+        <SignOutButton/>
       </div>
     </header>
     <main class="flow">children()</main>
   </div>
+}
+
+pub view SignOutButton() {
+  <button class="ghost small" on.click={Server.sign_out("/")}>"Sign out"</button>
 }
 
 // An input and its label. If what's typed is refused, Stet puts the reason after the label, inside
