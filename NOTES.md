@@ -76,7 +76,8 @@ None.
 - Shots count before parts in the ranking, so a player's first solution is final.
 - A player may try layouts elsewhere, as on paper or in their own workshop. Only shots fired at the puzzle count.
 - Two layouts are the same if they have the same parts on the same squares, with each mirror and splitter slanted alike. The order in which the parts were placed doesn't matter, and nor does a delay block's slant.
-- Parts that a player hasn't fired stay on their device until they sign out, and nobody else who signs in there sees them.
+- Parts that a player hasn't fired stay in their browser until they sign out, or someone else signs in there, who never sees them. All of that browser's tabs show the same ones, and Undo can take back another tab's change.
+- After a password reset, "Sign in with it" shows the form for signing in, and signs nobody out. Whoever was signed in on that browser stays so until someone else signs in.
 - Anyone can practice on a closed puzzle, where nothing is counted or saved. Its players still have their own shots there.
 - Two names are the same if they match when spaces and the case of A to Z are ignored. Any white space counts as a space, such as a tab or a no-break space.
 - A name is taken while any account has it, even a disabled or invited one. Someone who is joining is told once they've entered their mailed code, and can finish with another name and the same code.

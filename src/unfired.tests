@@ -1,4 +1,5 @@
 // Scenes about the parts that a player has placed and not fired.
+import json
 import test_tabs { BrowserTab, css, open_tab }
 import server/scenarios { anonymous, checkpoint, wait }
 import ./account { joined, mailed_code, sign_in_by_form, signed_in }
@@ -7,7 +8,7 @@ import ./main { play }
 import ./people { id_of }
 import ./puzzles { published }
 import ./reset
-import ./shots
+import ./shots { stray }
 import ./workshop { place }
 
 with scenarios, test_tabs
@@ -61,6 +62,29 @@ test "unfired parts outlast a password reset, unless someone else then signs in"
     tab.click("Detour")
     expect parts_on(tab) == if signs_in == "bo" { two_mirrors } else { [] }
     expect signed_in("bo").send(Server.shots.mine(id)).is_empty()
+  })
+}
+
+test "someone who signs in after a reset doesn't see parts in a tab that was left open" {
+  play(() => {
+    ((_, left_open), _) = (bo_begins(), joined("cy"))
+    tab = open_tab("/")
+    reset_password(tab, "cy")
+    sign_in_by_form(tab, "cy", "a-password")
+    wait(2s)
+    expect left_open.has_text(css(".account-link"), "cy") and parts_on(left_open).is_empty()
+  })
+}
+
+test "a tab that was frozen catches up before its next click" {
+  play(() => {
+    (id, tab) = bo_begins()
+    tab.hide()
+    tab.store(:local, "layout/{id}", json.encode(stray(0) + stray(1) + stray(2)), is_heard: false)
+    tab.show()
+    place(tab, "Mirror", "E4")
+    tab.reload()
+    expect parts_on(tab) == two_mirrors + ["C4: rising mirror", "E4: rising mirror"]
   })
 }
 

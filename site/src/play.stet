@@ -1,6 +1,7 @@
 // Playing an open puzzle. The light is drawn only for a shot that the server has counted.
 import icons { Icon }
 import storage
+import tab
 import ../../share/outcome { Outcome }
 import ../../share/parts { Part, Setup }
 import ../../src/puzzles { Posting }
@@ -14,8 +15,8 @@ import ./shot_log { ShotLog }
 import ./toolbar
 
 pub view Play(puzzle: Posting, fired: List<Shot>) {
-  // Parts that haven't been fired yet are kept on this device.
-  live unfired = storage.slot("layout/{puzzle.id}", List<Part>())
+  // Parts that haven't been fired yet are kept on this device, where all its tabs share them.
+  live unfired = storage.slot("layout/{puzzle.id}", List<Part>(), on.outside_change: follow_other_tab())
   live work = editor(first_setup(puzzle, fired, @unfired.found), :player, on.change: keep_parts())
 
   live matching = fired.first_where(shot => parts.are_same(shot.layout, @work.setup.layout))
@@ -26,7 +27,20 @@ pub view Play(puzzle: Posting, fired: List<Shot>) {
 
   fn keep_parts() {
     @film.finish()
-    @unfired.set(@work.setup.layout)
+
+    // Writing back what another tab stored could overwrite its next change.
+    if @unfired.found != @work.setup.layout { @unfired.set(@work.setup.layout) }
+  }
+
+  fn follow_other_tab() {
+    if @unfired.found is not none { @work.load(first_setup(puzzle, fired, @unfired.found)) }
+  }
+
+  // A tab that the browser has frozen doesn't hear the others.
+  task catch_up {
+    run while tab.visible
+
+    @unfired.read_again()
   }
 
   fn fire() {

@@ -2,6 +2,7 @@
 import router
 import ../../src/reset
 import ./layout { Field, Plain }
+import ./sign_in { PasswordForm }
 
 view ForgotPassword() at "/forgot-password" in Plain {
   var is_sent = false
@@ -30,19 +31,24 @@ view ForgotPassword() at "/forgot-password" in Plain {
 // The mailed link is /reset#CODE. Opening a second one in the same tab changes only the code.
 view ChoosePassword() at "/reset" in Plain {
   var is_set = false
+  var is_signing_in = false
 
   <title>"Choose a password"</title>
   <h1>"Choose a password"</h1>
   if @is_set and router.fragment().is_empty() {
     <p role="status">"Your password has been set."</p>
-    // Someone else may be signed in on this browser.
-    <button class="primary" autofocus on.click={Server.sign_out("/")}>"Sign in with it"</button>
+    // The form is here because "/" has none while someone else is signed in on this browser.
+    if @is_signing_in {
+      <div class="card short-form"><PasswordForm on.sign_in={router.replace("/")}/></div>
+    } else {
+      <button class="primary" autofocus on.click={@is_signing_in = true}>"Sign in with it"</button>
+    }
   } else {
     <form
       class="card short-form"
       on.submit={
         await Server.reset.set_password(router.fragment(), form)
-        @is_set = true
+        (@is_set, @is_signing_in) = (true, false)
         router.replace("/reset")
       }
     >

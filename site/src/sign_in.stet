@@ -12,19 +12,7 @@ pub view SignInForm() {
     if @is_joining {
       <JoinForm/>
     } else {
-      <form on.submit={await Server.account.sign_in(form)}>
-        <Field label="Email" name="email" type="email" required autocomplete="username"/>
-        <Field
-          label="Password"
-          name="password"
-          type="password"
-          required
-          autocomplete="current-password"
-        />
-        <button class="primary">"Sign in"</button>
-        // This loads a new page, so that SignInAgain doesn't stay over it.
-        <a href="/forgot-password" rel="external">"Forgot your password?"</a>
-      </form>
+      <PasswordForm/>
     }
     if anyone_may_join {
       <button on.click={@is_joining = not @is_joining}>
@@ -32,6 +20,27 @@ pub view SignInForm() {
       </button>
     }
   </div>
+}
+
+pub view PasswordForm(on.sign_in) {
+  <form
+    on.submit={
+      await Server.account.sign_in(form)
+      await on.sign_in()
+    }
+  >
+    <Field label="Email" name="email" type="email" required autocomplete="username"/>
+    <Field
+      label="Password"
+      name="password"
+      type="password"
+      required
+      autocomplete="current-password"
+    />
+    <button class="primary">"Sign in"</button>
+    // This loads a new page, so that SignInAgain doesn't stay over it.
+    <a href="/forgot-password" rel="external">"Forgot your password?"</a>
+  </form>
 }
 
 // The server first answers by mailing a code. The form is then sent again with that.
