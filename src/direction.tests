@@ -1,10 +1,14 @@
 // Scenes in which names and titles run from right to left, or try to make other words do so.
+import calls { Edit }
 import test_tabs { BrowserTab, css }
 import server/scenarios { TestClient, anonymous, checkpoint, wait }
+import ../share/outcome { detour }
 import ./account { mailed_code, signed_in }
+import ./drafts { drafted }
 import ./main { play }
 import ./puzzles { published }
 import ./seasons { started }
+import ./shots { solution }
 
 with scenarios, test_tabs
 
@@ -28,5 +32,101 @@ test "a name and a title that end in U+202E leave the words after them as they a
     expect tab.texts(css("dialog h2")) == ["Add “Dusk” to “Spring”?"]
     tab.visit("/people")
     expect tab.has_text(css(".list"), "Eve (eve@example.com)")
+  })
+}
+
+// ## Every screen
+
+// A browser keeps what's between U+2068 and U+2069 from moving anything outside them (Unicode's
+// UAX #9). So all that runs from right to left has to be there, with nothing that could end it
+// early, and no other control is allowed at all.
+pub fn steers_nothing(text: Str) -> Bool {
+  var is_inside = false
+  for c in text.chars {
+    match Int(c) {
+      0x2068 if not is_inside => is_inside = true
+      0x2069 if is_inside => is_inside = false
+      0x202A..=0x202E | 0x2066..=0x2069 => return false
+      0x0A | 0x0D | 0x1C..=0x1E | 0x85 | 0x2029 if is_inside => return false
+      0x05D0..=0x05EA | 0x061C..=0x0669 | 0x200F if not is_inside => return false
+      else => {}
+    }
+  }
+
+  not is_inside
+}
+
+fn look_at(tab: BrowserTab) {
+  expect tab.screen().contains("Eve")
+  for text in tab.texts(css("body")) + [tab.title()] { expect steers_nothing(text) }
+}
+
+fn look_at_question(tab: BrowserTab, button: Str) {
+  tab.click(button)
+  look_at(tab)
+  tab.click("Cancel")
+}
+
+test "no name or title steers the app's words, on any screen or in any question" {
+  set_time_limit(5m)
+  ending: Str = each(
+    "\u{202E}",
+    "\u{2069}\u{202E}",                // This ends an isolate that's put around it.
+    "\u{2067}",                        // This uses up such an isolate's end.
+    "\u{5D0}\u{2029}\u{202B}\u{5D1}",  // A new paragraph ends one too.
+    "\u{200F}",
+    "\u{5D3}\u{5E0}\u{5D4}",
+    "\u{639}\u{644}\u{64A}\u{661}",
+  )
+
+  play(() => {
+    odd: Text = "Eve{ending}"
+    (eve, player) = (joined_as("eve", odd), joined_as("bo", "{odd}2"))
+    (season, id, admin) = (started(odd), published(eve, odd), signed_in("admin"))
+    player.send(Server.shots.fire(id, solution()))
+    expect admin.send(Server.seasons.start("Next", 1)) fails e and steers_nothing(e.message)
+
+    setter = eve.open_tab("/workshop/{drafted(eve, detour, odd)}")
+    for button in ["Delete draft", "Publish"] { look_at_question(setter, button) }
+    setter.click("Workshop")
+    look_at(setter)
+
+    staff = admin.open_tab("/puzzles/{id}")
+    for button in ["Take down", "Add to the season"] { look_at_question(staff, button) }
+    admin.send(Server.seasons.add_round(season, id))
+    for address in ["/", "/people", "/seasons"] {
+      staff.visit(address)
+      look_at(staff)
+    }
+
+    look_at_question(staff, "Finish the season")
+    wait(61m)
+    admin.send(Server.seasons.finish(season))
+    reader = player.open_tab("/puzzles/{id}")
+    for target in [
+      "Show the setter's layout",
+      css(".ranking .player"),
+      css(".round a"),
+      "Seasons",
+    ] {
+      reader.click(target)
+      look_at(reader)
+    }
+
+    reader.visit("/puzzles")
+    look_at(reader)
+  })
+}
+
+test "the form for retitling reads as usual when it quotes someone else's new title" {
+  play(() => {
+    (season, admin) = (started("Spring"), signed_in("admin"))
+    tab = admin.open_tab("/seasons")
+    tab.click("Retitle")
+    tab.type("Title", "Mine")
+    _ = admin.send(Server.seasons.retitle(season, Edit.of("Spring", "Eve\u{202E}")))
+    wait(2s)
+    tab.click("Save")
+    expect tab.has_text(css("dialog"), "This changed to “Eve” while you were editing.")
   })
 }
