@@ -44,6 +44,9 @@ None.
 ### Other devices
 24. Whatever is done to a draft elsewhere, its setter's work is dropped or overwritten only if they choose.
 
+### Names and titles
+25. No name or title changes how the app's own words and figures read.
+
 ### Who may see and do what
 | Person | Sees | Does |
 |-|-|-|
@@ -80,6 +83,7 @@ None.
 - After a password reset, "Sign in with it" shows the form for signing in, and signs nobody out. Whoever was signed in on that browser stays so until someone else signs in.
 - Anyone can practice on a closed puzzle, where nothing is counted or saved. Its players still have their own shots there.
 - Two names are the same if they match when spaces and the case of A to Z are ignored. Any white space counts as a space, such as a tab or a no-break space.
+- A name or a title is shown without the invisible characters that force a direction, such as U+202E, and one in Hebrew or Arabic runs from right to left by itself. It's saved as it was typed, except that retitling a season drops those characters.
 - A name is taken while any account has it, even a disabled or invited one. Someone who is joining is told once they've entered their mailed code, and can finish with another name and the same code.
 - Someone can be invited again under their own name. Withdrawing an invitation frees its name.
 - "Admin" is always taken, and only the server's settings add admins under it. Accounts that already share a name keep it.

@@ -1,6 +1,7 @@
 // Running a season, which is for staff. standings.stet has what everyone may read of one.
 import calls { Edit }
 import server/backend { Staff, Tx }
+import ../share/direction
 import ./access
 import ./state { Round, Season, State }
 
@@ -24,7 +25,7 @@ export mutation start(
   }
 
   if db.running_season() is some((_, running)) {
-    fail calls.invalid("“{running.title}” is still running. Finish it first.")
+    fail calls.invalid("“{direction.isolated(running.title)}” is still running. Finish it first.")
   }
 
   id = tx.new_id()
@@ -34,7 +35,11 @@ export mutation start(
 
 export mutation retitle(_staff: Staff, edit db: State, id: Text, change: Edit<Title>) -> Title {
   season = access.season(db, id)
-  title = change.over(season.title)
+
+  // Stet's form quotes a new title to anyone else who is editing, and doesn't isolate it.
+  title = Title.of(direction.without_controls(change.over(season.title)))
+    else fail calls.invalid("Enter a title of up to 60 characters.")
+
   db.seasons.put(id, Season { ..season, title })
   title
 }

@@ -3,6 +3,7 @@ import calls { Seen }
 import router
 import widgets/dialog
 import ../../share/bench { Bench }
+import ../../share/direction { isolated }
 import ../../share/outcome { Outcome }
 import ../../share/parts { Setup }
 import ../../src/drafts { Design, Note, Title, Version }
@@ -138,7 +139,7 @@ view DraftScreen(id: Text) at "/workshop/{id}" in Shell {
   }
 
   fn delete() {
-    if await dialog.confirm("Delete “{@design.title}”?", accept: "Delete", is_destructive: true) {
+    if await dialog.confirm("Delete “{isolated(@design.title)}”?", accept: "Delete", is_destructive: true) {
       @is_removing = true
       await write_over(@own_versions, :delete) catch error {
         // Its reply was lost, and it seems to have worked.
@@ -170,7 +171,7 @@ view DraftScreen(id: Text) at "/workshop/{id}" in Shell {
     return
   }
 
-  <title>{@design.title}</title>
+  <title>{isolated(@design.title)}</title>
   if @is_catching_up {
     <p role="status">"Saving your last changes…"</p>
     return
@@ -180,7 +181,7 @@ view DraftScreen(id: Text) at "/workshop/{id}" in Shell {
   <div class="screen" on.keydown={if not @is_keeping { toolbar.press_key(@work, event) }}>
     <header>
       <hgroup>
-        <h1>{@design.title}</h1>
+        <h1>{isolated(@design.title)}</h1>
         <p>
           if @is_saved { "Draft saved. Only you can see it." } else { "Not saved yet." }
           if @shot.verdict is not :solved { " Solve it yourself to publish it." }

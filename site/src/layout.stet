@@ -5,6 +5,7 @@ import router
 import widgets/dialog
 import widgets/toasts
 import widgets/tooltips
+import ../../share/direction { isolated }
 import ../../src/account
 import ./sign_in { SignInAgain }
 
@@ -53,7 +54,7 @@ pub view Shell(children: view()) in Layout {
       <div class="row">
         <a class="row account-link" href="/account" aria-label="Your account">
           <Avatar name={@name}/>
-          <span class="wide-only">{@name}</span>
+          <span class="wide-only">{isolated(@name)}</span>
         </a>
         <SignOutButton/>
       </div>

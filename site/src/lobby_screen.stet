@@ -1,5 +1,6 @@
 // The first screen, which lists the puzzles.
 import widgets/relative_time { RelativeTime }
+import ../../share/direction { isolated }
 import ../../src/puzzles { Posting, PostingPage }
 import ./layout { Shell }
 import ./puzzle_heading { StandingBadge, round_label, turnout }
@@ -53,7 +54,7 @@ view PuzzleTile(puzzle: Posting) {
   <Tile title={puzzle.title} href="/puzzles/{puzzle.id}" bench={puzzle.bench}>
     if puzzle.round is some(round) { <small class="round">{round_label(round)}</small> }
     <small class="muted">
-      "By {puzzle.setter} · "
+      "By {isolated(puzzle.setter)} · "
       if puzzle.is_closed { "closed " } else { "closes " }
       <RelativeTime at={puzzle.closes_at} is_past={puzzle.is_closed}/>
     </small>

@@ -1,6 +1,7 @@
 // Asks a setter how long their puzzle should stay open, and publishes it.
 import calls { Seen }
 import widgets/dialog
+import ../../share/direction { isolated }
 import ../../share/parts { Kind, Setup }
 import ../../share/term { Term }
 import ../../src/drafts { Design }
@@ -16,7 +17,7 @@ pub view PublishDialog(draft_id: Text, design: Design, is_saved: Bool, on.close,
         await on.publish(id)
       }
     >
-      <h2>"Publish “{design.title}”?"</h2>
+      <h2>"Publish “{isolated(design.title)}”?"</h2>
       <p>
         "The bench can't be changed after this. Your layout stays private until the puzzle closes."
       </p>

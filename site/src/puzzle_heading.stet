@@ -2,6 +2,7 @@
 import locale
 import router
 import widgets/dialog
+import ../../share/direction { isolated }
 import ../../src/drafts
 import ../../src/puzzles { Posting, RoundName, SeasonName, Standing }
 import ../../src/seasons
@@ -10,9 +11,9 @@ import ../../src/takedown
 pub view PuzzleHeading(puzzle: Posting, children: view()) {
   <header>
     <hgroup>
-      <h1>{puzzle.title}</h1>
+      <h1>{isolated(puzzle.title)}</h1>
       <p class="byline">
-        "By {puzzle.setter} · "
+        "By {isolated(puzzle.setter)} · "
         if puzzle.is_closed { "closed " } else { "closes " }
         "{locale.date_time(puzzle.closes_at)} · {turnout(puzzle)}"
       </p>
@@ -42,7 +43,8 @@ view CopyButton(id: Text) {
 view AddToSeasonButton(puzzle: Posting, season: SeasonName) {
   fn add() {
     detail = "It becomes the next round, and shots already fired count. It can't then be closed early, or removed from the season."
-    if await dialog.confirm("Add “{puzzle.title}” to “{season.title}”?", detail, accept: "Add it") {
+    question: Text = "Add “{isolated(puzzle.title)}” to “{isolated(season.title)}”?"
+    if await dialog.confirm(question, detail, accept: "Add it") {
       await Server.seasons.add_round(season.id, puzzle.id)
     }
   }
@@ -54,7 +56,7 @@ view TakeDownButton(puzzle: Posting) {
   fn take_down() {
     detail = "Nobody will be able to see it or fire at it again. This can't be undone."
     if await dialog.confirm(
-      "Take down “{puzzle.title}”?",
+      "Take down “{isolated(puzzle.title)}”?",
       detail,
       accept: "Take it down",
       is_destructive: true,
@@ -79,7 +81,7 @@ pub view StandingBadge(standing: Standing) {
   }
 }
 
-pub fn round_label(round: RoundName) -> Text { "Round {round.number} of {round.season.title}" }
+pub fn round_label(round: RoundName) -> Text { "Round {round.number} of {isolated(round.season.title)}" }
 
 pub fn turnout(puzzle: Posting) -> Text {
   if puzzle.players == 0 { return "No shots fired" }

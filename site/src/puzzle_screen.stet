@@ -1,4 +1,5 @@
 // One puzzle. What's under its heading depends on who is looking, and on whether it has closed.
+import ../../share/direction { isolated }
 import ../../src/puzzles
 import ../../src/results
 import ../../src/shots
@@ -11,7 +12,7 @@ view PuzzleScreen(id: Text) at "/puzzles/{id}" in Shell {
   live my_shots = await Server.shots.mine(id)
   live revealed = await Server.results.of(id)
 
-  <title>{@puzzle.title}</title>
+  <title>{isolated(@puzzle.title)}</title>
   if @puzzle.is_closed or @puzzle.standing is :setter {
     <Review key={id} puzzle={@puzzle} revealed={@revealed} fired={@my_shots}/>
   } else {

@@ -1,6 +1,7 @@
 // A closed puzzle's solvers in order, and then those who didn't solve it.
 import fields
 import extra/data_table
+import ../../share/direction { isolated }
 import ../../share/points
 import ../../src/results { Entry }
 
@@ -8,11 +9,10 @@ data Row { index: Int, place: Int?, player: Text, shots: Int, parts: Int, points
 Row is fields.Fields
 
 fn Row.of(index: Int, entry: Entry) -> Row {
-  player = if entry.is_mine { "{entry.player} (you)" } else { entry.player }
   Row {
     index,
     place: entry.place,
-    player,
+    player: player_label(entry.player, entry.is_mine),
     shots: entry.shots,
     parts: entry.layout.size,
     points: points.for_place(entry.place),
@@ -54,6 +54,10 @@ pub view RankingTable(entries: [Entry], is_round: Bool, on.pick: Entry) {
       <small class="muted">"Pick a player to see their last shot."</small>
     }
   </section>
+}
+
+pub fn player_label(name: Str, is_mine: Bool) -> Text {
+  if is_mine { "{isolated(name)} (you)" } else { isolated(name) }
 }
 
 pub view Place(place: Int?) {

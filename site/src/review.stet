@@ -1,6 +1,7 @@
 // A puzzle that has closed, or an open one as its setter sees it. No shot counts here, so the light
 // follows each change.
 import widgets/dialog
+import ../../share/direction { isolated }
 import ../../share/outcome { Outcome }
 import ../../share/parts { Part, Setup }
 import ../../src/closing
@@ -40,7 +41,7 @@ pub view Review(puzzle: Posting, revealed: Results, fired: List<Shot>) {
   <div class="screen" on.keydown={toolbar.press_key(@work, event)}>
     <PuzzleHeading puzzle={puzzle}>
       if revealed.solution is some(solution) {
-        <button on.click={show("{puzzle.setter}'s layout", solution)}>
+        <button on.click={show("{isolated(puzzle.setter)}'s layout", solution)}>
           "Show the setter's layout"
         </button>
       }
@@ -57,7 +58,7 @@ pub view Review(puzzle: Posting, revealed: Results, fired: List<Shot>) {
           <RankingTable
             entries={revealed.entries}
             is_round={puzzle.round is not none}
-            on.pick={show("{value.player}'s layout", value.layout)}
+            on.pick={show("{isolated(value.player)}'s layout", value.layout)}
           />
         } else {
           <StillOpen id={puzzle.id} is_round={puzzle.round is not none}/>

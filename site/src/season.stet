@@ -1,6 +1,7 @@
 // One season: its open rounds, its table, its closed rounds, and how they're scored.
 import icons { Icon }
 import locale
+import ../../share/direction { isolated }
 import ../../share/points
 import ../../src/standings { ListedRound, Row, Standings }
 import ./puzzle_heading { StandingBadge }
@@ -13,7 +14,7 @@ pub view Season(season: Standings, children: view()) {
 
   <header>
     <hgroup>
-      <h1>{season.title}</h1>
+      <h1>{isolated(season.title)}</h1>
       <p class="byline">
         if season.finished_at is some(at) {
           "This season finished {locale.date_time(at)}."
@@ -47,7 +48,7 @@ pub view Season(season: Standings, children: view()) {
 }
 
 view Champions(rows: [Row]) {
-  names = rows.filter(row => row.is_champion).map(row => row.player)
+  names = rows.filter(row => row.is_champion).map(row => isolated(row.player))
 
   if names.is_empty() {
     <p class="alert champions">"Nobody scored, so there's no champion."</p>
@@ -71,7 +72,7 @@ view RoundList(rounds: [ListedRound]) {
 view RoundItem(round: ListedRound) {
   <li>
     <div>
-      <a href="/puzzles/{round.id}">"Round {round.number}: {round.title}"</a>
+      <a href="/puzzles/{round.id}">"Round {round.number}: {isolated(round.title)}"</a>
       <small>
         if round.is_closed { "Closed " } else { "Closes " }
         {locale.date_time(round.closes_at)}

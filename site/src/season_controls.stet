@@ -1,6 +1,7 @@
 // The buttons with which staff run a season.
 import editing { Draft }
 import widgets/dialog
+import ../../share/direction { isolated }
 import ../../src/seasons
 import ../../src/standings { Standings }
 import ./layout { Field }
@@ -37,7 +38,7 @@ pub view SeasonControls(season: Standings) {
 
   fn finish(id: Text) {
     if await dialog.confirm(
-      "Finish “{season.title}”?",
+      "Finish “{isolated(season.title)}”?",
       "No more rounds can be added, and whoever is first becomes its champion. This can't be undone.",
       accept: "Finish it",
       is_destructive: true,

@@ -1,5 +1,6 @@
 // The seasons: the running or latest one, each finished one, and the list of those.
 import locale
+import ../../share/direction { isolated }
 import ../../src/account
 import ../../src/standings { PastPage }
 import ./layout { Shell }
@@ -38,7 +39,7 @@ view SeasonScreen(id: Text) at "/seasons/{id}" in Shell {
   live season = await Server.standings.one(id)
   live is_staff = await Server.account.is_staff()
 
-  <title>{@season.title}</title>
+  <title>{isolated(@season.title)}</title>
   <Season season={@season}>
     if @is_staff { <SeasonControls season={@season}/> }
   </Season>
@@ -57,7 +58,7 @@ view FinishedSeasons(page: PastPage) {
     for season in page.seasons {
       <li>
         <div>
-          <a href="/seasons/{season.id}">{season.title}</a>
+          <a href="/seasons/{season.id}">{isolated(season.title)}</a>
           <small>"Finished {locale.date_time(season.finished_at)}"</small>
         </div>
       </li>

@@ -3,14 +3,14 @@ import fields
 import extra/data_table
 import ../../src/scoring { Cell }
 import ../../src/standings { Standings }
-import ./ranking_table { Place }
+import ./ranking_table { Place, player_label }
 
 // Two accounts may share a name, so a row is known by its position.
 data Row { index: Int, place: Int, player: Text, total: Int, firsts: Int }
 Row is fields.Fields
 
 fn Row.of(index: Int, row: standings.Row) -> Row {
-  player = if row.is_mine { "{row.player} (you)" } else { row.player }
+  player = player_label(row.player, row.is_mine)
   Row { index, place: row.place, player, total: row.total, firsts: row.firsts }
 }
 

@@ -2,6 +2,7 @@
 import calls { Edit }
 import test_tabs { BrowserTab, css }
 import server/scenarios { TestClient, anonymous, checkpoint, wait }
+import ../share/direction { steers_nothing }
 import ../share/outcome { detour }
 import ./account { mailed_code, signed_in }
 import ./drafts { drafted }
@@ -35,26 +36,25 @@ test "a name and a title that end in U+202E leave the words after them as they a
   })
 }
 
-// ## Every screen
+test "someone joins under a Hebrew name, which is laid out by itself and sorted by its letters" {
+  play(() => {
+    dana: Text = "\u{5D3}\u{5E0}\u{5D4}"
+    setter = joined_as("dana", dana)
+    id = published(setter)
+    expect setter.open_tab("/").has_text(css(".tile"), "By \u{2068}{dana}\u{2069} · closes")
 
-// A browser keeps what's between U+2068 and U+2069 from moving anything outside them (Unicode's
-// UAX #9). So all that runs from right to left has to be there, with nothing that could end it
-// early, and no other control is allowed at all.
-pub fn steers_nothing(text: Str) -> Bool {
-  var is_inside = false
-  for c in text.chars {
-    match Int(c) {
-      0x2068 if not is_inside => is_inside = true
-      0x2069 if is_inside => is_inside = false
-      0x202A..=0x202E | 0x2066..=0x2069 => return false
-      0x0A | 0x0D | 0x1C..=0x1E | 0x85 | 0x2029 if is_inside => return false
-      0x05D0..=0x05EA | 0x061C..=0x0669 | 0x200F if not is_inside => return false
-      else => {}
+    for (login, name) in [("zed", "Zed"), ("amy", "Amy {dana}")] {
+      joined_as(login, name).send(Server.shots.fire(id, solution()))
     }
-  }
 
-  not is_inside
+    wait(61m)
+    tab = setter.open_tab("/puzzles/{id}")
+    tab.click("Player")
+    expect tab.texts(css(".ranking .player")) == ["\u{2068}Amy {dana}\u{2069}", "Zed"]
+  })
 }
+
+// ## Every screen
 
 fn look_at(tab: BrowserTab) {
   expect tab.screen().contains("Eve")
@@ -128,5 +128,7 @@ test "the form for retitling reads as usual when it quotes someone else's new ti
     wait(2s)
     tab.click("Save")
     expect tab.has_text(css("dialog"), "This changed to “Eve” while you were editing.")
+    expect admin.send(Server.seasons.retitle(season, Edit.of("Eve", "\u{202E}"))) fails e
+      and e.message == "Enter a title of up to 60 characters."
   })
 }
