@@ -37,7 +37,7 @@ The proofs cover the light and the server. These limits apply to all of them:
 | Proved | Only tested |
 |-|-|
 | Only its setter can change a draft, and nobody gets more than 50. | That the workshop saves it, as described below. |
-| A draft is saved over or deleted just when the request names the version that the server has. A save is stored as it was sent. | That a tab names only versions of its own, or one that the setter chose. |
+| A request to save or delete a draft is accepted just when it names the version that the server has. A save is stored as it was sent. | That a tab names only versions of its own, or one that the setter chose. |
 | Anyone with fewer than 50 drafts can keep their work as a new one, which is stored as it was sent. | That a tab offers to when its draft has gone, and sends what it shows. |
 | A bench is published only if its setter's layout solves it, and never changes afterwards. | |
 | A solved draft is published when its setter asks, just as they saw it and for the time that they chose. It's refused only if it has since changed or gone, or they have 100 recent puzzles. Nobody with that many can publish. | Counting their recent puzzles. |
@@ -59,7 +59,7 @@ The workshop is tested with random runs of edits, outages and changes from a sec
 ### Private layouts
 | Proved | Only tested |
 |-|-|
-| A saved layout can be read only by its owner until its puzzle closes. | That the next person at a browser doesn't see unfired parts. |
+| A saved layout can be read only by its owner until its puzzle closes. | That unfired parts are the same in each tab, last until their player signs out, and aren't seen by the next person at the browser. The compiler checks that only "Sign out" signs anyone out. |
 | Nothing that you're told about drafts, puzzles, shots, rankings or seasons depends on someone else's draft, or on their layout for an open puzzle. Their layout leaves no other trace in the app's tables, apart from their count of shots and whether they solved it. | The same for the calls about accounts, and for any new call that src/privacy.stet doesn't name. |
 
 These proofs say nothing of timing, the server's log or background jobs. Nor do they cover what a setter chooses to publish. A supply with no spares gives away how many parts they used, and a copy that closes first reveals layouts that may solve its original.
@@ -84,12 +84,14 @@ Rankings and tables have no size limit, and are worked out and sent whole for ea
 | From then on it's in no list, and requests for its page, its ranking, a player's shots or a copy are refused. | |
 | Nobody is given a name that another account has, apart from "Admin", which only an admin can take. The check for a taken name refuses no other. | Which names count as the same, and that withdrawing an invitation frees its name. |
 
+That no name or title reverses the app's words is only tested, on a tour of the screens and questions that show one. Stet's own notices, which may quote what the reader has just typed, aren't covered.
+
 The proof about taking down covers today's calls. A new one could still send the puzzle's title or bench, or someone's own layout for it. Copies made earlier stay with their owners.
 
 A few rules aren't proved, but are checked on every call: that only staff can set someone else's name, and the limits on a bench, a title, a note and a season's number of best rounds.
 
 ## Where things are
-- share/ has the bench and its optics, which the server and the page both use. Start at light.stet and outcome.stet. laws.stet says what the light has to do.
+- share/ has the bench and its optics, which the server and the page both use. Start at light.stet and outcome.stet. laws.stet says what the light has to do. direction.stet makes a name or a title safe to put in a sentence.
 - src/ is the server. state.stet has the saved data, rules.stet what every change has to keep, and access.stet who may see and do what. privacy.stet proves that layouts stay hidden, and names.stet keeps people's names apart. seasons.stet runs a season, scoring.stet works out its table, and standings.stet sends it.
 - share/proofs/ and src/proofs/ have lemmas, and proofs/ has what `stet prove` saves.
 - site/ is the page, which starts in site/src/app.stet.

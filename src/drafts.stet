@@ -48,6 +48,7 @@ export mutation create(edit db: State, edit tx: Tx, title: Title) -> Text {
 export mutation keep(user: User, edit db: State, edit tx: Tx, design: Design) -> Text {
   claim succeeds == ((old db).drafts.count_under(old tx.user_id) < 50)
   claim only_drafts_differ(old db, db)
+  claim if succeeds { (old db).drafts.row((tx.user_id, result)) is none }
   claim if succeeds and tx.user_id == user.id {
     has_version(db, user, result, Version { design, stamp: 0 })
   }
