@@ -5,6 +5,7 @@ import server/two_worlds
 import ../share/outcome { detour }
 import ../share/sketch
 import ./account { joined, signed_in }
+import ./copying { original }
 import ./drafts { drafted, seen_draft, seen_version }
 import ./main { play }
 import ./people { invited }
@@ -40,6 +41,8 @@ test "only staff can tell what a member's email address is" with scenarios {
       () => admin.post_call(Server.people.invite("Ann", "ann@example.com", :member)),
       () => admin.post_call(Server.people.invite("Ann", "amy@example.com", :member)),
     )
+    id = bo.send(Server.drafts.keep(original()))
+    bo.send(Server.drafts.delete(id, seen_version(bo, id)))
   })
 }
 
@@ -56,6 +59,7 @@ test "while a puzzle is open, nobody else can tell how a player solved it" with 
       () => bo.post_call(Server.shots.fire(id, shots.solution() + stray(0))),
     )
     cy.send(Server.shots.fire(id, shots.solution()))
+    _ = cy.send(Server.drafts.keep(original()))
   })
 }
 
@@ -76,6 +80,7 @@ test "while a puzzle is open, nobody else can tell one miss from another" with s
 
     // Guessing Bo's layout mustn't be refused as a repeat.
     for guess in [stray(0), near] { cy.send(Server.shots.fire(id, guess)) }
+    _ = cy.send(Server.drafts.keep(original()))
   })
 }
 
@@ -97,6 +102,8 @@ test "while a puzzle is open, nobody else can tell how its setter solved it" wit
     expect bo.send(Server.drafts.save(draft_id, seen, other)) fails _
     expect bo.send(Server.drafts.delete(draft_id, seen)) fails _
     expect bo.send(Server.puzzles.publish(draft_id, Seen.of(seen.value.design), :day)) fails _
+    kept = bo.send(Server.drafts.keep(other.design))
+    bo.send(Server.drafts.delete(kept, seen_version(bo, kept)))
     id = ann.send(Server.puzzles.publish(draft_id, seen_draft(ann, draft_id), :day))
     bo.send(Server.shots.fire(id, shots.solution()))
     expect bo.send(Server.drafts.copy_puzzle(id)) fails _
@@ -117,6 +124,7 @@ fn set_up_users(name: Str) -> Customer {
   ((clerk, _), (leaver, leaver_id)) =
     (invited("clerk-{name}", :staff), invited("left-{name}", :staff))
   _ = (drafted(user, detour, "{name}'s draft"), published(user))
+  _ = user.send(Server.drafts.keep(drafts.Design { ..original(), title: "{name}'s kept work" }))
   user.send(Server.shots.fire(published(admin), stray(0)))
   Customer {
     people: [user],
