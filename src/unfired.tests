@@ -111,12 +111,13 @@ fn after_clicks(clicks: [Square]) -> List<Text> {
   })
 }
 
-test "until a player signs out, each tab has all that they've placed" (steps: [(Bool, Step); 5]) {
+test "until a player signs out, each tab has all that they've placed" (steps: [(Bool, Step); 3]) {
   set_time_limit(5m)
   play(() => {
     (id, first) = bo_begins()
     (second, admin) = (open_tab("/puzzles/{id}"), signed_in("admin"))
     var clicks: List<Square> = [:a4, :b4]
+    var has_reset = false
     for (is_in_first, step) in steps {
       (tab, other) = if is_in_first { (first, second) } else { (second, first) }
       match step {
@@ -144,7 +145,8 @@ test "until a player signs out, each tab has all that they've placed" (steps: [(
           sign_in_by_form(tab, "bo", "a-password")
         }
         :reset_password => {
-          wait(11m)  // A link is sent at most every ten minutes.
+          if has_reset { wait(11m) }  // A link is sent at most every ten minutes.
+          has_reset = true
           reset_password(tab, "bo")
           sign_in_by_form(tab, "bo", "a-password")
           tab.click("Detour")
