@@ -306,11 +306,22 @@ pub fn from_creating(
   keeps_in_change(db, user, tx, secret, (it, its_tx) => drafts.create(edit it, edit its_tx, title))
 }
 
-pub fn from_keeping(db: State, user: User, tx: Tx, secret: Secret, design: Design) -> ProofOnly<Bool>
-    fails nothing {
+pub fn from_keeping(
+  db: State,
+  user: User,
+  tx: Tx,
+  secret: Secret,
+  design: Design,
+) -> ProofOnly<Bool> fails nothing {
   claim result
 
-  keeps_in_change(db, user, tx, secret, (it, its_tx) => drafts.keep(user, edit it, edit its_tx, design))
+  keeps_in_change(
+    db,
+    user,
+    tx,
+    secret,
+    (it, its_tx) => drafts.keep(user, edit it, edit its_tx, design),
+  )
 }
 
 pub fn from_copying(db: State, user: User, tx: Tx, secret: Secret, id: Text) -> ProofOnly<Bool>

@@ -139,7 +139,11 @@ view DraftScreen(id: Text) at "/workshop/{id}" in Shell {
   }
 
   fn delete() {
-    if await dialog.confirm("Delete “{isolated(@design.title)}”?", accept: "Delete", is_destructive: true) {
+    if await dialog.confirm(
+      "Delete “{isolated(@design.title)}”?",
+      accept: "Delete",
+      is_destructive: true,
+    ) {
       @is_removing = true
       await write_over(@own_versions, :delete) catch error {
         // Its reply was lost, and it seems to have worked.

@@ -16,7 +16,8 @@ import ./toolbar
 
 pub view Play(puzzle: Posting, fired: List<Shot>) {
   // Parts that haven't been fired yet are kept on this device, where all its tabs share them.
-  live unfired = storage.slot("layout/{puzzle.id}", List<Part>(), on.outside_change: follow_other_tab())
+  live unfired =
+    storage.slot("layout/{puzzle.id}", List<Part>(), on.outside_change: follow_other_tab())
   live work = editor(first_setup(puzzle, fired, @unfired.found), :player, on.change: keep_parts())
 
   live matching = fired.first_where(shot => parts.are_same(shot.layout, @work.setup.layout))

@@ -81,7 +81,9 @@ pub view StandingBadge(standing: Standing) {
   }
 }
 
-pub fn round_label(round: RoundName) -> Text { "Round {round.number} of {isolated(round.season.title)}" }
+pub fn round_label(round: RoundName) -> Text {
+  "Round {round.number} of {isolated(round.season.title)}"
+}
 
 pub fn turnout(puzzle: Posting) -> Text {
   if puzzle.players == 0 { return "No shots fired" }
