@@ -71,7 +71,7 @@ None.
 - If another tab or device changes a draft, the workshop says so, and the setter chooses which version to keep. Such a change also stops the draft from being deleted, and the tab's own changes never do.
 - That holds even if the other device only undid a save whose reply was lost. A tab that knows what it saved ignores changes elsewhere that came back to just that.
 - If a draft is published or deleted elsewhere, a tab with unsaved work keeps showing its title, note and bench, and says "This draft has been published or deleted elsewhere." It offers "Keep as a new draft" and "Discard", and asks before the setter leaves. A tab with nothing unsaved says that there's no such draft.
-- Unsaved work includes a save that was never confirmed, and a title or note that isn't valid, which has to be mended before the work can be kept. With 50 drafts, keeping it is refused in the same words as for a new one, and the work stays.
+- Unsaved work includes a save that was never confirmed, and a title or note that isn't valid, which has to be mended before the work can be kept. A tab that's only behind another device has none. With 50 drafts, keeping it is refused in the same words as for a new one, and the work stays.
 - A setter who reloads past the browser's warning is told that the draft changed elsewhere if their last save arrives after the page has loaded, and chooses a version.
 - A setter who comes back to a draft while its saves are still on their way sees "Saving your last changes…" until those have ended.
 - Puzzles are listed twelve at a time: open ones by which closes soonest, and closed ones by which closed last.
