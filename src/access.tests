@@ -4,11 +4,11 @@ import server/scenarios { anonymous }
 import server/two_worlds
 import ../share/outcome { detour }
 import ../share/sketch
-import ./account { joined, signed_in }
 import ./copying { original }
 import ./drafts { drafted, seen_draft, seen_version }
+import ./helpers/users { invited, joined, signed_in }
 import ./main { play }
-import ./people { invited }
+import ./people
 import ./puzzles { published }
 import ./rounds { new_round }
 import ./seasons { started }

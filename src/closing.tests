@@ -2,12 +2,12 @@ import test_tabs { css }
 import server/scenarios { kill, start, wait }
 import ../share/outcome { detour }
 import ../share/term { Term }
-import ./account { joined, signed_in }
 import ./drafts { drafted }
+import ./helpers/users { joined, signed_in }
 import ./main { play }
 import ./puzzles { published }
-import ./shots { solution, stray }
 import ./results
+import ./shots { solution, stray }
 
 with scenarios
 

@@ -1,11 +1,12 @@
 // Scenes in which people copy a puzzle from its page, and work on the copy.
 import test_tabs { BrowserTab, css, role }
 import server/scenarios { TestClient, anonymous, wait }
-import ./account { joined, signed_in }
 import ./closing
 import ./copying {
   add_drafts, designs_of, not_closed, original, published_original, workshop_is_full,
 }
+import ./drafts
+import ./helpers/users { joined, signed_in }
 import ./main { play }
 import ./puzzles
 import ./results
@@ -13,7 +14,6 @@ import ./seasons { started }
 import ./shots { solution, stray }
 import ./standings
 import ./takedown
-import ./drafts
 
 with scenarios, test_tabs
 

@@ -3,11 +3,10 @@ import tasks
 import server/scenarios { TestClient, anonymous, kill, start, wait }
 import ../share/outcome { detour }
 import ../share/sketch
-import ./account { joined, signed_in }
 import ./closing
 import ./drafts { Design, drafted, save_design, seen_draft, with_spares }
+import ./helpers/users { invited, joined, signed_in }
 import ./main { play }
-import ./people { invited }
 import ./puzzles
 import ./results
 import ./shots { solution, stray }

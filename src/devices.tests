@@ -5,10 +5,10 @@ import server/scenarios { TestClient, wait }
 import ../share/grid { Cell }
 import ../share/outcome { detour }
 import ../share/parts
-import ./account { joined }
 import ./copy_pages { is_at_newest_draft, parts_on, setters_parts }
 import ./copying { add_drafts, designs_of, workshop_is_full }
 import ./drafts { Design, drafted, save_design, seen_draft, seen_version }
+import ./helpers/users { joined }
 import ./main { play }
 import ./puzzles
 import ./results

@@ -2,7 +2,7 @@ import test_tabs { css }
 import server/scenarios { TestClient, kill, start }
 import ../share/outcome { detour }
 import ../share/sketch
-import ./account { joined, signed_in }
+import ./helpers/users { joined, signed_in }
 import ./main { play }
 
 with scenarios

@@ -4,8 +4,8 @@ import test_tabs { BrowserTab, css }
 import server/scenarios { wait }
 import ../share/light { worst_tangle }
 import ../share/outcome { detour }
-import ./account { joined }
 import ./drafts { drafted }
+import ./helpers/users { joined }
 import ./main { play }
 
 with scenarios, test_tabs

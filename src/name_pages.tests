@@ -1,25 +1,17 @@
 // Scenes in which names and titles run from right to left, or try to make other words do so.
 import calls { Edit }
 import test_tabs { BrowserTab, css }
-import server/scenarios { TestClient, anonymous, checkpoint, wait }
+import server/scenarios { wait }
 import ../share/direction { steers_nothing }
 import ../share/outcome { detour }
-import ./account { mailed_code, signed_in }
 import ./drafts { drafted }
+import ./helpers/users { joined_as, signed_in }
 import ./main { play }
 import ./puzzles { published }
 import ./seasons { started }
 import ./shots { solution }
 
 with scenarios, test_tabs
-
-// Joins under this name, with the address LOGIN@example.com.
-fn joined_as(login: Str, name: account.UserName) -> TestClient {
-  (email, since) = (Text("{login}@example.com"), checkpoint())
-  anonymous().send(Server.account.join(name, email, "a-password", none))
-  anonymous().send(Server.account.join(name, email, "a-password", mailed_code(login, since)))
-  signed_in(login)
-}
 
 test "a name and a title that end in U+202E leave the words after them as they are" {
   play(() => {

@@ -1,9 +1,12 @@
 import tasks
 import test_tabs { open_tab }
-import server/scenarios { anonymous, checkpoint, kill, start, wait }
-import ./account { joined, mailed_code, signed_in }
+import server/scenarios { checkpoint, kill, start, wait }
+import ./account
+import ./helpers/users {
+  code_to_join, id_of, invited, joined, joined_as, mailed_code, post_join, signed_in,
+}
 import ./main { play }
-import ./people { id_of, invited }
+import ./people
 import ./puzzles { published }
 import ./shots { solution }
 
@@ -19,18 +22,6 @@ test "other names differ, even if they look alike" {
   expect key_of("Émile") != key_of("émile")
 }
 
-// Asks to join at the address that begins with `login`. Returns that, and the code that's mailed.
-fn joining(login: Str, name: UserName) -> (Text, Text) {
-  (since, email) = (checkpoint(), Text("{login}@example.com"))
-  _ = anonymous().post_call(Server.account.join(name, email, "a-password", none))
-  (email, mailed_code(login, since))
-}
-
-fn join_as(login: Str, name: UserName) {
-  (email, code) = joining(login, name)
-  anonymous().send(Server.account.join(name, email, "a-password", code))
-}
-
 fn invite_as(login: Str, name: UserName) {
   signed_in("admin").send(Server.people.invite(name, "{login}@example.com", :member))
 }
@@ -42,7 +33,7 @@ fn everyone() -> List<Text> {
 test "someone whose name is taken is told, and finishes joining with another"
     with scenarios, test_tabs {
   play(() => {
-    join_as("ann", "Ann Lee")
+    _ = joined_as("ann", "Ann Lee")
     (tab, since) = (open_tab("/"), checkpoint())
     tab.click("Create an account")
     tab.type("Email", "leigh@example.com")
@@ -64,12 +55,12 @@ test "someone whose name is taken is told, and finishes joining with another"
 
 test "of those who ask for a name at the same moment, one gets it" with scenarios {
   play(() => {
-    (codes, admin) = ([joining("cy", "Cy"), joining("cyrus", "Cy")], signed_in("admin"))
+    joiners = ["cy", "cyrus"].map(login => (Text(login), code_to_join(login, "Cy")))
+    admin = signed_in("admin")
     callers = each(2, 3)  // The third is an invitation.
     simulate(only: [], () => {
-      replies = tasks.map_index(callers, i => match codes.get(i) {
-        some((email, code)) =>
-          anonymous().post_call(Server.account.join("Cy", email, "a-password", code))
+      replies = tasks.map_index(callers, i => match joiners.get(i) {
+        some((login, code)) => post_join(login, "Cy", code)
         none => admin.post_call(Server.people.invite("Cy", "cyril@example.com", :member))
       })
 
@@ -95,7 +86,7 @@ test "an invitation holds its name until it's withdrawn, and can be sent again"
       expect since.outgoing_calls("MAIL").is_empty() == is_refused
     }
 
-    expect join_as("diana", "DI") fails e and e.message == taken
+    expect joined_as("diana", "DI") fails e and e.message == taken
     tab.click("Delete di@example.com")
     tab.click("Invite")
     expect tab.is_visible("di (dee@example.com)") and everyone() == ["Admin", "di", "flo"]
@@ -117,12 +108,12 @@ test "inviting someone again under another name frees the first, and can't take 
 test "a disabled account keeps its name, however long or odd, across a restart" with scenarios {
   play(() => {
     name: UserName = each(Text("Ann"), "\u{1f4a1}".repeat(100), "a\u{0}b")
-    join_as("ann", name)
+    _ = joined_as("ann", name)
     admin = signed_in("admin")
     admin.send(Server.people.set_disabled(id_of(admin, "ann"), true))
     kill()
     start([])
-    expect join_as("bo", name) fails e and e.message == taken
+    expect joined_as("bo", name) fails e and e.message == taken
     expect invite_as("cy", name) fails e and e.message == taken
   })
 }

@@ -3,7 +3,7 @@ import test_tabs { BrowserTab, css, open_tab }
 import server/scenarios { becomes_true, wait }
 import ../share/grid { Cell }
 import ../share/parts { Part }
-import ./account { joined, sign_in_by_form, signed_in }
+import ./helpers/users { end_sessions_of, joined, sign_in_by_form }
 import ./main { play }
 import ./puzzles { published }
 import ./shots { solution, stray }
@@ -138,12 +138,6 @@ test "the next person at a browser doesn't see the parts that the last one left 
     expect tab.has_text(css(".account-link"), "cy") and tab.is_visible("B1: empty")
     expect tab.texts(css(".spare")) == ["5 left", "4 left", "1 left"]
   })
-}
-
-// A new password ends someone's other sessions.
-pub fn end_sessions_of(name: Str) {
-  signed_in(name).send(Server.account.change_password("a-password", "another-password"))
-  wait(2m)
 }
 
 test "a tool's key works as soon as the puzzle is open" {

@@ -3,9 +3,9 @@ import server/scenarios { TestClient, anonymous, wait }
 import ../share/bench { Stock }
 import ../share/outcome { detour }
 import ../share/sketch
-import ./account { joined, signed_in }
 import ./closing
 import ./drafts { drafted, save_design, seen_draft }
+import ./helpers/users { joined, signed_in }
 import ./main { play }
 
 with scenarios

@@ -1,7 +1,7 @@
 import tasks
 import server/scenarios { TestClient, wait }
-import ./account { joined, signed_in }
 import ./closing
+import ./helpers/users { joined, signed_in }
 import ./main { play }
 import ./puzzles { published }
 import ./shots { solution, stray }

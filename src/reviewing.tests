@@ -1,13 +1,13 @@
 // Scenes in which people look at a puzzle that has closed.
 import test_tabs { css }
 import server/scenarios { becomes_true, wait }
-import ./account { joined }
+import ./closing
+import ./helpers/users { joined }
 import ./main { play }
 import ./puzzles { published }
 import ./results { contest }
-import ./workshop { place }
-import ./closing
 import ./shots { solution, stray }
+import ./workshop { place }
 
 with scenarios, test_tabs
 

@@ -1,10 +1,9 @@
 // Scenes on a puzzle's page, as it becomes a round and once it is one.
 import test_tabs { css }
 import server/scenarios { wait }
-import ./account { joined, signed_in }
 import ./closing
+import ./helpers/users { invited, joined, signed_in }
 import ./main { play }
-import ./people { invited }
 import ./puzzles { published }
 import ./results { contest }
 import ./rounds { new_round, runs_to_its_deadline }

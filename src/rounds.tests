@@ -1,15 +1,14 @@
 // Adding rounds to a season, and what that stops.
 import tasks
 import server/scenarios { TestClient, move_clock, wait }
-import ./account { joined, signed_in }
 import ./closing
+import ./helpers/users { invited, joined, signed_in }
 import ./main { play }
-import ./people { invited }
 import ./puzzles { published }
 import ./seasons { started }
 import ./standings
-import ./takedown
 import ./state
+import ./takedown
 
 with scenarios
 

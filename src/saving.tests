@@ -5,8 +5,8 @@ import server/scenarios { TestClient, wait }
 import ../share/grid { Cell }
 import ../share/outcome { detour }
 import ../share/parts { Setup }
-import ./account { joined }
 import ./drafts { Design, drafted, save_design, seen_draft }
+import ./helpers/users { joined }
 import ./main { play }
 import ./puzzles
 import ./shots { stray }

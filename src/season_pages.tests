@@ -1,9 +1,8 @@
 // Scenes in which people read a season, and staff run one.
 import test_tabs { css }
 import server/scenarios { anonymous, becomes_true, wait }
-import ./account { joined, signed_in }
+import ./helpers/users { invited, joined, signed_in }
 import ./main { play }
-import ./people { invited }
 import ./puzzles { published }
 import ./rounds { new_round }
 import ./seasons { started }

@@ -1,8 +1,7 @@
 import tasks
 import server/scenarios { TestClient, anonymous, kill }
-import ./account { joined, signed_in }
+import ./helpers/users { invited, joined, signed_in }
 import ./main { play }
-import ./people { invited }
 import ./standings
 
 with scenarios

@@ -3,7 +3,7 @@ import server/scenarios { anonymous, wait }
 import ../share/grid { Cell }
 import ../share/outcome { detour }
 import ../share/sketch
-import ./account { joined }
+import ./helpers/users { joined }
 import ./main { play }
 import ./puzzles { published }
 

@@ -1,7 +1,7 @@
-import server/scenarios { TestClient, kill, start, wait }
-import ./account { joined, signed_in }
+import server/scenarios { kill, start, wait }
+import ./helpers/users { id_of, joined, signed_in }
 import ./main { play }
-import ./people { id_of }
+import ./people
 import ./puzzles { published }
 import ./results { contest }
 import ./rounds { new_round }

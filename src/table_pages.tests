@@ -1,7 +1,7 @@
 // Scenes that read back a season's table.
 import test_tabs { BoundingBox, BrowserTab, css }
 import server/scenarios { becomes_true, kill, start, wait }
-import ./account { joined, signed_in }
+import ./helpers/users { joined, signed_in }
 import ./main { play }
 import ./puzzles { published }
 import ./rounds { new_round }

@@ -2,11 +2,10 @@ import tasks
 import test_tabs { BrowserTab, css }
 import server/scenarios { TestClient, anonymous, kill, start, wait }
 import ../share/outcome { detour }
-import ./account { joined, signed_in }
 import ./closing
 import ./drafts { drafted, seen_draft }
+import ./helpers/users { invited, joined, signed_in }
 import ./main { play }
-import ./people { invited }
 import ./puzzles { published }
 import ./results
 import ./shots { solution, stray }

@@ -2,10 +2,10 @@
 import json
 import test_tabs { BrowserTab, css, open_tab }
 import server/scenarios { anonymous, checkpoint, wait }
-import ./account { joined, mailed_code, sign_in_by_form, signed_in }
 import ./copy_pages { parts_on }
+import ./helpers/users { id_of, joined, mailed_code, sign_in_by_form, signed_in }
 import ./main { play }
-import ./people { id_of }
+import ./people
 import ./puzzles { published }
 import ./reset
 import ./shots { stray }

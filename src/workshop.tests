@@ -2,8 +2,8 @@
 import test_tabs { BrowserTab, css }
 import server/scenarios { wait }
 import ../share/outcome { detour }
-import ./account { joined }
 import ./drafts { drafted }
+import ./helpers/users { joined }
 import ./main { play }
 
 with scenarios, test_tabs

@@ -1,0 +1,77 @@
+// Gets a client for someone. Their address is LOGIN@example.com, and their password "a-password".
+//
+// `Server.FILE.NAME(…)` makes the call that the page would. A client's `send` sends it and returns
+// the result, or fails as it would on the page. `post_call` returns the whole reply.
+import test_tabs { BrowserTab }
+import server/scenarios {
+  Checkpoint, Reply, TestClient, anonymous, as_user, becomes_true, checkpoint, last_as_reply, wait,
+}
+import ../../share/joining { anyone_may_join }
+import ../account { UserName }
+import ../people
+import ../reset
+import ../roles { Role }
+
+// A new member, whose name is also their login.
+pub fn joined(name: Str) -> TestClient {
+  if not anyone_may_join { return invited(name).0 }
+  as_user(name).with_login(post_join(name, name, code_to_join(name, name)))
+}
+
+// A new member with any name. This fails as the page's call would if the name is refused.
+pub fn joined_as(login: Str, name: UserName) -> TestClient {
+  code = code_to_join(login, name)
+  anonymous().send(Server.account.join(name, "{login}@example.com", "a-password", code))
+  signed_in(login)
+}
+
+// Asks to join, and returns the code that's mailed.
+pub fn code_to_join(login: Str, name: UserName) -> Text {
+  since = checkpoint()
+  _ = post_join(login, name, none)
+  mailed_code(login, since)
+}
+
+pub fn post_join(login: Str, name: UserName, code: Text?) -> Reply {
+  anonymous().post_call(Server.account.join(name, "{login}@example.com", "a-password", code))
+}
+
+// Returns the code in the newest mail to them, which starts with that or with a link that ends in
+// it.
+pub fn mailed_code(name: Str, since: Checkpoint) -> Text {
+  to_them: Text = "MAIL {name.lower_ascii()}@example.com"
+  expect becomes_true(20s, () => not since.outgoing_calls(to_them).is_empty())
+  line = copy last_as_reply(since.outgoing_calls(to_them)).body.lines()[0]
+  Text(line.cut('#').1 else line)
+}
+
+// The settings in `play` add an admin, who is `signed_in("admin")`.
+pub fn signed_in(name: Str) -> TestClient {
+  signing_in = Server.account.sign_in("{name}@example.com", "a-password")
+  as_user(name).with_login(anonymous().post_call(signing_in))
+}
+
+pub fn sign_in_by_form(tab: BrowserTab, name: Str, password: Str) {
+  tab.type("Email", "{name}@example.com")
+  tab.type("Password", password)
+  tab.click("Sign in")
+}
+
+// Returns someone whom the admin has invited, and their account's id.
+pub fn invited(name: Str, role: Role = :member) -> (TestClient, Text) {
+  (admin, since) = (signed_in("admin"), checkpoint())
+  admin.send(Server.people.invite(name, "{name}@example.com", role))
+  anonymous().send(Server.reset.set_password(mailed_code(name, since), "a-password"))
+  (signed_in(name), id_of(admin, name))
+}
+
+pub fn id_of(staff: TestClient, name: Str) -> Text {
+  everyone = staff.send(Server.people.list())
+  copy (everyone.first_where(it => it.email == "{name}@example.com") else panic("not listed")).id
+}
+
+// A new password ends someone's other sessions.
+pub fn end_sessions_of(name: Str) {
+  signed_in(name).send(Server.account.change_password("a-password", "another-password"))
+  wait(2m)
+}
