@@ -4,15 +4,15 @@ import server/scenarios { anonymous }
 import server/two_worlds
 import ../share/outcome { detour }
 import ../share/sketch
-import ./copying { original }
-import ./drafts { drafted, seen_draft, seen_version }
+import ./drafts
+import ./helpers/contests { new_round, started }
+import ./helpers/players { stray }
+import ./helpers/setters { drafted, original, published, seen_draft, seen_version, with_spares }
 import ./helpers/users { invited, joined, signed_in }
 import ./main { play }
 import ./people
-import ./puzzles { published }
-import ./rounds { new_round }
-import ./seasons { started }
-import ./shots { stray }
+import ./puzzles
+import ./shots
 
 // This fails if a user can see or change what's another's, or use what's only for staff. It finds
 // each export by itself. What the app is meant to share is listed here.
@@ -55,10 +55,10 @@ test "while a puzzle is open, nobody else can tell how a player solved it" with 
     _ = worlds.secretly_either(
       owner: bo,
       outsiders: [ann, copy cy, signed_in("admin"), anonymous()],
-      () => bo.post_call(Server.shots.fire(id, shots.solution())),
-      () => bo.post_call(Server.shots.fire(id, shots.solution() + stray(0))),
+      () => bo.post_call(Server.shots.fire(id, players.solution())),
+      () => bo.post_call(Server.shots.fire(id, players.solution() + stray(0))),
     )
-    cy.send(Server.shots.fire(id, shots.solution()))
+    cy.send(Server.shots.fire(id, players.solution()))
     _ = cy.send(Server.drafts.keep(original()))
   })
 }
@@ -69,7 +69,7 @@ test "while a puzzle is open, nobody else can tell one miss from another" with s
   set_time_limit(5m)
   two_worlds.run(play, except: ["POST /_calls/closing/close_early"], worlds => {
     (ann, bo, cy) = (joined("ann"), joined("bo"), joined("cy"))
-    (id, near) = (published(ann), shots.solution().filter(part => part.kind is not :delay))
+    (id, near) = (published(ann), players.solution().filter(part => part.kind is not :delay))
     _ = worlds.secretly_either(
       owner: bo,
       outsiders: [ann, copy cy, signed_in("admin"), anonymous()],
@@ -91,7 +91,7 @@ test "while a puzzle is open, nobody else can tell how its setter solved it" wit
     draft_id = drafted(ann, detour)
     seen = seen_version(ann, draft_id)
     var other = copy seen.value
-    other.design.setup = drafts.with_spares(sketch.read(detour.replace(". D", "D .")))
+    other.design.setup = with_spares(sketch.read(detour.replace(". D", "D .")))
 
     _ = worlds.secretly_either(
       owner: ann,
@@ -105,7 +105,7 @@ test "while a puzzle is open, nobody else can tell how its setter solved it" wit
     kept = bo.send(Server.drafts.keep(other.design))
     bo.send(Server.drafts.delete(kept, seen_version(bo, kept)))
     id = ann.send(Server.puzzles.publish(draft_id, seen_draft(ann, draft_id), :day))
-    bo.send(Server.shots.fire(id, shots.solution()))
+    bo.send(Server.shots.fire(id, players.solution()))
     expect bo.send(Server.drafts.copy_puzzle(id)) fails _
   })
 }

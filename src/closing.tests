@@ -2,12 +2,13 @@ import test_tabs { css }
 import server/scenarios { kill, start, wait }
 import ../share/outcome { detour }
 import ../share/term { Term }
-import ./drafts { drafted }
+import ./helpers/players { solution, stray }
+import ./helpers/setters { drafted, published }
 import ./helpers/users { joined, signed_in }
 import ./main { play }
-import ./puzzles { published }
+import ./puzzles
 import ./results
-import ./shots { solution, stray }
+import ./shots
 
 with scenarios
 

@@ -2,16 +2,17 @@
 import test_tabs { BrowserTab, css, role }
 import server/scenarios { TestClient, anonymous, wait }
 import ./closing
-import ./copying {
-  add_drafts, designs_of, not_closed, original, published_original, workshop_is_full,
-}
 import ./drafts
+import ./helpers/contests { started }
+import ./helpers/players { solution, stray }
+import ./helpers/setters { add_drafts, designs_of, original, published_original }
 import ./helpers/users { joined, signed_in }
+import ./helpers/wording { not_closed, workshop_is_full }
 import ./main { play }
 import ./puzzles
 import ./results
-import ./seasons { started }
-import ./shots { solution, stray }
+import ./seasons
+import ./shots
 import ./standings
 import ./takedown
 

@@ -2,41 +2,23 @@
 import tasks
 import server/scenarios { TestClient, anonymous, kill, start, wait }
 import ../share/outcome { detour }
-import ../share/sketch
 import ./closing
-import ./drafts { Design, drafted, save_design, seen_draft, with_spares }
+import ./drafts { Design }
+import ./helpers/players { solution, stray }
+import ./helpers/setters {
+  add_drafts, designs_of, drafted, original, published_original, save_design,
+}
 import ./helpers/users { invited, joined, signed_in }
+import ./helpers/wording { not_closed, workshop_is_full }
 import ./main { play }
 import ./puzzles
 import ./results
-import ./shots { solution, stray }
+import ./shots
 import ./takedown
 
 with scenarios
 
-pub const workshop_is_full = "You have 50 drafts. Publish or delete one first."
-pub const not_closed = "This puzzle can be copied once it has closed."
-
-pub fn original() -> Design {
-  Design { title: "Detour", note: "Mind the gap", setup: with_spares(sketch.read(detour)) }
-}
-
-// Publishes the original for an hour, and returns its id.
-pub fn published_original(setter: TestClient) -> Text {
-  id = drafted(setter, detour)
-  save_design(setter, id, original())
-  setter.send(Server.puzzles.publish(id, seen_draft(setter, id), :hour))
-}
-
-pub fn add_drafts(setter: TestClient, count: Int) {
-  for _ in 0..count { _ = setter.send(Server.drafts.create("Another")) }
-}
-
 fn copied(person: TestClient, id: Str) -> Text { person.send(Server.drafts.copy_puzzle(id)) }
-
-pub fn designs_of(person: TestClient) -> List<Design> {
-  person.send(Server.drafts.list()).map(own => own.design)
-}
 
 test "a setter's copy of their open puzzle has all of it, and outlasts a restart" {
   play(() => {

@@ -6,19 +6,17 @@ import ../share/grid { Cell }
 import ../share/outcome { detour }
 import ../share/parts
 import ./copy_pages { is_at_newest_draft, parts_on, setters_parts }
-import ./copying { add_drafts, designs_of, workshop_is_full }
-import ./drafts { Design, drafted, save_design, seen_draft, seen_version }
+import ./drafts { Design }
+import ./helpers/setters { add_drafts, designs_of, drafted, save_design, seen_draft, seen_version }
 import ./helpers/users { joined }
+import ./helpers/wording { changed_elsewhere, gone_elsewhere, no_such_draft, workshop_is_full }
 import ./main { play }
 import ./puzzles
 import ./results
 import ./saving { Line, click_if_offered, mode_of }
-import ./workshop { changed_elsewhere, place }
+import ./workshop { place }
 
 with scenarios, test_tabs
-
-const gone_elsewhere = "This draft has been published or deleted elsewhere."
-const no_such_draft = "You have no such draft. It may have been published or deleted."
 
 // Ann, and her draft "Detour" on her laptop and her phone.
 fn on_two_devices() -> (TestClient, BrowserTab, BrowserTab) {

@@ -1,43 +1,12 @@
 import test_tabs { css }
-import server/scenarios { TestClient, kill, start }
+import server/scenarios { kill, start }
 import ../share/outcome { detour }
 import ../share/sketch
+import ./helpers/setters { drafted, save_design, seen_draft, seen_version, with_spares }
 import ./helpers/users { joined, signed_in }
 import ./main { play }
 
 with scenarios
-
-// Saves a draft of the picture, and returns its id.
-pub fn drafted(setter: TestClient, picture: Str, title: Title = "Detour") -> Text {
-  id = setter.send(Server.drafts.create(title))
-  design = Design { title, note: "", setup: with_spares(sketch.read(picture)) }
-  save_design(setter, id, design)
-  id
-}
-
-// Saves over whatever the draft is now, as a tab that's up to date would.
-pub fn save_design(setter: TestClient, id: Str, design: Design) {
-  seen = seen_version(setter, id)
-  setter.send(Server.drafts.save(id, seen, Version { design, stamp: seen.value.stamp + 1 }))
-}
-
-pub fn with_spares(take setup: Setup) -> Setup {
-  setup.bench.stock = bench.Stock {
-    mirrors: max(setup.bench.stock.mirrors, 5),
-    splitters: max(setup.bench.stock.splitters, 4),
-    delays: 1,
-  }
-
-  setup
-}
-
-pub fn seen_version(setter: TestClient, id: Str) -> Seen<Version> {
-  Seen.of(setter.send(Server.drafts.one(id)) else panic("the draft has gone"))
-}
-
-pub fn seen_draft(setter: TestClient, id: Str) -> Seen<Design> {
-  Seen.of(seen_version(setter, id).value.design)
-}
 
 test "the workshop lists a setter's own drafts, newest first" with test_tabs {
   play(() => {

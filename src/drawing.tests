@@ -4,7 +4,7 @@ import test_tabs { BrowserTab, css }
 import server/scenarios { wait }
 import ../share/light { worst_tangle }
 import ../share/outcome { detour }
-import ./drafts { drafted }
+import ./helpers/setters { drafted }
 import ./helpers/users { joined }
 import ./main { play }
 

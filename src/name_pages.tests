@@ -4,12 +4,13 @@ import test_tabs { BrowserTab, css }
 import server/scenarios { wait }
 import ../share/direction { steers_nothing }
 import ../share/outcome { detour }
-import ./drafts { drafted }
+import ./helpers/contests { started }
+import ./helpers/players { solution }
+import ./helpers/setters { drafted, published }
 import ./helpers/users { joined_as, signed_in }
 import ./main { play }
-import ./puzzles { published }
-import ./seasons { started }
-import ./shots { solution }
+import ./seasons
+import ./shots
 
 with scenarios, test_tabs
 

@@ -1,24 +1,15 @@
 import test_tabs { BrowserTab, css }
-import server/scenarios { TestClient, anonymous, wait }
+import server/scenarios { anonymous, wait }
 import ../share/bench { Stock }
 import ../share/outcome { detour }
 import ../share/sketch
 import ./closing
-import ./drafts { drafted, save_design, seen_draft }
+import ./drafts
+import ./helpers/setters { drafted, published, save_design, seen_draft }
 import ./helpers/users { joined, signed_in }
 import ./main { play }
 
 with scenarios
-
-// Publishes the detour, and returns its id.
-pub fn published(
-  setter: TestClient,
-  title: state.Title = "Detour",
-  open_for: Term = :hour,
-) -> Text {
-  id = drafted(setter, detour, title)
-  setter.send(Server.puzzles.publish(id, seen_draft(setter, id), open_for))
-}
 
 test "a bench isn't published until its setter's layout solves it" with test_tabs {
   play(() => {

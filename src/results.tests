@@ -1,27 +1,13 @@
 import tasks
-import server/scenarios { TestClient, wait }
+import server/scenarios { wait }
 import ./closing
+import ./helpers/players { contest, solution, stray }
+import ./helpers/setters { published }
 import ./helpers/users { joined, signed_in }
 import ./main { play }
-import ./puzzles { published }
-import ./shots { solution, stray }
+import ./shots
 
 with scenarios
-
-// Has five people play, in an order that isn't their ranking's. Returns Bo's client.
-pub fn contest(id: Str) -> TestClient {
-  bo = joined("bo")
-  fire_each(joined("flo"), id, [stray(0)])
-  fire_each(joined("ed"), id, [stray(0), solution() + stray(0)])
-  fire_each(bo, id, [stray(0), solution()])
-  fire_each(joined("cy"), id, [stray(1), solution()])
-  fire_each(joined("di"), id, [solution() + stray(0) + stray(1)])
-  bo
-}
-
-fn fire_each(player: TestClient, id: Str, layouts: [List<Part>]) {
-  for layout in layouts { player.send(Server.shots.fire(id, layout)) }
-}
 
 test "solvers are ranked by shots and then parts, and a tie shares a place" {
   play(() => {

@@ -2,11 +2,11 @@
 import test_tabs { css }
 import server/scenarios { becomes_true, wait }
 import ./closing
+import ./helpers/players { contest, solution, stray }
+import ./helpers/setters { published }
 import ./helpers/users { joined }
 import ./main { play }
-import ./puzzles { published }
-import ./results { contest }
-import ./shots { solution, stray }
+import ./shots
 import ./workshop { place }
 
 with scenarios, test_tabs

@@ -2,13 +2,15 @@
 import test_tabs { css }
 import server/scenarios { wait }
 import ./closing
+import ./helpers/contests { new_round, started }
+import ./helpers/players { contest, solution }
+import ./helpers/setters { published }
 import ./helpers/users { invited, joined, signed_in }
+import ./helpers/wording { runs_to_its_deadline }
 import ./main { play }
-import ./puzzles { published }
-import ./results { contest }
-import ./rounds { new_round, runs_to_its_deadline }
-import ./seasons { started }
-import ./shots { solution }
+import ./puzzles
+import ./seasons
+import ./shots
 
 with scenarios, test_tabs
 

@@ -1,25 +1,18 @@
 // Adding rounds to a season, and what that stops.
 import tasks
-import server/scenarios { TestClient, move_clock, wait }
+import server/scenarios { move_clock, wait }
 import ./closing
+import ./helpers/contests { new_round, started }
+import ./helpers/setters { published }
 import ./helpers/users { invited, joined, signed_in }
+import ./helpers/wording { runs_to_its_deadline }
 import ./main { play }
-import ./puzzles { published }
-import ./seasons { started }
+import ./puzzles
+import ./seasons
 import ./standings
-import ./state
 import ./takedown
 
 with scenarios
-
-pub const runs_to_its_deadline = "A season's round runs to its deadline."
-
-// Publishes the detour for an hour, has the admin add it to the season, and returns its id.
-pub fn new_round(season_id: Str, setter: TestClient, title: state.Title = "Detour") -> Text {
-  id = published(setter, title)
-  signed_in("admin").send(Server.seasons.add_round(season_id, id))
-  id
-}
 
 fn rounds_of(season_id: Str) -> List<Text> {
   season = signed_in("admin").send(Server.standings.one(season_id))

@@ -5,12 +5,14 @@ import server/scenarios { TestClient, wait }
 import ../share/grid { Cell }
 import ../share/outcome { detour }
 import ../share/parts { Setup }
-import ./drafts { Design, drafted, save_design, seen_draft }
+import ./drafts { Design }
+import ./helpers/players { stray }
+import ./helpers/setters { drafted, save_design, seen_draft }
 import ./helpers/users { joined }
+import ./helpers/wording { changed_elsewhere }
 import ./main { play }
 import ./puzzles
-import ./shots { stray }
-import ./workshop { changed_elsewhere, place }
+import ./workshop { place }
 
 with scenarios, test_tabs
 

@@ -1,3 +1,5 @@
+import ./helpers/contests { written }
+
 // A round in which those named take places 1, 2, 3 and so on. Those joined by "=" share a place,
 // and a name that ends in "?" didn't solve it.
 fn round(setter_id: Str, order: Str) -> Ranking {
@@ -10,18 +12,6 @@ fn round(setter_id: Str, order: Str) -> Ranking {
   }
 
   Ranking { setter_id, places }
-}
-
-// As the ticket writes a row's cells, with a score that doesn't count in brackets.
-pub fn written(cells: [Cell]) -> Text {
-  words: List<Text> = cells.map(cell => match cell {
-    :set => "Set"
-    :no_shot => "-"
-    :counted(earned) => "{earned}"
-    :dropped(earned) => "({earned})"
-  })
-
-  words.join(" ")
 }
 
 fn table_of(rounds: [Ranking], best: Int) -> List<Text> {
@@ -56,7 +46,7 @@ test "nobody is champion if nothing was solved" {
   expect champions([round("ann", "bo? cy?")], 2).is_empty() and lines([], 2).is_empty()
 }
 
-// ## A plain model, from the ticket's words
+// ## A plain model, from the rules in NOTES.md
 
 type Person = a | b | c | d | e
 type Place = Int where 1 <= it <= 9

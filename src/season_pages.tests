@@ -1,12 +1,13 @@
 // Scenes in which people read a season, and staff run one.
 import test_tabs { css }
 import server/scenarios { anonymous, becomes_true, wait }
+import ./helpers/contests { new_round, started }
+import ./helpers/players { solution, stray }
+import ./helpers/setters { published }
 import ./helpers/users { invited, joined, signed_in }
 import ./main { play }
-import ./puzzles { published }
-import ./rounds { new_round }
-import ./seasons { started }
-import ./shots { solution, stray }
+import ./seasons
+import ./shots
 import ./standings
 
 with scenarios, test_tabs

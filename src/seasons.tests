@@ -1,15 +1,11 @@
 import tasks
 import server/scenarios { TestClient, anonymous, kill }
+import ./helpers/contests { started }
 import ./helpers/users { invited, joined, signed_in }
 import ./main { play }
 import ./standings
 
 with scenarios
-
-// Has the admin start a season, and returns its id.
-pub fn started(title: Title = "Spring", best: BestCount = 2) -> Text {
-  signed_in("admin").send(Server.seasons.start(title, best))
-}
 
 fn titles_of_finished(reader: TestClient, cursor: Text?) -> (List<Text>, Text?) {
   page = reader.send(Server.standings.finished(cursor))

@@ -1,21 +1,13 @@
 import tasks
 import server/scenarios { anonymous, wait }
 import ../share/grid { Cell }
-import ../share/outcome { detour }
-import ../share/sketch
+import ./helpers/players { solution, stray }
+import ./helpers/setters { published }
 import ./helpers/users { joined }
 import ./main { play }
-import ./puzzles { published }
+import ./puzzles
 
 with scenarios
-
-// This solves the detour with four parts.
-pub fn solution() -> List<Part> { sketch.read(detour).layout }
-
-// A mirror in the detour's bottom row, where no light goes.
-pub fn stray(column: Int) -> List<Part> {
-  [Part { cell: Cell(column, 3), kind: :mirror, slant: :rising }]
-}
 
 test "each shot counts against its player, until one solves the puzzle" {
   play(() => {

@@ -1,43 +1,14 @@
 import server/scenarios { kill, start, wait }
+import ./helpers/contests { new_round, play_on, spring_begun, started, written }
+import ./helpers/players { solve_in_order }
+import ./helpers/setters { published }
 import ./helpers/users { id_of, joined, signed_in }
 import ./main { play }
 import ./people
-import ./puzzles { published }
-import ./results { contest }
-import ./rounds { new_round }
-import ./scoring { written }
-import ./seasons { started }
-import ./shots { solution, stray }
+import ./seasons
 import ./takedown
 
 with scenarios
-
-// Has each of them solve the puzzle, with one more shot than the one before.
-pub fn solve_in_order(id: Str, names: Str) {
-  for misses, name in names.words().list() {
-    player = signed_in(name)
-    for column in 0..misses { player.send(Server.shots.fire(id, stray(column))) }
-    player.send(Server.shots.fire(id, solution()))
-  }
-}
-
-// Starts "Spring", whose first round has been played and is still open. Returns the season's id.
-pub fn spring_begun() -> Text {
-  (season, id) = (started("Spring", 2), published(joined("ann"), "Dawn"))
-  _ = contest(id)
-  signed_in("admin").send(Server.seasons.add_round(season, id))
-  season
-}
-
-// Plays two more rounds of it, lets all three close, and returns the second's id.
-pub fn play_on(season: Str) -> Text {
-  second = new_round(season, signed_in("bo"), "Noon")
-  solve_in_order(second, "cy ann ed")
-  signed_in("di").send(Server.shots.fire(second, stray(0)))
-  solve_in_order(new_round(season, signed_in("cy"), "Dusk"), "ed bo ann di")
-  wait(61m)
-  second
-}
 
 fn table_of(season: Str) -> List<Text> {
   signed_in("admin").send(Server.standings.one(season)).rows.map(it => {

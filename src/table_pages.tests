@@ -1,13 +1,13 @@
 // Scenes that read back a season's table.
 import test_tabs { BoundingBox, BrowserTab, css }
 import server/scenarios { becomes_true, kill, start, wait }
+import ./helpers/contests { new_round, play_on, spring_begun, started }
+import ./helpers/players { solution, stray }
+import ./helpers/setters { published }
 import ./helpers/users { joined, signed_in }
 import ./main { play }
-import ./puzzles { published }
-import ./rounds { new_round }
-import ./seasons { started }
-import ./shots { solution, stray }
-import ./standings { play_on, spring_begun }
+import ./seasons
+import ./shots
 import ./takedown
 
 with scenarios, test_tabs
@@ -75,7 +75,7 @@ test "everyone in first place is named as champion, unless nobody has a point" {
 
 // Plays 30 rounds among 200 people. Each "p" solves one round, and the second Admin misses them
 // all. The two Admins stand in for members who were given one name before that was refused.
-pub fn play_largest_season() {
+fn play_largest_season() {
   kill()
   start(["ADMIN_EMAIL=second@example.com"])
   (season, setter) = (started(best: 30), joined("ann"))

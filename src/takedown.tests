@@ -3,12 +3,14 @@ import test_tabs { BrowserTab, css }
 import server/scenarios { TestClient, anonymous, kill, start, wait }
 import ../share/outcome { detour }
 import ./closing
-import ./drafts { drafted, seen_draft }
+import ./drafts
+import ./helpers/players { solution, stray }
+import ./helpers/setters { drafted, published, seen_draft }
 import ./helpers/users { invited, joined, signed_in }
 import ./main { play }
-import ./puzzles { published }
+import ./puzzles
 import ./results
-import ./shots { solution, stray }
+import ./shots
 import ./workshop { place }
 
 with scenarios

@@ -3,12 +3,13 @@ import json
 import test_tabs { BrowserTab, css, open_tab }
 import server/scenarios { anonymous, checkpoint, wait }
 import ./copy_pages { parts_on }
+import ./helpers/players { stray }
+import ./helpers/setters { published }
 import ./helpers/users { id_of, joined, mailed_code, sign_in_by_form, signed_in }
 import ./main { play }
 import ./people
-import ./puzzles { published }
 import ./reset
-import ./shots { stray }
+import ./shots
 import ./workshop { place }
 
 with scenarios, test_tabs

@@ -2,8 +2,10 @@
 import test_tabs { BrowserTab, css }
 import server/scenarios { wait }
 import ../share/outcome { detour }
-import ./drafts { drafted }
+import ./drafts
+import ./helpers/setters { drafted }
 import ./helpers/users { joined }
+import ./helpers/wording { changed_elsewhere }
 import ./main { play }
 
 with scenarios, test_tabs
@@ -70,8 +72,6 @@ test "changes are all saved, though the network is slow and the setter has moved
     expect ann.send(Server.drafts.list())[0].design.setup.layout.size == 3
   })
 }
-
-pub const changed_elsewhere = "This draft has been changed in another tab or on another device."
 
 test "a setter who leaves and comes back while their changes are on their way finds them all" {
   play(() => {
