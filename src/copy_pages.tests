@@ -1,8 +1,9 @@
 // Scenes in which people copy a puzzle from its page, and work on the copy.
-import test_tabs { BrowserTab, css, role }
-import server/scenarios { TestClient, anonymous, wait }
+import test_tabs { css, role }
+import server/scenarios { anonymous, wait }
 import ./closing
 import ./drafts
+import ./helpers/benches { is_at_newest_draft, parts_on, setters_parts }
 import ./helpers/contests { started }
 import ./helpers/players { solution, stray }
 import ./helpers/setters { add_drafts, designs_of, original, published_original }
@@ -19,25 +20,6 @@ import ./takedown
 with scenarios, test_tabs
 
 const copy_button = "Copy to my workshop"
-
-pub const setters_parts: List<Text> = [
-  "B1: falling splitter",
-  "D1: delay block",
-  "B2: falling mirror",
-  "E2: rising mirror",
-]
-
-// The labels of the squares that have a part on them.
-pub fn parts_on(tab: BrowserTab) -> List<Text> {
-  names = ["1", "2", "3", "4"].flat_map(row => ["A", "B", "C", "D", "E"].map(it => it + row))
-  names
-    .map(name => tab.name_of(css(`.squares [aria-label^="` + name + `:"]`)))
-    .filter(label => ["mirror", "splitter", "delay"].any(kind => label.contains(kind)))
-}
-
-pub fn is_at_newest_draft(tab: BrowserTab, owner: TestClient) -> Bool {
-  tab.address() == "/workshop/{owner.send(Server.drafts.list())[0].id}"
-}
 
 test "a setter's copy opens saved and solved, and can be published at once" {
   play(() => {

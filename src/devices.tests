@@ -2,19 +2,18 @@
 import test_server
 import test_tabs { BrowserTab, css }
 import server/scenarios { TestClient, wait }
-import ../share/grid { Cell }
 import ../share/outcome { detour }
-import ../share/parts
-import ./copy_pages { is_at_newest_draft, parts_on, setters_parts }
 import ./drafts { Design }
+import ./helpers/benches {
+  Work, Work, Work, click_if_offered, is_at_newest_draft, parts_on, place, setters_parts,
+}
+import ./helpers/networks { Network, mode_of }
 import ./helpers/setters { add_drafts, designs_of, drafted, save_design, seen_draft, seen_version }
 import ./helpers/users { joined }
 import ./helpers/wording { changed_elsewhere, gone_elsewhere, no_such_draft, workshop_is_full }
 import ./main { play }
 import ./puzzles
 import ./results
-import ./saving { Line, click_if_offered, mode_of }
-import ./workshop { place }
 
 with scenarios, test_tabs
 
@@ -143,14 +142,14 @@ test "work whose draft has gone stays through Undo, and is kept whole and once" 
     laptop.paste("Title", "!")
     laptop.type("Note for players", "Hi")
 
-    shown = (laptop.value("Title"), laptop.value("Note for players"), parts_on(laptop))
+    shown = Work.shown_in(laptop)
     laptop.set_network(each(:late_request(1s), :lost_reply(1)))
     laptop.click("Keep as a new draft")
     laptop.press("ctrl+z")
-    expect parts_on(laptop) == shown.2 and laptop.count(css("[inert] .squares")) == 1
+    expect Work.shown_in(laptop) == shown and laptop.count(css("[inert] .squares")) == 1
     wait(10s)
     expect is_at_newest_draft(laptop, ann) and designs_of(ann).size == 1
-    expect (laptop.value("Title"), laptop.value("Note for players"), parts_on(laptop)) == shown
+    expect Work.shown_in(laptop) == shown
   })
 }
 
@@ -200,16 +199,17 @@ test "a deletion whose replies are all lost isn't blamed on another device" {
 }
 
 // ## Drawn runs
-// In each turn the laptop changes the draft over some line, and then the phone may change it too.
+// In each turn the laptop changes the draft over some network, and then the phone may change it
+// too.
 
 type Change = click_square | write_note | undo
 type Elsewhere = nothing | retitle | go_back(versions: Back)
 type Back = Int where 1 <= it <= 2
 type Answer = ignore | save_this_version | load_saved_version
-data Turn { line: Line, change: Change, elsewhere: Elsewhere, answer: Answer }
+data Turn { network: Network, change: Change, elsewhere: Elsewhere, answer: Answer }
 
-fn change_over(laptop: BrowserTab, line: Line, change: Change) {
-  laptop.set_network(mode_of(line), optional: true)
+fn change_over(laptop: BrowserTab, network: Network, change: Change) {
+  laptop.set_network(mode_of(network), optional: true)
   match change {
     :click_square => place(laptop, "Mirror", "A4")
     :write_note => laptop.paste("Note for players", "Hi")
@@ -252,7 +252,7 @@ test "a change made elsewhere stays until the setter chooses a version" (
     var known = designs_of(ann)
     for turn in turns {
       before = designs_of(ann)
-      change_over(laptop, turn.line, turn.change)
+      change_over(laptop, turn.network, turn.change)
       wait(settling)
       if before == known { known = designs_of(ann) } else { expect designs_of(ann) == before }
 
@@ -287,18 +287,8 @@ test "a change made elsewhere stays until the setter chooses a version" (
   })
 }
 
-// All that a Change can touch: the note, and what's on A4.
-fn work_on(laptop: BrowserTab) -> (Text, Text) {
-  (laptop.value("Note for players"), laptop.name_of(css("#square-0-3")))
-}
-
-fn work_in(design: Design) -> (Text, Text) {
-  mirror = parts.part_at(design.setup.layout, Cell(0, 3)).map(it => Text("{it.slant.name} mirror"))
-  (design.note, "A4: {mirror else "empty"}")
-}
-
 test "however a draft goes, work that the server never had stays on the screen and can be kept" (
-  changes: [(Line, Change); 2],
+  changes: [(Network, Change); 2],
   phone_goes_first: Bool,
   is_hurried: Bool,
   is_published: Bool,
@@ -310,15 +300,15 @@ test "however a draft goes, work that the server never had stays on the screen a
     laptop = ann.open_tab("/workshop/{id}")
     var history = designs_of(ann)
     if phone_goes_first { change_elsewhere(ann, id, :retitle, history) }
-    for (line, change) in changes {
+    for (network, change) in changes {
       wait(settling)
       note_change(edit history, ann)
-      change_over(laptop, line, change)
+      change_over(laptop, network, change)
     }
 
     if not is_hurried { wait(settling) }
     note_change(edit history, ann)
-    (work, is_saved) = (work_on(laptop), laptop.has_text(css("hgroup"), "Draft saved."))
+    (work, is_saved) = (Work.shown_in(laptop), laptop.has_text(css("hgroup"), "Draft saved."))
     if is_published {
       _ = ann.send(Server.puzzles.publish(id, seen_draft(ann, id), :hour))
     } else {
@@ -328,12 +318,12 @@ test "however a draft goes, work that the server never had stays on the screen a
     laptop.set_network(:ok)
     wait(settling)
     is_offered = laptop.is_visible(gone_elsewhere)
-    expect is_offered or history.any(design => work_in(design) == work)
+    expect is_offered or history.any(design => Work.of(design) == work)
     expect if is_offered { not is_saved } else { laptop.has_text(css("h1"), no_such_draft) }
     if is_offered {
-      expect work_on(laptop) == work
+      expect Work.shown_in(laptop) == work
       laptop.click("Keep as a new draft")
-      expect designs_of(ann).map(work_in) == [work]
+      expect designs_of(ann).map(Work.of) == [work]
     }
   })
 }

@@ -1,8 +1,8 @@
 import test_tabs { css }
 import server/scenarios
+import ./helpers/benches { place }
 import ./helpers/users { joined }
 import ./main { play }
-import ./workshop { place }
 
 test "a newcomer solves the first lesson, and is shown the answer to the last"
     with scenarios, test_tabs {

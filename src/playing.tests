@@ -3,12 +3,12 @@ import test_tabs { BrowserTab, css, open_tab }
 import server/scenarios { becomes_true, wait }
 import ../share/grid { Cell }
 import ../share/parts { Part }
+import ./helpers/benches { place }
 import ./helpers/players { solution, stray }
 import ./helpers/setters { published }
 import ./helpers/users { end_sessions_of, joined, sign_in_by_form }
 import ./main { play }
 import ./shots
-import ./workshop { place }
 
 with scenarios, test_tabs
 

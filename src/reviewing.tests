@@ -2,12 +2,12 @@
 import test_tabs { css }
 import server/scenarios { becomes_true, wait }
 import ./closing
+import ./helpers/benches { place }
 import ./helpers/players { contest, solution, stray }
 import ./helpers/setters { published }
 import ./helpers/users { joined }
 import ./main { play }
 import ./shots
-import ./workshop { place }
 
 with scenarios, test_tabs
 

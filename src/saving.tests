@@ -1,18 +1,17 @@
 // Whatever a setter and the network do, the workshop tells the truth about what's saved.
-import test_server
 import test_tabs { BrowserTab, css }
 import server/scenarios { TestClient, wait }
-import ../share/grid { Cell }
 import ../share/outcome { detour }
 import ../share/parts { Setup }
 import ./drafts { Design }
+import ./helpers/benches { Work, Work, Work, click_if_offered, place }
+import ./helpers/networks { Network, mode_of }
 import ./helpers/players { stray }
 import ./helpers/setters { drafted, save_design, seen_draft }
 import ./helpers/users { joined }
 import ./helpers/wording { changed_elsewhere }
 import ./main { play }
 import ./puzzles
-import ./workshop { place }
 
 with scenarios, test_tabs
 
@@ -47,24 +46,14 @@ fn take_step(setter: TestClient, id: Str, tab: BrowserTab, step: Step) {
   wait(40s)  // By now a save has either worked or been given up.
 }
 
-pub fn click_if_offered(tab: BrowserTab, button: Str) {
-  if tab.is_visible(button) { tab.click(button) }
-}
-
 // The tab says no if it's asked. So either the setter stays, or what they left has been saved.
 fn leave_and_return(tab: BrowserTab, id: Str) {
-  left = on_screen(tab)
+  left = Work.shown_in(tab)
   tab.set_network(:ok)
   tab.click("Learn")
   wait(5s)
   if tab.address() == "/learn" { tab.visit("/workshop/{id}") }
-  expect on_screen(tab) == left
-}
-
-// All that this tab's steps can change.
-fn on_screen(tab: BrowserTab) -> (Text, Text, Text?) {
-  square = tab.attribute(css("#square-0-3"), "aria-label")
-  (tab.value("Title"), tab.value("Note for players"), square)
+  expect Work.shown_in(tab) == left
 }
 
 // Only the setter's other device touches E4, and it never takes its mirror away.
@@ -76,17 +65,6 @@ fn add_phones_mirror(setter: TestClient, id: Str) {
 }
 
 fn has_phones_mirror(design: Design) -> Bool { design.setup.layout.has(stray(4)[0]) }
-
-// The steps put mirrors only in the detour's bottom row, where no light goes.
-fn shows(tab: BrowserTab, design: Design) -> Bool {
-  for column in 0..design.setup.bench.width {
-    cell = Cell(column, 3)
-    mirror = parts.part_at(design.setup.layout, cell).map(it => Text("{it.slant.name} mirror"))
-    if not tab.is_visible("{cell.label()}: {mirror else "empty"}") { return false }
-  }
-
-  tab.value("Title") == design.title and tab.value("Note for players") == design.note
-}
 
 test "the workshop says truly what's saved, and loses no work unasked" (steps: [Step; 6]) {
   set_time_limit(5m)
@@ -112,8 +90,9 @@ test "the workshop says truly what's saved, and loses no work unasked" (steps: [
       if step is :lose_network { is_online = false }
       if step is :regain_network | :leave_and_return { is_online = true }
       if not is_online and has_phones_mirror(stored) { continue }
-      expect tab.has_text(css("hgroup"), "Draft saved.") == shows(tab, stored)
-      expect can_publish(tab) == shows(tab, stored)
+      shows_stored = Work.shown_in(tab) == Work.of(stored)
+      expect tab.has_text(css("hgroup"), "Draft saved.") == shows_stored
+      expect can_publish(tab) == shows_stored
     }
   })
 }
@@ -129,20 +108,10 @@ fn can_publish(tab: BrowserTab) -> Bool {
 // ## One tab, in a hurry
 // These runs don't wait for a save to end before the next press, and nobody else touches the draft.
 
-pub type Line = fine | late_replies | late_requests | lost_reply | no_replies | offline
 type Press = click_square | undo | retitle | save_this_version | load_saved_version | edit_and_leave
 type Pause = not_at_all | briefly | until_given_up
 type Ending = delete | publish
-data Round { line: Line, press: Press, pause: Pause }
-
-pub table mode_of(line: Line) -> test_server.NetworkMode {
-  :fine          => :ok
-  :late_replies  => :late_reply(3s)
-  :late_requests => :late_request(3s)
-  :lost_reply    => :lost_reply(1)
-  :no_replies    => :lost_reply(test_server.every_time)
-  :offline       => :offline
-}
+data Turn { network: Network, press: Press, pause: Pause }
 
 // Watches the tab for this many seconds.
 fn blames_nobody(tab: BrowserTab, seconds: Int) -> Bool {
@@ -154,12 +123,12 @@ fn blames_nobody(tab: BrowserTab, seconds: Int) -> Bool {
   true
 }
 
-fn hurry_through(rounds: [Round], ending: Ending) {
+fn hurry_through(turns: [Turn], ending: Ending) {
   ann = joined("ann")
   tab = ann.open_tab("/workshop/{drafted(ann, detour)}")
-  for i, round in rounds {
-    tab.set_network(mode_of(round.line), optional: true)
-    match round.press {
+  for i, turn in turns {
+    tab.set_network(mode_of(turn.network), optional: true)
+    match turn.press {
       :click_square => place(tab, "Mirror", "A4")
       :undo => if tab.is_enabled("Undo") { tab.click("Undo") }
       :retitle => tab.paste("Title", "{i}")
@@ -168,7 +137,7 @@ fn hurry_through(rounds: [Round], ending: Ending) {
       :edit_and_leave => edit_and_leave(tab)
     }
 
-    expect blames_nobody(tab, match round.pause {
+    expect blames_nobody(tab, match turn.pause {
       :not_at_all => 0
       :briefly => 5
       :until_given_up => 50
@@ -214,19 +183,19 @@ fn publish_as_soon_as_offered(tab: BrowserTab) {
 }
 
 test "a setter with one tab is never told of a change elsewhere, and can delete or publish" (
-  rounds: [Round; 3],
+  turns: [Turn; 3],
   ending: Ending,
 ) {
   set_time_limit(5m)
-  play(() => hurry_through(rounds, ending))
+  play(() => hurry_through(turns, ending))
 }
 
 test "a tab knows its own change, whatever became of the save and whatever is pressed next" {
   set_time_limit(5m)
-  (line, pause): (Line, Pause) =
+  (network, pause): (Network, Pause) =
     each((:late_replies, :not_at_all), (:no_replies, :until_given_up), (:offline, :briefly))
 
-  first = Round { line, press: :click_square, pause }
-  second = Round { line: :fine, press: each(:undo, :retitle), pause: :not_at_all }
+  first = Turn { network, press: :click_square, pause }
+  second = Turn { network: :fine, press: each(:undo, :retitle), pause: :not_at_all }
   play(() => hurry_through(each([first], [first, second]), each(:delete, :publish)))
 }

@@ -4,6 +4,7 @@ import server/scenarios { TestClient, anonymous, kill, start, wait }
 import ../share/outcome { detour }
 import ./closing
 import ./drafts
+import ./helpers/benches { place }
 import ./helpers/players { solution, stray }
 import ./helpers/setters { drafted, published, seen_draft }
 import ./helpers/users { invited, joined, signed_in }
@@ -11,7 +12,6 @@ import ./main { play }
 import ./puzzles
 import ./results
 import ./shots
-import ./workshop { place }
 
 with scenarios
 

@@ -2,7 +2,7 @@
 import json
 import test_tabs { BrowserTab, css, open_tab }
 import server/scenarios { anonymous, checkpoint, wait }
-import ./copy_pages { parts_on }
+import ./helpers/benches { parts_on, place }
 import ./helpers/players { stray }
 import ./helpers/setters { published }
 import ./helpers/users { id_of, joined, mailed_code, sign_in_by_form, signed_in }
@@ -10,7 +10,6 @@ import ./main { play }
 import ./people
 import ./reset
 import ./shots
-import ./workshop { place }
 
 with scenarios, test_tabs
 

@@ -3,18 +3,13 @@ import test_tabs { BrowserTab, css }
 import server/scenarios { wait }
 import ../share/outcome { detour }
 import ./drafts
+import ./helpers/benches { place }
 import ./helpers/setters { drafted }
 import ./helpers/users { joined }
 import ./helpers/wording { changed_elsewhere }
 import ./main { play }
 
 with scenarios, test_tabs
-
-// Picks a tool, and clicks each of the squares, as in "B1 B1 C2".
-pub fn place(tab: BrowserTab, tool: Str, squares: Str) {
-  tab.click(tool)
-  for name in squares.words() { tab.click(css(`.squares [aria-label^="` + name + `:"]`)) }
-}
 
 fn start_building(tab: BrowserTab) {
   tab.type("Title", "Detour")
