@@ -1,4 +1,4 @@
-// Scenes in which a setter has one draft open on two devices.
+// Scenes in which a setter has one draft open on two devices, or in two tabs.
 import test_server
 import test_tabs { BrowserTab, css }
 import server/scenarios { TestClient, wait }
@@ -6,6 +6,7 @@ import ../share/outcome { detour }
 import ./drafts { Design }
 import ./helpers/benches {
   Work, Work, Work, click_if_offered, is_at_newest_draft, parts_on, place, setters_parts,
+  start_building,
 }
 import ./helpers/networks { Network, mode_of }
 import ./helpers/setters { add_drafts, designs_of, drafted, save_design, seen_draft, seen_version }
@@ -28,6 +29,85 @@ fn on_two_devices() -> (TestClient, BrowserTab, BrowserTab) {
 // The squares that have a part on them, in the setter's newest draft.
 fn saved_squares(setter: TestClient) -> Text {
   designs_of(setter)[0].setup.layout.map(part => part.cell.label()).join(" ")
+}
+
+test "one device doesn't overwrite another's work until the setter says so" {
+  play(() => {
+    ann = joined("ann")
+    laptop = ann.open_tab("/workshop")
+    start_building(laptop)
+    phone = ann.open_tab(laptop.address(), browser: "phone")
+    place(laptop, "Mirror", "A1")
+    place(phone, "Mirror", "B2")
+    expect phone.is_visible(changed_elsewhere)
+
+    wait(2s)
+    (choice, kept) = each(("Save this version", "B2"), ("Load the saved version", "A1"))
+    phone.click(choice)
+    layout = ann.send(Server.drafts.list())[0].design.setup.layout
+    expect layout.map(part => part.cell.label()) == [kept]
+    expect phone.is_visible("{kept}: rising mirror") and not phone.is_visible(choice)
+  })
+}
+
+test "a setter who comes back from an outage is told of another device's work" {
+  play(() => {
+    ann = joined("ann")
+    laptop = ann.open_tab("/workshop/{drafted(ann, detour)}")
+    laptop.set_network(:offline)
+    place(laptop, "Mirror", "A4")
+    wait(1m)
+    place(ann.open_tab(laptop.address(), browser: "phone"), "Mirror", "B4")
+    laptop.set_network(:ok)
+    wait(1m)
+    expect laptop.is_visible(changed_elsewhere)
+  })
+}
+
+test "a tab that's behind another device says so, and can catch up and publish" {
+  play(() => {
+    ann = joined("ann")
+    laptop = ann.open_tab("/workshop/{drafted(ann, detour)}")
+    ann.open_tab(laptop.address(), browser: "phone").type("Title", "Renamed")
+    wait(5s)
+    expect laptop.is_visible(changed_elsewhere)
+      and not laptop.has_text(css("hgroup"), "Draft saved.")
+    for target in ["Load the saved version", "Publish", "Publish now"] { laptop.click(target) }
+    expect laptop.texts(css("h1")) == ["Renamed"] and laptop.is_visible("Your puzzle is open")
+  })
+}
+
+test "another device's change stops a deletion" {
+  play(() => {
+    ann = joined("ann")
+    laptop = ann.open_tab("/workshop/{drafted(ann, detour)}")
+    laptop.set_network(:offline)
+    place(ann.open_tab(laptop.address(), browser: "phone"), "Mirror", "B4")
+    laptop.set_network(:ok)
+    wait(each(0s, 1m))
+    if each(false, true) { place(laptop, "Obstacle", "A4") }
+    for target in ["Delete draft", "Delete"] { laptop.click(target) }
+    wait(10s)
+    expect laptop.screen().contains(changed_elsewhere)
+    layout = ann.send(Server.drafts.list())[0].design.setup.layout
+    expect layout.any(part => part.cell.label() == "B4")
+  })
+}
+
+test "a reloaded page is another tab, so a save that arrives after it has loaded is told of" {
+  play(() => {
+    ann = joined("ann")
+    tab = ann.open_tab("/workshop/{drafted(ann, detour)}")
+    tab.set_network(:late_request(5s), only: "/_calls/drafts/save")
+    place(tab, "Mirror", "A4")
+    tab.set_allowed(:dialogs, true)
+    tab.reload()
+    expect tab.is_visible("A4: empty")
+    wait(10s)
+    expect tab.is_visible(changed_elsewhere)
+    tab.click("Load the saved version")
+    expect tab.is_visible("A4: rising mirror")
+  })
 }
 
 test "a change that undoes a save whose reply was lost isn't overwritten unasked" {

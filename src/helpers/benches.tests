@@ -11,6 +11,12 @@ pub fn place(tab: BrowserTab, tool: Str, squares: Str) {
   for name in squares.words() { tab.click(css(`.squares [aria-label^="` + name + `:"]`)) }
 }
 
+// Starts a draft from the form in the workshop.
+pub fn start_building(tab: BrowserTab) {
+  tab.type("Title", "Detour")
+  tab.click("Start building")
+}
+
 pub fn click_if_offered(tab: BrowserTab, button: Str) {
   if tab.is_visible(button) { tab.click(button) }
 }
