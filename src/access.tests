@@ -1,10 +1,10 @@
 import calls { Seen }
 import server/access_test { Customer }
-import server/scenarios { anonymous }
+import server/scenarios { TestClient, anonymous }
 import server/two_worlds
 import ../share/outcome { detour }
 import ../share/sketch
-import ./drafts
+import ./drafts { Design }
 import ./helpers/contests { new_round, started }
 import ./helpers/players { stray }
 import ./helpers/setters { drafted, original, published, seen_draft, seen_version, with_spares }
@@ -13,6 +13,17 @@ import ./main { play }
 import ./people
 import ./puzzles
 import ./shots
+
+// Whatever its secret is, each test here tries every export, with arguments that it makes up. It
+// can't make up a valid bench, or the version that a draft has, and would leave the exports that
+// take those untested. So each scene has someone make such a call, for the test to learn from.
+fn demonstrate_keep(person: TestClient, design: Design = original()) -> Text {
+  person.send(Server.drafts.keep(design))
+}
+
+fn demonstrate_delete(person: TestClient, draft_id: Str) {
+  person.send(Server.drafts.delete(draft_id, seen_version(person, draft_id)))
+}
 
 // This fails if a user can see or change what's another's, or use what's only for staff. It finds
 // each export by itself. What the app is meant to share is listed here.
@@ -41,8 +52,7 @@ test "only staff can tell what a member's email address is" with scenarios {
       () => admin.post_call(Server.people.invite("Ann", "ann@example.com", :member)),
       () => admin.post_call(Server.people.invite("Ann", "amy@example.com", :member)),
     )
-    id = bo.send(Server.drafts.keep(original()))
-    bo.send(Server.drafts.delete(id, seen_version(bo, id)))
+    demonstrate_delete(bo, demonstrate_keep(bo))
   })
 }
 
@@ -59,7 +69,7 @@ test "while a puzzle is open, nobody else can tell how a player solved it" with 
       () => bo.post_call(Server.shots.fire(id, players.solution() + stray(0))),
     )
     cy.send(Server.shots.fire(id, players.solution()))
-    _ = cy.send(Server.drafts.keep(original()))
+    _ = demonstrate_keep(cy)
   })
 }
 
@@ -80,7 +90,7 @@ test "while a puzzle is open, nobody else can tell one miss from another" with s
 
     // Guessing Bo's layout mustn't be refused as a repeat.
     for guess in [stray(0), near] { cy.send(Server.shots.fire(id, guess)) }
-    _ = cy.send(Server.drafts.keep(original()))
+    _ = demonstrate_keep(cy)
   })
 }
 
@@ -102,8 +112,7 @@ test "while a puzzle is open, nobody else can tell how its setter solved it" wit
     expect bo.send(Server.drafts.save(draft_id, seen, other)) fails _
     expect bo.send(Server.drafts.delete(draft_id, seen)) fails _
     expect bo.send(Server.puzzles.publish(draft_id, Seen.of(seen.value.design), :day)) fails _
-    kept = bo.send(Server.drafts.keep(other.design))
-    bo.send(Server.drafts.delete(kept, seen_version(bo, kept)))
+    demonstrate_delete(bo, demonstrate_keep(bo, other.design))
     id = ann.send(Server.puzzles.publish(draft_id, seen_draft(ann, draft_id), :day))
     bo.send(Server.shots.fire(id, players.solution()))
     expect bo.send(Server.drafts.copy_puzzle(id)) fails _
@@ -124,7 +133,7 @@ fn set_up_users(name: Str) -> Customer {
   ((clerk, _), (leaver, leaver_id)) =
     (invited("clerk-{name}", :staff), invited("left-{name}", :staff))
   _ = (drafted(user, detour, "{name}'s draft"), published(user))
-  _ = user.send(Server.drafts.keep(drafts.Design { ..original(), title: "{name}'s kept work" }))
+  _ = demonstrate_keep(user, Design { ..original(), title: "{name}'s kept work" })
   user.send(Server.shots.fire(published(admin), stray(0)))
   Customer {
     people: [user],
