@@ -50,6 +50,24 @@ test "one device doesn't overwrite another's work until the setter says so" {
   })
 }
 
+test "Undo takes back the loading of another device's version, and saves over it" {
+  play(() => {
+    (ann, laptop, phone) = on_two_devices()
+    (with_a4, with_e4) =
+      (setters_parts + ["A4: rising mirror"], setters_parts + ["E4: rising mirror"])
+    place(phone, "Mirror", "E4")
+    place(laptop, "Mirror", "A4")
+    wait(2s)
+    laptop.click("Load the saved version")
+    expect parts_on(laptop) == with_e4
+
+    laptop.click("Undo")
+    wait(2s)
+    expect parts_on(laptop) == with_a4 and saved_squares(ann) == "B1 D1 B2 E2 A4"
+    expect parts_on(phone) == with_e4 and phone.is_visible(changed_elsewhere)
+  })
+}
+
 test "a setter who comes back from an outage is told of another device's work" {
   play(() => {
     ann = joined("ann")
@@ -230,6 +248,29 @@ test "work whose draft has gone stays through Undo, and is kept whole and once" 
     wait(10s)
     expect is_at_newest_draft(laptop, ann) and designs_of(ann).size == 1
     expect Work.shown_in(laptop) == shown
+  })
+}
+
+test "work is kept once, though every reply to the first try is lost" {
+  play(() => {
+    (ann, laptop, phone) = on_two_devices()
+    all_five = setters_parts + ["A4: rising mirror"]
+    laptop.set_network(:offline)
+    place(laptop, "Mirror", "A4")
+    for target in ["Delete draft", "Delete"] { phone.click(target) }
+    laptop.set_network(:ok)
+    wait(20s)
+    laptop.set_network(:lost_reply(test_server.every_time))
+    laptop.click("Keep as a new draft")
+    wait(2m)
+    expect parts_on(laptop) == all_five and laptop.is_enabled("Keep as a new draft")
+
+    laptop.set_network(:ok)
+    laptop.click("Keep as a new draft")
+    wait(2s)
+    expect designs_of(ann).size == 1 and saved_squares(ann) == "B1 D1 B2 E2 A4"
+    expect is_at_newest_draft(laptop, ann) and laptop.has_text(css("hgroup"), "Draft saved.")
+    expect parts_on(laptop) == all_five
   })
 }
 

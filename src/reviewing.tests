@@ -2,7 +2,7 @@
 import test_tabs { css }
 import server/scenarios { becomes_true, wait }
 import ./closing
-import ./helpers/benches { place }
+import ./helpers/benches { parts_on, place }
 import ./helpers/players { contest, solution, stray }
 import ./helpers/setters { published }
 import ./helpers/users { joined }
@@ -33,6 +33,25 @@ test "when the setter closes a puzzle, a player's screen turns into the ranking"
     expect tab.is_visible("di's layout") and tab.is_visible("B4: rising mirror")
     tab.click("Show the setter's layout")
     expect tab.is_visible("ann's layout") and tab.is_visible("B4: empty")
+  })
+}
+
+test "a row of a sorted ranking shows its own player's layout, and changing that is no shot" {
+  play(() => {
+    id = published(joined("ann"))
+    bo = contest(id)
+    wait(61m)
+    tab = bo.open_tab("/puzzles/{id}")
+    tab.click("Parts")
+    expect tab.texts(css(".ranking .player")) == ["flo", "bo (you)", "cy", "ed", "di"]
+    expect tab.texts(css(".ranking td:first-child")) == ["Unsolved", "2", "2", "4", "1"]
+    tab.click(css(".ranking tbody tr:first-child .player"))
+    expect tab.texts(css(".report h2")) == ["flo's layout"]
+    expect parts_on(tab) == ["A4: rising mirror"]
+
+    place(tab, "Mirror", "B4")
+    expect tab.texts(css(".report h2")) == ["Practice"]
+    expect tab.count(css(".shot")) == 2 and bo.send(Server.shots.mine(id)).size == 2
   })
 }
 

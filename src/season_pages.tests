@@ -42,6 +42,28 @@ test "staff start, retitle and finish a season, and a member's page follows with
   })
 }
 
+test "retitling a finished season renames its rounds, and not a later season with its title" {
+  play(() => {
+    (ann, admin, first) = (joined("ann"), signed_in("admin"), started("Spring"))
+    _ = new_round(first, ann)
+    wait(61m)
+    admin.send(Server.seasons.finish(first))
+    _ = started("Spring")
+    member = joined("bo").open_tab("/")
+    expect member.texts(css(".tile .round")) == ["Round 1 of Spring"]
+
+    staff = admin.open_tab("/seasons/{first}")
+    staff.click("Retitle")
+    staff.type("Title", "Winter")
+    staff.click("Save")
+    wait(5s)
+    expect member.texts(css(".tile .round")) == ["Round 1 of Winter"]
+    member.click("Seasons")
+    expect member.texts(css("hgroup > *")) == ["Spring", "This season is running."]
+    expect member.texts(css(".finished-seasons a")) == ["Winter"]
+  })
+}
+
 test "the form for a new season says what's wrong with it" {
   (title, best, why): (Text, Str, Str) = each(
     (" ", "2", "Enter a title of up to 60 characters."),

@@ -1,8 +1,9 @@
 // Scenes that read back a season's table.
 import test_tabs { BoundingBox, BrowserTab, css }
 import server/scenarios { becomes_true, kill, start, wait }
+import ../share/term { Term }
 import ./helpers/contests { new_round, play_on, spring_begun, started }
-import ./helpers/players { solution, stray }
+import ./helpers/players { solution, solve_in_order, stray }
 import ./helpers/setters { published }
 import ./helpers/users { joined, signed_in }
 import ./main { play }
@@ -57,6 +58,28 @@ test "the table strikes through what doesn't count, and follows a finish and a t
     expect tab.texts(css(".season-table th"))[4..] == ["Round 1", "Round 3"]
     expect rows_of(tab)[..3] == ["1|bo|16|0|8|8", "2|di|15|1|10|5", "2|ed|15|1|5|10"]
     expect tab.count(css(".season-table s")) == 0
+  })
+}
+
+test "a round that closes after a later one gets its column between the others, with no reload" {
+  set_time_limit(120s)
+  play(() => {
+    (season, ann, bo, _) = (started(best: 2), joined("ann"), joined("bo"), joined("cy"))
+    for (term, order) in [(Term.hour, "bo cy"), (:day, "cy bo"), (:hour, "cy")] {
+      id = published(ann, open_for: term)
+      signed_in("admin").send(Server.seasons.add_round(season, id))
+      solve_in_order(id, order)
+    }
+
+    tab = bo.open_tab("/seasons")
+    wait(61m)
+    expect tab.texts(css(".season-table th"))[4..] == ["Round 1", "Round 3"]
+    expect rows_of(tab) == ["1|cy|18|1|8|10", "2|bo (you)|10|1|10|–"]
+    wait(23h)
+    expect tab.texts(css(".season-table th"))[4..] == ["Round 1", "Round 2", "Round 3"]
+    expect rows_of(tab) == ["1|cy|20|2|8|10|10", "2|bo (you)|18|1|10|8|–"]
+    expect tab.texts(css(".season-table s")) == ["8"]
+    expect tab.texts(css(".season-table tbody tr:first-child s")) == ["8"]
   })
 }
 

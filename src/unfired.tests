@@ -52,6 +52,25 @@ test "the tabs of one browser show the same unfired parts" {
   })
 }
 
+test "a tab shows a shot that another fired, and can undo the other's change" {
+  play(() => {
+    (id, bo) = (published(joined("ann")), joined("bo"))
+    (first, second) = (bo.open_tab("/puzzles/{id}"), bo.open_tab("/puzzles/{id}"))
+    place(first, "Mirror", "A4")
+    second.click("Fire shot 1")
+    wait(2s)
+    expect first.texts(css(".report h2")) == ["Shot 1"]
+    expect first.is_visible("The target needs 2 pieces, and got 1.")
+
+    place(second, "Mirror", "B4")
+    expect parts_on(first) == two_mirrors
+    expect first.texts(css(".report h2")) == ["Shot 1, before your changes"]
+    first.click("Undo")
+    for tab in [first, second] { expect parts_on(tab) == ["A4: rising mirror"] }
+    expect bo.send(Server.shots.mine(id)).size == 1
+  })
+}
+
 test "unfired parts outlast a password reset, unless someone else then signs in" {
   play(() => {
     ((id, tab), _) = (bo_begins(), joined("cy"))

@@ -1,10 +1,10 @@
 // Scenes in which a setter builds a bench in one tab. devices.tests has those with two.
 import test_tabs { css }
-import server/scenarios { wait }
+import server/scenarios { TestClient, wait }
 import ../share/outcome { detour }
 import ./drafts
-import ./helpers/benches { place, start_building }
-import ./helpers/setters { drafted }
+import ./helpers/benches { parts_on, place, start_building }
+import ./helpers/setters { designs_of, drafted }
 import ./helpers/users { joined }
 import ./helpers/wording { changed_elsewhere }
 import ./main { play }
@@ -29,6 +29,53 @@ test "what a setter builds is still there after a reload" {
     expect tab.texts(css("output")) == ["2", "3", "9", "8", "4", "2", "1"]
     expect tab.texts(css(".spare")) == ["4 left", "0 left", "1 left"]
     expect tab.value("Note for players") == "Mind the gap."
+  })
+}
+
+test "a setter solves the bench that a draft starts with, publishes it, and practices on it" {
+  play(() => {
+    out_of_step = "The first piece arrived on tick 7, and the last on tick 9."
+    solved = "2 pieces arrived on tick 9, each with 1/2 of the pulse."
+    tab = joined("ann").open_tab("/workshop")
+    start_building(tab)
+    place(tab, "Splitter", "F4 F4")
+    place(tab, "Mirror", "F5 F5 H5")
+    expect tab.is_visible(out_of_step)
+    place(tab, "Delay", "G4")
+    expect tab.is_visible(solved)
+
+    for target in ["Publish", "Publish now"] { tab.click(target) }
+    expect tab.is_visible("Your puzzle is open") and tab.texts(css(".report h2")) == ["Your layout"]
+    place(tab, "Erase", "G4")
+    expect tab.texts(css(".report h2")) == ["Practice"] and tab.is_visible(out_of_step)
+    tab.click("Show the setter's layout")
+    expect parts_on(tab)
+      == ["F4: falling splitter", "G4: delay block", "F5: falling mirror", "H5: rising mirror"]
+    expect tab.is_visible(solved)
+  })
+}
+
+// The saved draft's width, and how many parts and obstacles it has.
+fn saved_counts(setter: TestClient) -> (Int, Int, Int) {
+  setup = designs_of(setter)[0].setup
+  (setup.bench.width, setup.layout.size, setup.bench.obstacles.size)
+}
+
+test "a smaller bench drops what no longer fits, and only Undo brings it back" {
+  play(() => {
+    ann = joined("ann")
+    tab = ann.open_tab("/workshop/{drafted(ann, detour)}")
+    tab.click("More columns")
+    place(tab, "Mirror", "F4")
+    place(tab, "Obstacle", "F3")
+    tab.click("Fewer columns")
+    expect saved_counts(ann) == (5, 4, 1)
+    tab.click("More columns")
+    expect tab.is_visible("F3: empty") and tab.is_visible("F4: empty")
+
+    for _ in 0..2 { tab.click("Undo") }
+    expect tab.is_visible("F3: obstacle") and tab.is_visible("F4: rising mirror")
+    expect saved_counts(ann) == (6, 5, 2)
   })
 }
 
