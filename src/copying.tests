@@ -5,7 +5,9 @@ import ../share/outcome { detour }
 import ./closing
 import ./drafts { Design }
 import ./helpers/players { solution, stray }
-import ./helpers/setters { add_drafts, designs_of, drafted, original, published_original, save_design }
+import ./helpers/setters {
+  add_drafts, designs_of, drafted, original, published_original, save_design,
+}
 import ./helpers/users { invited, joined, signed_in }
 import ./helpers/wording { not_closed, workshop_is_full }
 import ./main { play }

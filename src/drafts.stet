@@ -22,13 +22,19 @@ pub data OwnDraft { key id: Text, design: Design }
 const max_drafts = 50
 const changed_elsewhere = "This draft has been changed in another tab or on another device."
 
-pub fn Design.of(draft: Draft) -> Design {
-  Design { title: draft.title, note: draft.note, setup: draft.setup }
+// A Draft is a Version as it's laid out on the disk, and the page never gets one. Only these two
+// functions turn one into the other.
+pub fn Version.of(draft: Draft) -> Version {
+  Draft { title, note, setup, stamp } = draft
+  Version { design: Design { title, note, setup }, stamp }
 }
 
-pub fn Version.of(draft: Draft) -> Version {
-  Version { design: Design.of(draft), stamp: draft.stamp }
+fn Version.to_draft(self) -> Draft {
+  Design { title, note, setup } = @design
+  Draft { title, note, setup, stamp: @stamp }
 }
+
+pub fn Design.of(draft: Draft) -> Design { Version.of(draft).design }
 
 export query list(user: User, db: State) -> List<OwnDraft> {
   access.drafts(db, user).map(((id, draft)) => OwnDraft { id, design: Design.of(draft) })
@@ -40,8 +46,9 @@ export query one(user: User, db: State, id: Text) -> Version? {
 }
 
 export mutation create(edit db: State, edit tx: Tx, title: Title) -> Text {
+  // allow(slow-guard): the layout is empty, so checking that it fits takes no time.
   setup = Setup { bench: Bench.blank(), layout: [] }
-  add(edit db, edit tx, Draft { title, note: "", setup })
+  add(edit db, edit tx, Design { title, note: "", setup })
 }
 
 // Saves work whose own draft has been published or deleted, and returns the new draft's id.
@@ -53,23 +60,19 @@ export mutation keep(user: User, edit db: State, edit tx: Tx, design: Design) ->
     has_version(db, user, result, Version { design, stamp: 0 })
   }
 
-  add(edit db, edit tx, Draft { title: design.title, note: design.note, setup: design.setup })
+  add(edit db, edit tx, design)
 }
 
 // Returns the new draft's id.
 export mutation copy_puzzle(user: User, edit db: State, edit tx: Tx, id: Text) -> Text {
+  // While people can still fire at a puzzle, no copy gives them free tries, and no copy of a round
+  // can be published to reveal its answer.
   claim succeeds
     == ((old db).puzzles.row(id) is some(puzzle)
       and not puzzle.is_taken_down
       and (puzzle.is_closed or (puzzle.setter_id == user.id and (old db).rounds.row(id) is none))
       and (old db).drafts.count_under(old tx.user_id) < 50)
   claim only_drafts_differ(old db, db)
-
-  // While people can still fire at a puzzle, no copy gives them free tries, and no copy of a round
-  // can be published to reveal its answer.
-  claim if succeeds and (old db).puzzles.row(id) is some(puzzle) and not puzzle.is_closed {
-    puzzle.setter_id == user.id and (old db).rounds.row(id) is none
-  }
 
   // The copy is a new draft, and every other is left as it was.
   claim if succeeds { (old db).drafts.row((tx.user_id, result)) is none }
@@ -84,18 +87,20 @@ export mutation copy_puzzle(user: User, edit db: State, edit tx: Tx, id: Text) -
 
   puzzle = access.puzzle_to_copy(db, user, id)
   layout = access.solution(db, user, id) else panic("whoever may copy a puzzle may see its layout")
+
+  // allow(slow-guard): this checks once that the layout fits, and a layout has at most 25 parts.
   setup = Setup { bench: puzzle.bench, layout }
-  add(edit db, edit tx, Draft { title: puzzle.title, note: puzzle.note, setup })
+  add(edit db, edit tx, Design { title: puzzle.title, note: puzzle.note, setup })
 }
 
 // Saves a new draft of the caller's, and returns its id.
-fn add(edit db: State, edit tx: Tx, take draft: Draft) -> Text {
+fn add(edit db: State, edit tx: Tx, take design: Design) -> Text {
   if db.drafts.count_under(tx.user_id) >= max_drafts {
     fail calls.invalid("You have {max_drafts} drafts. Publish or delete one first.")
   }
 
   id = tx.new_id()
-  db.drafts.insert((tx.user_id, id), Private(tx.user_id, draft))
+  db.drafts.insert((tx.user_id, id), Private(tx.user_id, Version { design, stamp: 0 }.to_draft()))
   id
 }
 
@@ -113,29 +118,27 @@ export mutation save(
   claim if succeeds and tx.user_id == user.id { has_version(db, user, id, version) }
   claim only_drafts_differ(old db, db)
 
-  check_version(db, user, id, seen)
-  Design { title, note, setup } = version.design
-  draft = Draft { title, note, setup, stamp: version.stamp }
-  db.drafts.put((tx.user_id, id), Private(tx.user_id, draft))
+  check_unchanged(db, user, id, seen, Version.of)
+  db.drafts.put((tx.user_id, id), Private(tx.user_id, version.to_draft()))
 }
 
 export mutation delete(user: User, edit db: State, edit tx: Tx, id: Text, seen: Seen<Version>) {
   claim succeeds == has_version(old db, user, id, seen.value)
   claim only_drafts_differ(old db, db)
 
-  check_version(db, user, id, seen)
+  check_unchanged(db, user, id, seen, Version.of)
   db.drafts.remove((tx.user_id, id))
 }
 
-fn check_version(db: State, user: User, id: Str, seen: Seen<Version>) {
-  seen.check_unchanged(Version.of(access.draft(db, user, id)), message: changed_elsewhere)
-}
-
-// Returns the user's draft, and refuses if it isn't the design that they were looking at.
-pub fn as_seen(db: State, user: User, id: Str, seen: Seen<Design>) -> Draft {
-  draft = access.draft(db, user, id)
-  seen.check_unchanged(Design.of(draft), message: changed_elsewhere)
-  draft
+// Refuses unless the user still has the draft that they saw. `as_shown` gives what they saw of it.
+pub fn check_unchanged<T: Equal>(
+  db: State,
+  user: User,
+  id: Str,
+  seen: Seen<T>,
+  as_shown: fn(Draft) -> T,
+) {
+  seen.check_unchanged(as_shown(access.draft(db, user, id)), message: changed_elsewhere)
 }
 
 // ## What the claims mean

@@ -4,7 +4,9 @@ import server/scenarios { checkpoint, kill, start, wait }
 import ./account
 import ./helpers/players { solution }
 import ./helpers/setters { published }
-import ./helpers/users { code_to_join, id_of, invited, joined, joined_as, mailed_code, post_join, signed_in }
+import ./helpers/users {
+  code_to_join, id_of, invited, joined, joined_as, mailed_code, post_join, signed_in,
+}
 import ./main { play }
 import ./people
 import ./puzzles
