@@ -4,16 +4,12 @@ import router
 import widgets/dialog
 import ../../share/bench { Bench }
 import ../../share/direction { isolated }
-import ../../share/outcome { Outcome }
 import ../../share/parts { Setup }
 import ../../src/drafts { Design, Note, Title, Version }
-import ./console { BenchConsole }
 import ./dial_panel { DialPanel }
-import ./editor { editor }
 import ./layout { Shell }
-import ./playback { playback }
+import ./live_bench { LiveBench, live_bench }
 import ./publish_dialog { PublishDialog }
-import ./report { Report }
 import ./toolbar
 
 view DraftScreen(id: Text) at "/workshop/{id}" in Shell {
@@ -23,13 +19,7 @@ view DraftScreen(id: Text) at "/workshop/{id}" in Shell {
   var first = @found else placeholder()
   var title: Text = @first.design.title
   var note: Text = @first.design.note
-  live work = editor(@first.design.setup, :setter, on.change: {
-    @film.finish()
-    save()
-  })
-
-  live shot = Outcome.of(@work.setup.bench, @work.setup.layout)
-  live film = playback(@shot.pieces)
+  live building = live_bench(@first.design.setup, :setter, on.change: save())
 
   // What this tab last loaded or saved, its later saves that may have worked, oldest first, and the
   // one that's on its way. If the server has any other version, that came from elsewhere.
@@ -45,7 +35,7 @@ view DraftScreen(id: Text) at "/workshop/{id}" in Shell {
   live design = Design {
     title: Title.of(@title) else @saved.design.title,
     note: Note.of(@note) else @saved.design.note,
-    setup: @work.setup,
+    setup: @building.work.setup,
   }
 
   live is_text_valid = @design.title == @title and @design.note == @note
@@ -134,7 +124,7 @@ view DraftScreen(id: Text) at "/workshop/{id}" in Shell {
   fn use_stored() {
     (@title, @note, @saved) = (@stored.design.title, @stored.design.note, @stored)
     @failure = none
-    @work.load(@stored.design.setup)
+    @building.work.load(@stored.design.setup)
     save()  // An earlier save may still be on its way.
   }
 
@@ -182,20 +172,20 @@ view DraftScreen(id: Text) at "/workshop/{id}" in Shell {
   }
 
   // A change that's made while the work is being kept would be left behind.
-  <div class="screen" on.keydown={if not @is_keeping { toolbar.press_key(@work, event) }}>
+  <div class="screen" on.keydown={if not @is_keeping { toolbar.press_key(@building.work, event) }}>
     <header>
       <hgroup>
         <h1>{isolated(@design.title)}</h1>
         <p>
           if @is_saved { "Draft saved. Only you can see it." } else { "Not saved yet." }
-          if @shot.verdict is not :solved { " Solve it yourself to publish it." }
+          if not @building.is_solved { " Solve it yourself to publish it." }
         </p>
       </hgroup>
       if not @is_stranded {
         <button class="ghost" on.click={await delete()}>"Delete draft"</button>
         <button
           class="primary"
-          disabled={@shot.verdict is not :solved or not @is_text_valid or @problem is not none}
+          disabled={not @building.is_solved or not @is_text_valid or @problem is not none}
           on.click={@is_publishing = true}
         >
           "Publish"
@@ -230,18 +220,13 @@ view DraftScreen(id: Text) at "/workshop/{id}" in Shell {
       </div>
     }
     <div class="screen" inert={@is_keeping}>
-      <DialPanel work={@work}/>
+      <DialPanel work={@building.work}/>
       <div class="workbench">
-        <BenchConsole
-          work={@work}
-          pieces={@shot.pieces}
-          is_solved={@shot.verdict is :solved}
-          film={@film}
-        />
-        <aside>
-          <Report title="Your layout" shot={@shot} goal={@work.setup.bench.goal} film={@film}/>
-          <Wording title={edit @title} note={edit @note} on.input={save()}/>
-        </aside>
+        <LiveBench bench={@building} title="Your layout">
+          view below() {
+            <Wording title={edit @title} note={edit @note} on.input={save()}/>
+          }
+        </LiveBench>
       </div>
     </div>
   </div>

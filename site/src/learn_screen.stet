@@ -1,33 +1,22 @@
 // The rules, and benches to practice on.
 import widgets/tabs
-import ../../share/outcome { Outcome }
 import ../../share/parts { Setup }
-import ./console { BenchConsole }
-import ./editor { editor }
 import ./layout { Shell }
 import ./lessons { Lesson }
-import ./playback { playback }
-import ./report { Report }
+import ./live_bench { LiveBench, live_bench }
 import ./toolbar
 
 view LearnScreen(edit lesson: Lesson = :split) at "/learn" in Shell {
-  live work = editor(bare(@lesson), :player, on.change: @film.finish())
-  live shot = Outcome.of(@work.setup.bench, @work.setup.layout)
-  live film = playback(@shot.pieces)
+  live practice = live_bench(bare(@lesson), :player)
 
   task set_up_lesson {
     restart on @lesson
 
-    @work.start_over(bare(@lesson))
-  }
-
-  fn show_answer() {
-    @work.load(@lesson.solved())
-    @film.replay()
+    @practice.work.start_over(bare(@lesson))
   }
 
   <title>"Learn"</title>
-  <div class="screen" on.keydown={toolbar.press_key(@work, event)}>
+  <div class="screen" on.keydown={toolbar.press_key(@practice.work, event)}>
     <hgroup>
       <h1>"Learn"</h1>
       <p>"Here the light follows every change. In a real puzzle, you see it only when you fire."</p>
@@ -42,19 +31,14 @@ view LearnScreen(edit lesson: Lesson = :split) at "/learn" in Shell {
       view label(tab) { "{Int(tab) + 1}. {tab.title}" }
     </tabs.Tabs>
     <tabs.Panel id="lessons" class="workbench">
-      <BenchConsole
-        work={@work}
-        pieces={@shot.pieces}
-        is_solved={@shot.verdict is :solved}
-        film={@film}
-      />
-      <aside>
-        <section class="card stack">
-          <p>{@lesson.advice()}</p>
-          <button on.click={show_answer()}>"Show me"</button>
-        </section>
-        <Report title="Practice" shot={@shot} goal={@work.setup.bench.goal} film={@film}/>
-      </aside>
+      <LiveBench bench={@practice} title="Practice">
+        view above() {
+          <section class="card stack">
+            <p>{@lesson.advice()}</p>
+            <button on.click={@practice.demonstrate(@lesson.solved())}>"Show me"</button>
+          </section>
+        }
+      </LiveBench>
     </tabs.Panel>
     <Rules/>
   </div>

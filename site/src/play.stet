@@ -103,7 +103,7 @@ pub view Play(puzzle: Posting, fired: List<Shot>) {
           moved = if @matching is none { ", before your changes" } else { "" }
           <Report
             title="Shot {shot.number}{moved}"
-            shot={result}
+            outcome={result}
             goal={puzzle.bench.goal}
             film={@film}
           />

@@ -6,16 +6,18 @@ import ../../share/light { Piece }
 import ../../share/outcome { Energy, Outcome, Verdict, fraction }
 import ./playback { playback }
 
-pub view Report(title: Str, shot: Outcome, goal: Int, film: playback) {
+pub view Report(title: Str, outcome: Outcome, goal: Int, film: playback) {
   <section class="card stack report">
     <h2>{title}</h2>
-    <div class="verdict" class.solved={shot.verdict is :solved} role="status">
-      <Icon name={if shot.verdict is :solved { icons.circle_check } else { icons.circle_alert }}/>
-      <strong>{headline(shot.verdict)}</strong>
-      <p>{explanation(shot, goal)}</p>
+    <div class="verdict" class.solved={outcome.verdict is :solved} role="status">
+      <Icon
+        name={if outcome.verdict is :solved { icons.circle_check } else { icons.circle_alert }}
+      />
+      <strong>{headline(outcome.verdict)}</strong>
+      <p>{explanation(outcome, goal)}</p>
     </div>
-    <EnergyAccount energy={shot.energy}/>
-    <PieceTable pieces={shot.pieces} film={film}/>
+    <EnergyAccount energy={outcome.energy}/>
+    <PieceTable pieces={outcome.pieces} film={film}/>
   </section>
 }
 
@@ -27,14 +29,14 @@ pub table headline(verdict: Verdict) -> Str {
   :unequal        => "Unequal strength"
 }
 
-fn explanation(shot: Outcome, goal: Int) -> Text {
-  arrivals = shot.pieces.filter(piece => piece.fate is :delivered)
+fn explanation(outcome: Outcome, goal: Int) -> Text {
+  arrivals = outcome.pieces.filter(piece => piece.fate is :delivered)
   (first, last) = extremes(arrivals.map(piece => piece.tick))
   (weakest, strongest) = extremes(arrivals.map(piece => piece.energy))
-  match shot.verdict {
+  match outcome.verdict {
     :solved =>
       "{arrivals.size} pieces arrived on tick {first}, each with {fraction(weakest)} of the pulse."
-    :caught_in_loop => "{fraction(shot.energy.circling)} of the pulse is still going round."
+    :caught_in_loop => "{fraction(outcome.energy.circling)} of the pulse is still going round."
     :too_few => "The target needs {goal} pieces, and got {arrivals.size}."
     :out_of_step => "The first piece arrived on tick {first}, and the last on tick {last}."
     :unequal => "They arrived together, but range from {fraction(weakest)} to {fraction(strongest)} of the pulse."

@@ -2,18 +2,14 @@
 // follows each change.
 import widgets/dialog
 import ../../share/direction { isolated }
-import ../../share/outcome { Outcome }
 import ../../share/parts { Part, Setup }
 import ../../src/closing
 import ../../src/puzzles { Posting }
 import ../../src/results { Results }
 import ../../src/shots { Shot }
-import ./console { BenchConsole }
-import ./editor { editor }
-import ./playback { playback }
+import ./live_bench { LiveBench, live_bench }
 import ./puzzle_heading { PuzzleHeading }
 import ./ranking_table { RankingTable }
-import ./report { Report }
 import ./shot_log { ShotLog }
 import ./toolbar
 
@@ -22,23 +18,17 @@ data Exhibit { title: Text, layout: List<Part> }
 
 pub view Review(puzzle: Posting, revealed: Results, fired: List<Shot>) {
   var exhibit = first_exhibit(puzzle, revealed)
-  live work = editor(
-    Setup { bench: puzzle.bench, layout: @exhibit.layout },
-    :player,
-    on.change: @film.finish(),
-  )
-  live shot = Outcome.of(puzzle.bench, @work.setup.layout)
-  live film = playback(@shot.pieces)
-  live title = if @work.setup.layout == @exhibit.layout { @exhibit.title } else { "Practice" }
-  live matching = fired.first_where(it => parts.are_same(it.layout, @work.setup.layout))
+  live practice = live_bench(Setup { bench: puzzle.bench, layout: @exhibit.layout }, :player)
+  live on_bench = @practice.work.setup.layout
+  live title = if @on_bench == @exhibit.layout { @exhibit.title } else { "Practice" }
+  live matching = fired.first_where(it => parts.are_same(it.layout, @on_bench))
 
   fn show(caption: Str, layout: [Part]) {
     @exhibit = Exhibit { title: caption, layout }
-    @work.load(Setup { bench: puzzle.bench, layout })
-    @film.replay()
+    @practice.demonstrate(Setup { bench: puzzle.bench, layout })
   }
 
-  <div class="screen" on.keydown={toolbar.press_key(@work, event)}>
+  <div class="screen" on.keydown={toolbar.press_key(@practice.work, event)}>
     <PuzzleHeading puzzle={puzzle}>
       if revealed.solution is some(solution) {
         <button on.click={show("{isolated(puzzle.setter)}'s layout", solution)}>
@@ -47,32 +37,29 @@ pub view Review(puzzle: Posting, revealed: Results, fired: List<Shot>) {
       }
     </PuzzleHeading>
     <div class="workbench">
-      <BenchConsole
-        work={@work}
-        pieces={@shot.pieces}
-        is_solved={@shot.verdict is :solved}
-        film={@film}
-      />
-      <aside>
-        if puzzle.is_closed {
-          <RankingTable
-            entries={revealed.entries}
-            is_round={puzzle.round is not none}
-            on.pick={show("{isolated(value.player)}'s layout", value.layout)}
-          />
-        } else {
-          <StillOpen id={puzzle.id} is_round={puzzle.round is not none}/>
+      <LiveBench bench={@practice} title={@title}>
+        view above() {
+          if puzzle.is_closed {
+            <RankingTable
+              entries={revealed.entries}
+              is_round={puzzle.round is not none}
+              on.pick={show("{isolated(value.player)}'s layout", value.layout)}
+            />
+          } else {
+            <StillOpen id={puzzle.id} is_round={puzzle.round is not none}/>
+          }
         }
-        <Report title={@title} shot={@shot} goal={puzzle.bench.goal} film={@film}/>
-        if not fired.is_empty() {
-          <ShotLog
-            bench={puzzle.bench}
-            fired={fired}
-            current={@matching?.number}
-            on.pick={show("Shot {value.number}", value.layout)}
-          />
+        view below() {
+          if not fired.is_empty() {
+            <ShotLog
+              bench={puzzle.bench}
+              fired={fired}
+              current={@matching?.number}
+              on.pick={show("Shot {value.number}", value.layout)}
+            />
+          }
         }
-      </aside>
+      </LiveBench>
     </div>
   </div>
 }
