@@ -1,9 +1,10 @@
 // Scenes in which a setter builds a bench in one tab. devices.tests has those with two.
+import test_server
 import test_tabs { css }
-import server/scenarios { TestClient, wait }
+import server/scenarios { TestClient, becomes_true, wait }
 import ../share/outcome { detour }
 import ./drafts
-import ./helpers/benches { parts_on, place, start_building }
+import ./helpers/benches { Work, parts_on, place, start_building }
 import ./helpers/setters { designs_of, drafted }
 import ./helpers/users { joined }
 import ./helpers/wording { changed_elsewhere }
@@ -122,6 +123,24 @@ test "a setter who leaves and comes back while their changes are on their way fi
     wait(10s)
     expect not tab.is_visible(changed_elsewhere) and tab.has_text(css("hgroup"), "Draft saved.")
     expect tab.is_visible("A4: rising mirror") and tab.is_visible("B4: rising mirror")
+  })
+}
+
+test "a setter who is back before their last save has ended waits for it, with no editor" {
+  play(() => {
+    ann = joined("ann")
+    tab = ann.open_tab("/workshop/{drafted(ann, detour)}")
+    tab.set_allowed(:dialogs, true)
+    tab.set_network(:lost_reply(test_server.every_time))
+    place(tab, "Mirror", "A4 A4")  // The second click's save waits behind the first.
+    tab.click("Learn")
+    tab.back()
+    expect becomes_true(2m, () => tab.is_visible("Saving your last changes…"))
+    expect tab.count(css(".squares")) == 0
+    tab.set_network(:ok)
+    wait(1m)
+    expect tab.has_text(css("hgroup"), "Draft saved.")
+    expect Work.shown_in(tab) == Work.of(designs_of(ann)[0])
   })
 }
 
