@@ -10,8 +10,8 @@ import ./account
 import ./drafts { Design }
 import ./state { Layout, Puzzle, State }
 
-// Where the user stands with a puzzle. The numbers are their shots.
-pub type Standing = setter | untried | trying(Int) | out_of_shots(Int) | solved(Int)
+// Where one person stands with one puzzle. The numbers are their shots.
+pub type PuzzleStanding = setter | untried | trying(Int) | out_of_shots(Int) | solved(Int)
 
 pub data SeasonName { id: Text, title: Text }
 pub data RoundName { season: SeasonName, number: Int }
@@ -26,7 +26,7 @@ pub data Posting {
   is_closed: Bool,
   players: Int,
   solvers: Int,
-  standing: Standing,
+  standing: PuzzleStanding,
   round: RoundName?,
   may_copy: Bool,
   may_add_to: SeasonName?,
@@ -76,7 +76,7 @@ fn round_name(db: State, id: Str) -> RoundName? {
   }
 }
 
-pub fn standing(db: State, user: User, id: Str, puzzle: Puzzle) -> Standing {
+pub fn standing(db: State, user: User, id: Str, puzzle: Puzzle) -> PuzzleStanding {
   if puzzle.setter_id == user.id { return :setter }
   attempt = db.attempt(id, user.id)
   if attempt.is_solved { return :solved(attempt.shots) }

@@ -34,7 +34,7 @@ fn entries(db: State, user: User, id: Str) -> List<Entry> {
   claim is_in_order(result)
 
   // This settles the order of ties too, so that it can't depend on anything private.
-  claim result.map(line_of) == listing(db, user, id)
+  claim result.map(exact) == listing(db, user, id)
 
   scores = scores_of(db, user, id)
   others = players_of(db, id).filter(player_id => not db.attempt(id, player_id).is_solved)
@@ -56,7 +56,7 @@ pub fn places(db: State, user: User, id: Str) -> List<(Text, Int?)> {
 
 fn place_of(db: State, user: User, id: Str, scores: [Score], player_id: Str) -> Int? {
   proved require scores == true_scores(db, id), players_of(db, id).has(player_id)
-  claim result == true_line(db, user, id, player_id).place
+  claim result == true_entry(db, user, id, player_id).place
 
   if not db.attempt(id, player_id).is_solved { return none }
   score = score_of(db, user, id, player_id)
@@ -86,7 +86,7 @@ fn players_of(db: State, id: Str) -> List<Text> {
 }
 
 fn entry(db: State, user: User, id: Str, player_id: Str) -> Entry {
-  claim line_of(result) == Line { ..true_line(db, user, id, player_id), place: none }
+  claim exact(result) == ExactEntry { ..true_entry(db, user, id, player_id), place: none }
 
   shots = db.attempt(id, player_id).shots
   Entry {
@@ -102,26 +102,26 @@ fn entry(db: State, user: User, id: Str, player_id: Str) -> Entry {
 // ## What the claims mean
 
 // An Entry, whose numbers have no limit.
-spec data Line { place: Int?, player: Text, is_mine: Bool, shots: Int, layout: List<Part> }
+spec data ExactEntry { place: Int?, player: Text, is_mine: Bool, shots: Int, layout: List<Part> }
 
-// Everyone who fired is listed once, with their true line, and nobody else is.
+// Everyone who fired is listed once, with their true entry, and nobody else is.
 spec fn lists_everyone(db: State, user: User, id: Str, listed: [Entry]) -> Bool {
-  is_permutation(listed.map(line_of), players_of(db, id).map(it => true_line(db, user, id, it)))
+  is_permutation(listed.map(exact), players_of(db, id).map(it => true_entry(db, user, id, it)))
 }
 
-// Everyone who fired, once, with the place that their line has.
+// Everyone who fired, once, with the place that their entry has.
 pub spec fn true_places(db: State, user: User, id: Str) -> [(Text, Int?)] {
-  players_of(db, id).map(it => (it, true_line(db, user, id, it).place))
+  players_of(db, id).map(it => (it, true_entry(db, user, id, it).place))
 }
 
-spec fn line_of(entry: Entry) -> Line {
+spec fn exact(entry: Entry) -> ExactEntry {
   Entry { place, player, is_mine, shots, layout } = entry
-  Line { place, player, is_mine, shots, layout }
+  ExactEntry { place, player, is_mine, shots, layout }
 }
 
-spec fn true_line(db: State, user: User, id: Str, player_id: Str) -> Line {
+spec fn true_entry(db: State, user: User, id: Str, player_id: Str) -> ExactEntry {
   ahead = players_of(db, id).count(other => beats(db, id, other, player_id))
-  Line {
+  ExactEntry {
     place: if has_solved(db, id, player_id) { 1 + ahead } else { none },
     player: db.names.row(player_id) else "",
     is_mine: player_id == user.id,

@@ -7,43 +7,43 @@ import ../share/points
 pub data Ranking { setter_id: Text, places: List<(Text, Int?)> }
 
 // What one round gave one player. The numbers are points.
-pub type Cell = set | no_shot | counted(Int) | dropped(Int)
+pub type RoundScore = set | no_shot | counted(Int) | dropped(Int)
 
-pub data Tally { player_id: Text, total: Int, firsts: Int, cells: List<Cell> }
-pub data Line { place: Int, tally: Tally }
+pub data Tally { player_id: Text, total: Int, firsts: Int, scores: List<RoundScore> }
+pub data PlacedTally { place: Int, tally: Tally }
 
-// Returns a line for each player, in no order. The rounds are in theirs, and each player's `best`
-// of them count.
-pub fn lines(rounds: [Ranking], best: Int) -> List<Line> {
+// Returns each player's tally and place, in no order. The rounds are in theirs, and each player's
+// `best` of them count.
+pub fn placed_tallies(rounds: [Ranking], best: Int) -> List<PlacedTally> {
   proved require best >= 1
   proved require every round in rounds { round.places.all_distinct(it => it.0) }
 
-  // Everyone who fired has one line, and nobody else has any.
-  claim result.all_distinct(line => line.tally.player_id)
+  // Everyone who fired has one tally, and nobody else has any.
+  claim result.all_distinct(placed => placed.tally.player_id)
   claim every player_id: Text {
-    result.any(line => line.tally.player_id == player_id)
+    result.any(placed => placed.tally.player_id == player_id)
       == rounds.any(round => has_fired(round, player_id))
   }
 
-  claim every line in result { follows_from(line.tally, rounds) }
-  claim every line in result { adds_up_the_best(line.tally, best) }
-  claim every line in result {
-    line.place == 1 + result.count(other => beats(other.tally, line.tally))
+  claim every placed in result { follows_from(placed.tally, rounds) }
+  claim every placed in result { adds_up_the_best(placed.tally, best) }
+  claim every placed in result {
+    placed.place == 1 + result.count(other => beats(other.tally, placed.tally))
   }
 
-  claim every line in result { is_fair_total(line.tally, best) }
+  claim every placed in result { is_fair_total(placed.tally, best) }
 
   by_player = rounds.map(round => Map.of(round.places, it => it))
   prove every i, round in rounds { is_map_of(by_player[i], round) }
-  tallies = players_in(rounds).map(player_id => tally_of(rounds, by_player, best, player_id))
-  tallies.map(tally => Line {
-    place: 1 + tallies.count(it => rank_key(it) < rank_key(tally)),
+  unplaced = players_in(rounds).map(player_id => tally_of(rounds, by_player, best, player_id))
+  unplaced.map(tally => PlacedTally {
+    place: 1 + unplaced.count(it => rank_key(it) < rank_key(tally)),
     tally,
   })
 }
 
 // Everyone in first place, unless nobody has a point.
-pub fn is_champion(line: Line) -> Bool { line.place == 1 and line.tally.total > 0 }
+pub fn is_champion(placed: PlacedTally) -> Bool { placed.place == 1 and placed.tally.total > 0 }
 
 fn rank_key(tally: Tally) -> (Int, Int) { (-tally.total, -tally.firsts) }
 
@@ -65,24 +65,24 @@ fn tally_of(rounds: [Ranking], by_player: [Map<Text, Int?>], best: Int, player_i
   claim adds_up_the_best(result, best)
   claim is_fair_total(result, best)
 
-  all = List.filled_by(rounds.size, i => cell_of(rounds[i], by_player[i], player_id))
-  cells = keep_best(all, best)
-  proof total_is_bounded(cells, cells.size)
+  all = List.filled_by(rounds.size, i => score_of(rounds[i], by_player[i], player_id))
+  scores = keep_best(all, best)
+  proof total_is_bounded(scores, scores.size)
   Tally {
     player_id,
-    total: cells.sum(cell => if cell is :counted(earned) { earned } else { 0 }),
+    total: scores.sum(score => if score is :counted(earned) { earned } else { 0 }),
     firsts: by_player.count(places => places.get(player_id) is some(some(1))),
-    cells,
+    scores,
   }
 }
 
-fn cell_of(round: Ranking, places: Map<Text, Int?>, player_id: Str) -> Cell {
+fn score_of(round: Ranking, places: Map<Text, Int?>, player_id: Str) -> RoundScore {
   if places.get(player_id) is some(place) { return :counted(points.for_place(place)) }
   if player_id == round.setter_id { :set } else { :no_shot }
 }
 
 // Drops each score that has `best` others ahead of it.
-fn keep_best(all: [Cell], best: Int) -> List<Cell> {
+fn keep_best(all: [RoundScore], best: Int) -> List<RoundScore> {
   proved require best >= 0
   proved require every it in all { it is :set | :no_shot | :counted(0..=10) }
   claim result.size == all.size
@@ -92,24 +92,24 @@ fn keep_best(all: [Cell], best: Int) -> List<Cell> {
 
   claim are_the_best(result, best)
 
-  cells: List<Cell> = List.filled_by(all.size, i => match all[i] {
+  scores: List<RoundScore> = List.filled_by(all.size, i => match all[i] {
     :counted(earned) if scores_ahead(all, i) >= best => :dropped(earned)
     else => all[i]
   })
 
-  proof ranks_keep_the_best(all, cells, best)
-  cells
+  proof ranks_keep_the_best(all, scores, best)
+  scores
 }
 
 // Of two equal scores, the earlier is ahead.
-fn scores_ahead(cells: [Cell], round: Int) -> Int {
-  own = worth(cells[round])
-  cells.count(it => worth(it) > own) + cells[..round].count(it => worth(it) == own)
+fn scores_ahead(scores: [RoundScore], round: Int) -> Int {
+  own = worth(scores[round])
+  scores.count(it => worth(it) > own) + scores[..round].count(it => worth(it) == own)
 }
 
 // A round with no shot is behind any score, even a 0.
-fn worth(cell: Cell) -> Int {
-  if cell is :counted(earned) | :dropped(earned) { earned } else { -1 }
+fn worth(score: RoundScore) -> Int {
+  if score is :counted(earned) | :dropped(earned) { earned } else { -1 }
 }
 
 // ## What the claims mean
@@ -118,15 +118,15 @@ spec fn has_fired(round: Ranking, player_id: Str) -> Bool {
   round.places.any(it => it.0 == player_id)
 }
 
-// Each cell has what its round's ranking gives the player, and every first place is counted.
+// Each score has what its round's ranking gives the player, and every first place is counted.
 spec fn follows_from(tally: Tally, rounds: [Ranking]) -> Bool {
-  tally.cells.size == rounds.size
+  tally.scores.size == rounds.size
     and tally.firsts == rounds.count(round => round.places.has((tally.player_id, 1)))
-    and every i, round in rounds { is_true_cell(tally.cells[i], round, tally.player_id) }
+    and every i, round in rounds { is_true_score(tally.scores[i], round, tally.player_id) }
 }
 
-spec fn is_true_cell(cell: Cell, round: Ranking, player_id: Str) -> Bool {
-  match cell {
+spec fn is_true_score(score: RoundScore, round: Ranking, player_id: Str) -> Bool {
+  match score {
     :set => not has_fired(round, player_id) and player_id == round.setter_id
     :no_shot => not has_fired(round, player_id) and player_id != round.setter_id
     :counted(earned) | :dropped(earned) => any it in round.places {
@@ -141,15 +141,15 @@ spec fn promised_points(place: Int?) -> Int {
 }
 
 spec fn adds_up_the_best(tally: Tally, best: Int) -> Bool {
-  are_the_best(tally.cells, best)
-    and tally.total == tally.cells.sum(it => if it is :counted(earned) { earned } else { 0 })
+  are_the_best(tally.scores, best)
+    and tally.total == tally.scores.sum(it => if it is :counted(earned) { earned } else { 0 })
 }
 
 // As many scores count as may, and none is dropped for a worse one or a later equal one.
-spec fn are_the_best(cells: [Cell], best: Int) -> Bool {
-  scores = cells.count(it => it is :counted(_) | :dropped(_))
-  cells.count(it => it is :counted(_)) == min(best, scores) and every i, kept in cells {
-    every j, other in cells {
+spec fn are_the_best(scores: [RoundScore], best: Int) -> Bool {
+  played = scores.count(it => it is :counted(_) | :dropped(_))
+  scores.count(it => it is :counted(_)) == min(best, played) and every i, kept in scores {
+    every j, other in scores {
       if (kept, other) is (:counted(more), :dropped(less)) {
         more > less or (more == less and i < j)
       }
@@ -160,8 +160,8 @@ spec fn are_the_best(cells: [Cell], best: Int) -> Bool {
 // Playing every round can't earn more than `best` wins would, and no total is less than the
 // player's best round.
 spec fn is_fair_total(tally: Tally, best: Int) -> Bool {
-  tally.total <= 10 * best and every cell in tally.cells {
-    if cell is :counted(earned) | :dropped(earned) { earned <= tally.total }
+  tally.total <= 10 * best and every score in tally.scores {
+    if score is :counted(earned) | :dropped(earned) { earned <= tally.total }
   }
 }
 

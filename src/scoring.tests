@@ -15,20 +15,20 @@ fn round(setter_id: Str, order: Str) -> Ranking {
 }
 
 fn table_of(rounds: [Ranking], best: Int) -> List<Text> {
-  lines(rounds, best).map(line => {
-    Tally { player_id, total, firsts, cells } = line.tally
-    Text("{line.place} {player_id} {total} {firsts}: {written(cells)}")
+  placed_tallies(rounds, best).map(placed => {
+    Tally { player_id, total, firsts, scores } = placed.tally
+    Text("{placed.place} {player_id} {total} {firsts}: {written(scores)}")
   })
 }
 
 fn champions(rounds: [Ranking], best: Int) -> List<Text> {
-  lines(rounds, best).filter(is_champion).map(line => line.tally.player_id)
+  placed_tallies(rounds, best).filter(is_champion).map(placed => placed.tally.player_id)
 }
 
 test "nine solvers earn 10, 8, 6, 5, 4, 3, 2, 1 and 1" {
-  table = lines([round("z", "a b c d e f g h i j?")], 1)
-  expect table.map(line => line.tally.total) == [10, 8, 6, 5, 4, 3, 2, 1, 1, 0]
-  expect table.map(line => line.place) == [1, 2, 3, 4, 5, 6, 7, 8, 8, 10]
+  table = placed_tallies([round("z", "a b c d e f g h i j?")], 1)
+  expect table.map(placed => placed.tally.total) == [10, 8, 6, 5, 4, 3, 2, 1, 1, 0]
+  expect table.map(placed => placed.place) == [1, 2, 3, 4, 5, 6, 7, 8, 8, 10]
 }
 
 test "a first place breaks a tie even if its round doesn't count" {
@@ -43,7 +43,7 @@ test "a round that was set or missed uses up none of the best, and a 0 does" {
 }
 
 test "nobody is champion if nothing was solved" {
-  expect champions([round("ann", "bo? cy?")], 2).is_empty() and lines([], 2).is_empty()
+  expect champions([round("ann", "bo? cy?")], 2).is_empty() and placed_tallies([], 2).is_empty()
 }
 
 // ## A plain model, from the rules in NOTES.md
@@ -64,38 +64,38 @@ fn ranking_of(drawn: DrawnRound) -> Ranking {
 }
 
 fn plain_tally(rounds: [Ranking], best: Int, player_id: Str) -> Tally? {
-  var cells = List<Cell>(), scores = List<(Int, Int)>(), firsts = 0, total = 0
+  var scores = List<RoundScore>(), played = List<(Int, Int)>(), firsts = 0, total = 0
   for i, it in rounds {
-    cells.push(if it.setter_id == player_id { :set } else { :no_shot })
+    scores.push(if it.setter_id == player_id { :set } else { :no_shot })
     (_, place) = it.places.first_where(entry => entry.0 == player_id) else continue
     earned = if place is some(n) { [10, 8, 6, 5, 4, 3, 2, 1, 1][n - 1] } else { 0 }
-    scores.push((i, earned))
+    played.push((i, earned))
     if place == 1 { firsts += 1 }
   }
 
-  if scores.is_empty() { return none }
-  for taken, (i, earned) in scores.sorted_by(it => (-it.1, it.0)) {
-    cells[i] = if taken < best { :counted(earned) } else { :dropped(earned) }
+  if played.is_empty() { return none }
+  for taken, (i, earned) in played.sorted_by(it => (-it.1, it.0)) {
+    scores[i] = if taken < best { :counted(earned) } else { :dropped(earned) }
     if taken < best { total += earned }
   }
 
-  Tally { player_id, total, firsts, cells }
+  Tally { player_id, total, firsts, scores }
 }
 
 test "the table matches a plain model" (drawn: List<DrawnRound>, best: Best) {
   rounds = drawn.map(ranking_of)
-  table = lines(rounds, best).sorted_by(line => line.place)
-  expect table.map(line => line.tally).sorted_by(it => it.player_id[..])
+  table = placed_tallies(rounds, best).sorted_by(placed => placed.place)
+  expect table.map(placed => placed.tally).sorted_by(it => it.player_id[..])
     == Person.all.filter_map(person => plain_tally(rounds, best, person.name))
-  for i, line in table {
+  for i, placed in table {
     if i == 0 {
-      expect line.place == 1
+      expect placed.place == 1
       continue
     }
 
     above = table[i - 1]
     theirs = (above.tally.total, above.tally.firsts)
-    own = (line.tally.total, line.tally.firsts)
-    expect theirs >= own and line.place == if theirs == own { above.place } else { i + 1 }
+    own = (placed.tally.total, placed.tally.firsts)
+    expect theirs >= own and placed.place == if theirs == own { above.place } else { i + 1 }
   }
 }

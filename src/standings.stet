@@ -4,9 +4,9 @@ part proofs/standings
 import server/backend { User }
 import ./access
 import ./account
-import ./puzzles { Standing }
+import ./puzzles { PuzzleStanding }
 import ./results
-import ./scoring { Cell, Line, Ranking, Tally }
+import ./scoring { PlacedTally, Ranking, RoundScore, Tally }
 import ./state { Puzzle, Round, Season, State }
 
 // `id` is the puzzle's.
@@ -16,10 +16,11 @@ pub data ListedRound {
   title: Text,
   closes_at: Moment,
   is_closed: Bool,
-  standing: Standing,
+  standing: PuzzleStanding,
 }
 
-// One player's row of the table, with a cell for each of the listed rounds that has closed.
+// One player's row of the table, whose cells are their scores in the listed rounds that have
+// closed.
 pub data Row {
   place: Int,
   player: Text,
@@ -27,10 +28,11 @@ pub data Row {
   is_champion: Bool,
   total: Int,
   firsts: Int,
-  cells: List<Cell>,
+  cells: List<RoundScore>,
 }
 
-pub data Standings {
+// A whole season, as one reader sees it.
+pub data SeasonStandings {
   id: Text,
   title: state.Title,
   best: Int,
@@ -46,7 +48,7 @@ pub data PastPage { seasons: List<PastSeason>, next: Text? }
 
 const page_size = 12
 
-export query one(user: User, db: State, id: Text) -> Standings {
+export query one(user: User, db: State, id: Text) -> SeasonStandings {
   claim succeeds == (db.seasons.row(id) is not none)
   claim if succeeds and db.seasons.row(id) is some(season) {
     is_true_table(db, user, id, season, result.rows)
@@ -55,7 +57,7 @@ export query one(user: User, db: State, id: Text) -> Standings {
   standings(db, user, id, access.season(db, id))
 }
 
-export query current(user: User, db: State) -> Standings? {
+export query current(user: User, db: State) -> SeasonStandings? {
   claim if succeeds and result is some(it) {
     db.seasons.row(it.id) is some(season) and is_true_table(db, user, it.id, season, it.rows)
   }
@@ -82,7 +84,7 @@ export query finished(_user: User, db: State, cursor: Text?) -> PastPage {
   PastPage { seasons: page.items, next: page.next }
 }
 
-fn standings(db: State, user: User, id: Str, season: Season) -> Standings {
+fn standings(db: State, user: User, id: Str, season: Season) -> SeasonStandings {
   claim (result.id, result.title, result.best) == (Text(id), season.title, season.best)
   claim result.finished_at == season.finished_at
   claim result.rounds == rounds_of(db, id).map(it => listed(db, user, it))
@@ -93,14 +95,14 @@ fn standings(db: State, user: User, id: Str, season: Season) -> Standings {
   // Nobody is sent the title of a round that's been taken down.
   claim every it in result.rounds { db.puzzles.row(it.id)?.is_taken_down == false }
 
-  lines = scoring.lines(rankings_of(db, user, id), season.best)
-  Standings {
+  tallies = scoring.placed_tallies(rankings_of(db, user, id), season.best)
+  SeasonStandings {
     id,
     title: season.title,
     best: season.best,
     finished_at: season.finished_at,
     rounds: rounds_of(db, id).map(it => listed(db, user, it)),
-    rows: in_order(lines.map(line => row_of(db, user, season, line))),
+    rows: in_order(tallies.map(placed => row_of(db, user, season, placed))),
   }
 }
 
@@ -160,25 +162,25 @@ fn listed(db: State, user: User, round: RoundPuzzle) -> ListedRound {
   }
 }
 
-fn row_of(db: State, user: User, season: Season, line: Line) -> Row {
+fn row_of(db: State, user: User, season: Season, placed: PlacedTally) -> Row {
   Row {
-    place: line.place,
-    player: account.name_of(db, line.tally.player_id),
-    is_mine: line.tally.player_id == user.id,
-    is_champion: not season.is_running() and scoring.is_champion(line),
-    total: line.tally.total,
-    firsts: line.tally.firsts,
-    cells: line.tally.cells,
+    place: placed.place,
+    player: account.name_of(db, placed.tally.player_id),
+    is_mine: placed.tally.player_id == user.id,
+    is_champion: not season.is_running() and scoring.is_champion(placed),
+    total: placed.tally.total,
+    firsts: placed.tally.firsts,
+    cells: placed.tally.scores,
   }
 }
 
 // ## What the claims mean
 
-// There's a row for each of `scoring.lines`, whose claims say what's in those, and the best is
-// first.
+// There's a row for each of `scoring.placed_tallies`, whose claims say what's in those, and the
+// best is first.
 spec fn is_true_table(db: State, user: User, id: Str, season: Season, rows: [Row]) -> Bool {
-  lines = scoring.lines(true_rankings(db, user, id), season.best)
-  is_permutation(rows, lines.map(line => true_row(db, user, season, line)))
+  tallies = scoring.placed_tallies(true_rankings(db, user, id), season.best)
+  is_permutation(rows, tallies.map(placed => true_row(db, user, season, placed)))
     and every i in 1..rows.size { rows[i - 1].place <= rows[i].place }
 }
 
@@ -189,15 +191,15 @@ spec fn true_rankings(db: State, user: User, season_id: Str) -> [Ranking] {
   })
 }
 
-spec fn true_row(db: State, user: User, season: Season, line: Line) -> Row {
-  Tally { player_id, total, firsts, cells } = line.tally
+spec fn true_row(db: State, user: User, season: Season, placed: PlacedTally) -> Row {
+  Tally { player_id, total, firsts, scores } = placed.tally
   Row {
-    place: line.place,
+    place: placed.place,
     player: db.names.row(player_id) else "",
     is_mine: player_id == user.id,
-    is_champion: season.finished_at is not none and line.place == 1 and total >= 1,
+    is_champion: season.finished_at is not none and placed.place == 1 and total >= 1,
     total,
     firsts,
-    cells,
+    cells: scores,
   }
 }

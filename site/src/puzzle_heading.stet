@@ -4,7 +4,7 @@ import router
 import widgets/dialog
 import ../../share/direction { isolated }
 import ../../src/drafts
-import ../../src/puzzles { Posting, RoundName, SeasonName, Standing }
+import ../../src/puzzles { Posting, RoundName, SeasonName, PuzzleStanding }
 import ../../src/seasons
 import ../../src/takedown
 
@@ -68,7 +68,7 @@ view TakeDownButton(puzzle: Posting) {
   <button class="ghost" on.click={await take_down()}>"Take down"</button>
 }
 
-pub view StandingBadge(standing: Standing) {
+pub view StandingBadge(standing: PuzzleStanding) {
   match standing {
     :setter => <span class="badge primary">"Your puzzle"</span>
     :untried => <span class="badge">"Not tried"</span>

@@ -3,12 +3,12 @@ import icons { Icon }
 import locale
 import ../../share/direction { isolated }
 import ../../share/points
-import ../../src/standings { ListedRound, Row, Standings }
+import ../../src/standings { ListedRound, Row, SeasonStandings }
 import ./puzzle_heading { StandingBadge }
 import ./season_table { SeasonTable }
 
 // The children are the buttons beside its title.
-pub view Season(season: Standings, children: view()) {
+pub view Season(season: SeasonStandings, children: view()) {
   open = season.rounds.filter(it => not it.is_closed).sorted_by(it => (it.closes_at, it.number))
   closed = season.rounds.filter(it => it.is_closed)
 

@@ -3,7 +3,7 @@ import editing { Draft }
 import widgets/dialog
 import ../../share/direction { isolated }
 import ../../src/seasons
-import ../../src/standings { Standings }
+import ../../src/standings { SeasonStandings }
 import ./layout { Field }
 
 pub view StartButton() {
@@ -33,7 +33,7 @@ pub view StartButton() {
   }
 }
 
-pub view SeasonControls(season: Standings) {
+pub view SeasonControls(season: SeasonStandings) {
   var is_retitling = false
 
   fn finish(id: Text) {
@@ -56,7 +56,7 @@ pub view SeasonControls(season: Standings) {
   }
 }
 
-view RetitleDialog(season: Standings, on.close) {
+view RetitleDialog(season: SeasonStandings, on.close) {
   var draft = Draft.of(season.title)
 
   <dialog.Dialog aria-label="Retitle this season" on.close={on.close()}>

@@ -1,8 +1,8 @@
 // A season's table. Place, name and total stay in view while the rounds scroll sideways.
 import fields
 import extra/data_table
-import ../../src/scoring { Cell }
-import ../../src/standings { Standings }
+import ../../src/scoring { RoundScore }
+import ../../src/standings { SeasonStandings }
 import ./ranking_table { Place, player_label }
 
 // Two accounts may share a name, so a row is known by its position.
@@ -15,7 +15,7 @@ fn Row.of(index: Int, row: standings.Row) -> Row {
 }
 
 // A round's column is named by its position among each row's cells.
-fn columns_of(season: Standings) -> List<data_table.Column> {
+fn columns_of(season: SeasonStandings) -> List<data_table.Column> {
   var columns: List<data_table.Column> = [
     data_table.column("place", "Place", sortable: false),
     data_table.column("player", "Player", sortable: false, cell_class: "wrap"),
@@ -30,7 +30,7 @@ fn columns_of(season: Standings) -> List<data_table.Column> {
   columns
 }
 
-pub view SeasonTable(season: Standings) {
+pub view SeasonTable(season: SeasonStandings) {
   live rows = List.filled_by(season.rows.size, i => Row.of(i, season.rows[i]))
   live columns = columns_of(season)
   live table = data_table.table(@rows, row => "{row.index}", @columns)
@@ -79,7 +79,7 @@ pub view SeasonTable(season: Standings) {
   </section>
 }
 
-view RoundCell(cell: Cell) {
+view RoundCell(cell: RoundScore) {
   match cell {
     :set => <small class="muted">"Set"</small>
     :no_shot => <span class="muted">"–"</span>

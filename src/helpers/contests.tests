@@ -1,6 +1,6 @@
 // Runs a season, by calls to the server.
 import server/scenarios { TestClient, wait }
-import ../scoring { Cell }
+import ../scoring { RoundScore }
 import ../seasons { BestCount, Title }
 import ../shots
 import ./players { contest, solve_in_order, stray }
@@ -38,8 +38,8 @@ pub fn play_on(season: Str) -> Text {
 }
 
 // A player's rounds as in "(5) 10 Set -", where a score that doesn't count is in brackets.
-pub fn written(cells: [Cell]) -> Text {
-  words: List<Text> = cells.map(cell => match cell {
+pub fn written(scores: [RoundScore]) -> Text {
+  words: List<Text> = scores.map(score => match score {
     :set => "Set"
     :no_shot => "-"
     :counted(earned) => "{earned}"

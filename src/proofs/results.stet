@@ -1,7 +1,7 @@
 // The lemmas that carry `ranking.rank`'s claims over to a puzzle's results.
 part of results
 
-// A ranking of the solvers' true scores gives each solver their true line.
+// A ranking of the solvers' true scores gives each solver their true entry.
 proof fn solvers_are_listed(
   db: State,
   user: User,
@@ -17,28 +17,29 @@ proof fn solvers_are_listed(
 
   require ranked.size == placings.size,
     every i, it in placings {
-      line_of(ranked[i]) == Line { ..true_line(db, user, id, it.score.player_id), place: it.place }
+      exact(ranked[i])
+        == ExactEntry { ..true_entry(db, user, id, it.score.player_id), place: it.place }
     }
 
-  claim is_permutation(ranked.map(line_of), true_lines(db, user, id, solvers_of(db, id)))
+  claim is_permutation(ranked.map(exact), true_entries(db, user, id, solvers_of(db, id)))
 
   in_order = placings.map(it => it.score)
   prove every it in placings { scores.has(it.score) }
   prove every it in placings {
-    it.place == true_line(db, user, id, it.score.player_id).place
+    it.place == true_entry(db, user, id, it.score.player_id).place
   } by {
     place_is_true(db, user, id, scores, it.score)
   }
 
-  prove ranked.map(line_of) == in_order.map(it => true_line(db, user, id, it.player_id))
-  permutation_map(in_order, scores, it => true_line(db, user, id, it.player_id))
-  prove scores.map(it => true_line(db, user, id, it.player_id))
-    == true_lines(db, user, id, solvers_of(db, id))
+  prove ranked.map(exact) == in_order.map(it => true_entry(db, user, id, it.player_id))
+  permutation_map(in_order, scores, it => true_entry(db, user, id, it.player_id))
+  prove scores.map(it => true_entry(db, user, id, it.player_id))
+    == true_entries(db, user, id, solvers_of(db, id))
 }
 
 proof fn place_is_true(db: State, user: User, id: Str, scores: [Score], score: Score) {
   require are_true_scores(db, id, scores), scores.has(score)
-  claim true_line(db, user, id, score.player_id).place
+  claim true_entry(db, user, id, score.player_id).place
     == 1 + scores.count(other => ranking.beats(other, score))
 
   prove every it in scores { has_solved(db, id, it.player_id) }
@@ -56,15 +57,15 @@ proof fn place_is_true(db: State, user: User, id: Str, scores: [Score], score: S
 proof fn everyone_is_listed(db: State, user: User, id: Str, ranked: [Entry], unranked: [Entry]) {
   spec others = players_of(db, id).filter(it => not has_solved(db, id, it))
 
-  require is_permutation(ranked.map(line_of), true_lines(db, user, id, solvers_of(db, id)))
-  require unranked.map(line_of) == true_lines(db, user, id, others)
+  require is_permutation(ranked.map(exact), true_entries(db, user, id, solvers_of(db, id)))
+  require unranked.map(exact) == true_entries(db, user, id, others)
 
   claim lists_everyone(db, user, id, ranked + unranked)
 
   (players, both) = (players_of(db, id), solvers_of(db, id) + others)
   permutation_partition(players, it => has_solved(db, id, it), it => not has_solved(db, id, it))
-  permutation_map(both, players, it => true_line(db, user, id, it))
-  prove is_permutation((ranked + unranked).map(line_of), true_lines(db, user, id, both))
+  permutation_map(both, players, it => true_entry(db, user, id, it))
+  prove is_permutation((ranked + unranked).map(exact), true_entries(db, user, id, both))
 }
 
 spec fn solvers_of(db: State, id: Str) -> [Text] {
@@ -78,8 +79,8 @@ spec fn are_true_scores(db: State, id: Str, scores: [Score]) -> Bool {
   }
 }
 
-spec fn true_lines(db: State, user: User, id: Str, players: [Text]) -> [Line] {
-  players.map(it => true_line(db, user, id, it))
+spec fn true_entries(db: State, user: User, id: Str, players: [Text]) -> [ExactEntry] {
+  players.map(it => true_entry(db, user, id, it))
 }
 
 // A puzzle's entries depend on no other puzzle's layouts.
@@ -100,7 +101,7 @@ pub proof fn ignores_other_layouts(db: State, other: State, user: User, id: Str)
   }
 
   prove every player_id: Text {
-    true_line(db, user, id, player_id) == true_line(other, user, id, player_id)
+    true_entry(db, user, id, player_id) == true_entry(other, user, id, player_id)
   }
 
   prove true_scores(db, id) == true_scores(other, id)
@@ -114,8 +115,8 @@ spec fn true_scores(db: State, id: Str) -> [Score] {
   })
 }
 
-spec fn listing(db: State, user: User, id: Str) -> [Line] {
+spec fn listing(db: State, user: User, id: Str) -> [ExactEntry] {
   ranking.rank(true_scores(db, id))
-      .map(it => Line { ..true_line(db, user, id, it.score.player_id), place: it.place })
-    + true_lines(db, user, id, players_of(db, id).filter(it => not has_solved(db, id, it)))
+      .map(it => ExactEntry { ..true_entry(db, user, id, it.score.player_id), place: it.place })
+    + true_entries(db, user, id, players_of(db, id).filter(it => not has_solved(db, id, it)))
 }
