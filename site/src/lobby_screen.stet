@@ -3,7 +3,7 @@ import widgets/relative_time { RelativeTime }
 import ../../share/direction { isolated }
 import ../../src/puzzles { Posting, PostingPage }
 import ./layout { Shell }
-import ./puzzle_heading { StandingBadge, round_label, turnout }
+import ./puzzle_labels { StandingBadge, round_label, turnout }
 import ./tile { Tile }
 
 view LobbyScreen(cursor: Text? = none) at "/" in Shell {

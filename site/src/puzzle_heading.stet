@@ -1,12 +1,14 @@
-// A puzzle's title, its setter and its deadline, and what it asks for.
+// The top of a puzzle's page: its title, setter, deadline and note, and the buttons for copying it,
+// adding it to a season and taking it down.
 import locale
 import router
 import widgets/dialog
 import ../../share/direction { isolated }
 import ../../src/drafts
-import ../../src/puzzles { Posting, RoundName, SeasonName, PuzzleStanding }
+import ../../src/puzzles { Posting, SeasonName }
 import ../../src/seasons
 import ../../src/takedown
+import ./puzzle_labels { round_label, turnout }
 
 pub view PuzzleHeading(puzzle: Posting, children: view()) {
   <header>
@@ -66,26 +68,4 @@ view TakeDownButton(puzzle: Posting) {
   }
 
   <button class="ghost" on.click={await take_down()}>"Take down"</button>
-}
-
-pub view StandingBadge(standing: PuzzleStanding) {
-  match standing {
-    :setter => <span class="badge primary">"Your puzzle"</span>
-    :untried => <span class="badge">"Not tried"</span>
-    :trying(shots) | :out_of_shots(shots) => <span class="badge warning">
-      "{shots.with_noun("shot", "shots")} fired"
-    </span>
-    :solved(shots) => <span class="badge success">
-      "Solved in {shots.with_noun("shot", "shots")}"
-    </span>
-  }
-}
-
-pub fn round_label(round: RoundName) -> Text {
-  "Round {round.number} of {isolated(round.season.title)}"
-}
-
-pub fn turnout(puzzle: Posting) -> Text {
-  if puzzle.players == 0 { return "No shots fired" }
-  "Solved by {puzzle.solvers} of {puzzle.players.with_noun("player", "players")}"
 }

@@ -1,9 +1,9 @@
 // A closed puzzle's solvers in order, and then those who didn't solve it.
 import fields
 import extra/data_table
-import ../../share/direction { isolated }
 import ../../share/points
 import ../../src/results { Entry }
+import ./player_cells { Place, player_label }
 
 data Row { index: Int, place: Int?, player: Text, shots: Int, parts: Int, points: Int }
 Row is fields.Fields
@@ -54,16 +54,4 @@ pub view RankingTable(entries: [Entry], is_round: Bool, on.pick: Entry) {
       <small class="muted">"Pick a player to see their last shot."</small>
     }
   </section>
-}
-
-pub fn player_label(name: Str, is_mine: Bool) -> Text {
-  if is_mine { "{isolated(name)} (you)" } else { isolated(name) }
-}
-
-pub view Place(place: Int?) {
-  if place is some(number) {
-    <span class="place place-{number}">"{number}"</span>
-  } else {
-    <small class="muted">"Unsolved"</small>
-  }
 }

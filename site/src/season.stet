@@ -4,7 +4,7 @@ import locale
 import ../../share/direction { isolated }
 import ../../share/points
 import ../../src/standings { ListedRound, Row, SeasonStandings }
-import ./puzzle_heading { StandingBadge }
+import ./puzzle_labels { StandingBadge }
 import ./season_table { SeasonTable }
 
 // The children are the buttons beside its title.

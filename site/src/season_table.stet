@@ -3,7 +3,7 @@ import fields
 import extra/data_table
 import ../../src/scoring { RoundScore }
 import ../../src/standings { SeasonStandings }
-import ./ranking_table { Place, player_label }
+import ./player_cells { Place, player_label }
 
 // Two accounts may share a name, so a row is known by its position.
 data Row { index: Int, place: Int, player: Text, total: Int, firsts: Int }
