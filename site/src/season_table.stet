@@ -2,38 +2,41 @@
 import fields
 import extra/data_table
 import ../../src/scoring { RoundScore }
-import ../../src/standings { SeasonStandings }
+import ../../src/standings { ListedRound, Row, SeasonStandings }
 import ./player_cells { Place, player_label }
 
-// Two accounts may share a name, so a row is known by its position.
-data Row { index: Int, place: Int, player: Text, total: Int, firsts: Int }
-Row is fields.Fields
+// Two accounts may share a name and every score, so a row is known by its position.
+data NumberedRow { position: Int, row: Row }
+NumberedRow is fields.Fields
 
-fn Row.of(index: Int, row: standings.Row) -> Row {
-  player = player_label(row.player, row.is_mine)
-  Row { index, place: row.place, player, total: row.total, firsts: row.firsts }
-}
-
-// A round's column is named by its position among each row's cells.
-fn columns_of(season: SeasonStandings) -> List<data_table.Column> {
-  var columns: List<data_table.Column> = [
-    data_table.column("place", "Place", sortable: false),
-    data_table.column("player", "Player", sortable: false, cell_class: "wrap"),
-    data_table.column("total", "Total", sortable: false),
-    data_table.column("firsts", "First places", sortable: false),
+// A round's column is named by its puzzle's id.
+fn columns_of(closed_rounds: [ListedRound]) -> List<data_table.Column> {
+  about_player: List<data_table.Column> = [
+    data_table.column("row.place", "Place", sortable: false),
+    data_table.column("row.player", "Player", sortable: false, cell_class: "wrap"),
+    data_table.column("row.total", "Total", sortable: false),
+    data_table.column("row.firsts", "First places", sortable: false),
   ]
 
-  for i, round in season.rounds.filter(it => it.is_closed) {
-    columns.push(data_table.column("{i}", "Round {round.number}", numeric: true, has_data: false))
-  }
+  about_player + closed_rounds.map(round => {
+    data_table.column(round.id, "Round {round.number}", numeric: true, has_data: false)
+  })
+}
 
-  columns
+// Each row has its cells in the order of the closed rounds.
+fn positions_by_id(closed_rounds: [ListedRound]) -> Map<Text, Int> {
+  var positions = Map<Text, Int>()
+  for i, round in closed_rounds { positions[round.id] = i }
+  positions
 }
 
 pub view SeasonTable(season: SeasonStandings) {
-  live rows = List.filled_by(season.rows.size, i => Row.of(i, season.rows[i]))
-  live columns = columns_of(season)
-  live table = data_table.table(@rows, row => "{row.index}", @columns)
+  live closed_rounds = season.rounds.filter(round => round.is_closed)
+  live columns = columns_of(@closed_rounds)
+  live cell_for_round = positions_by_id(@closed_rounds)
+  live rows =
+    List.filled_by(season.rows.size, i => NumberedRow { position: i, row: season.rows[i] })
+  live table = data_table.table(@rows, it => "{it.position}", @columns)
   live mine = season.rows.find_where(row => row.is_mine)
 
   fn go_to_row(index: Int) {
@@ -57,17 +60,17 @@ pub view SeasonTable(season: SeasonStandings) {
       cards={false}
       class="season-table"
     >
-      view cell(row, field) {
-        shown = season.rows.get(row.index) else return
-        match field {
-          "place" => <Place place={row.place}/>
-          "player" => <span id={if shown.is_mine { "my-row" }}>
-            {row.player}
+      view cell(numbered, column) {
+        row = numbered.row
+        match column {
+          "row.place" => <Place place={row.place}/>
+          "row.player" => <span id={if row.is_mine { "my-row" }}>
+            {player_label(row.player, row.is_mine)}
           </span>
-          "total" => <strong>"{row.total}"</strong>
-          "firsts" => "{row.firsts}"
-          else => if field.to_int() is some(i) and shown.cells.get(i) is some(cell) {
-            <RoundCell cell={cell}/>
+          "row.total" => <strong>"{row.total}"</strong>
+          "row.firsts" => "{row.firsts}"
+          else => if @cell_for_round.get(column) is some(i) and row.cells.get(i) is some(score) {
+            <Score score={score}/>
           }
         }
       }
@@ -79,8 +82,8 @@ pub view SeasonTable(season: SeasonStandings) {
   </section>
 }
 
-view RoundCell(cell: RoundScore) {
-  match cell {
+view Score(score: RoundScore) {
+  match score {
     :set => <small class="muted">"Set"</small>
     :no_shot => <span class="muted">"–"</span>
     :counted(earned) => "{earned}"
