@@ -1,5 +1,5 @@
-// Who may see and do what. Queries and mutations get their rows from these functions, and don't
-// test the user themselves.
+// Who may see and do what with drafts, puzzles, layouts and seasons. An export that's only for
+// staff takes `Staff` instead, and people.stet says who may change whose account.
 import calls
 import server/backend { User }
 import server/private_rows { Private }
@@ -8,6 +8,11 @@ import ./roles { Role }
 import ./state { Attempt, Draft, Layout, Puzzle, Season, State }
 
 pub const max_shots = 200
+
+// Admins count as staff.
+pub fn is_staff(user: User) -> Bool { user.role >= Role.staff.rank() }
+
+pub fn is_admin(user: User) -> Bool { user.role >= Role.admin.rank() }
 
 // Returns none if the row is someone else's.
 pub fn own<T>(user: User, stored: Private<T>) -> read T? {
@@ -58,7 +63,7 @@ pub fn draft(db: State, user: User, id: Str) -> Draft {
     else fail calls.not_found("You have no such draft. It may have been published or deleted.")
 }
 
-pub fn may_take_down(user: User) -> Bool { user.role >= Role.staff.rank() }
+pub fn may_take_down(user: User) -> Bool { is_staff(user) }
 
 pub fn is_taken_down(db: State, id: Str) -> Bool { db.puzzles.get(id)?.is_taken_down == true }
 
@@ -113,7 +118,7 @@ pub fn season(db: State, id: Str) -> Season {
 
 // The season, with its id, to which the user is offered to add this puzzle.
 pub fn season_to_add_to(db: State, user: User, id: Str, saved: Puzzle) -> (Text, Season)? {
-  if user.role < Role.staff.rank() or saved.is_closed or db.rounds.has(id) { return none }
+  if not is_staff(user) or saved.is_closed or db.rounds.has(id) { return none }
   db.running_season()
 }
 

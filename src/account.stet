@@ -2,9 +2,9 @@
 import calls
 import server/backend { Password, Session, User }
 import ../share/joining { anyone_may_join }
+import ./access
 import ./account_mail
 import ./names
-import ./roles { Role }
 import ./state { database, State }
 
 pub type UserName = state.UserName
@@ -13,8 +13,8 @@ pub fn name_of(db: State, user_id: Str) -> Text { db.names.get(user_id) else "" 
 
 export query my_name(user: User, db: State) -> Text { name_of(db, user.id) }
 
-export query is_staff(user: User) -> Bool { user.role >= Role.staff.rank() }
-export query is_admin(user: User) -> Bool { user.role >= Role.admin.rank() }
+export query is_staff(user: User) -> Bool { access.is_staff(user) }
+export query is_admin(user: User) -> Bool { access.is_admin(user) }
 
 // The page calls this twice: the first call mails a code, and the second brings it. Without that, a
 // stranger could take someone's address, and be given their records by staff who go by it. The

@@ -15,10 +15,9 @@ import ./standings
 import ./state { database }
 import ./takedown
 
-// To keep one user from filling the server, add `calls_per_tenant` (`stet doc OVERLOAD`).
 pub fn config() -> http.Config {
   http.Config {
-    logged_params: ["id"],  // The log shows each mutation's id, so it mustn't be a secret.
+    logged_params: ["id"],  // The log shows each mutation's `id`, which is never a secret.
   }
 }
 

@@ -96,7 +96,7 @@ pub RoundIndexes is store.Indexes<Text, Round> {
 }
 
 pub type State {
-  // By user id. Show these to others, and not email addresses.
+  // By user id. Members know each other by these, and only staff see email addresses.
   pub names: store.Table<Text, UserName, store.InMemory, NameIndexes> = store.Table(),
   // By the setter's id and then the draft's.
   pub drafts: store.Table<(Text, Text), Private<Draft>> = store.Table(),
@@ -156,8 +156,7 @@ pub const store_options: saved_state.Options = saved_state.Options {
   members: members.Options {
     token_transport: :cookie,
     names: :confirmed_emails,
-    // So that an admin who leaves can be removed by another. Any admin can then demote or disable
-    // the rest, so say that in your README.
+    // This lets admins demote or disable each other, so that one who leaves can be removed.
     top_role: Role.admin.rank(),
   },
 }
@@ -168,9 +167,9 @@ pub State is saved_state.Stored {
   staff_role = Role.staff.rank()  // The lowest rank for an export that takes `Staff`.
 
   // This runs after every change, whichever mutation, job or sign-up made it. If a rule is broken,
-  // nothing is saved. To add a rule, copy one of these, and test it in state.tests.
+  // nothing is saved. Each `keeps_rule` is proved as well, and state.tests breaks every rule.
   fn rules(before: State, after: State, edit tx: saved_state.Tx) {
-    // A new table won't compile until it's listed here. Give it a rule, or write `name: _`.
+    // Every table is listed, so that a new one won't compile until its rules have been considered.
     State {
       names,
       drafts: _,

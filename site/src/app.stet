@@ -14,7 +14,7 @@ import ./season_screens
 import ./welcome { Welcome }
 import ./workshop_screen
 
-// The page's settings, which an ordinary app leaves as they are.
+// The page uses Stet's usual settings.
 const config = site.Config {}
 
 // Signing out erases a player's unfired parts, so it's done only when they ask for that.

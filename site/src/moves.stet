@@ -1,4 +1,5 @@
-// What a click, a drag or a setting does to a bench and its layout. Each returns the new setup.
+// What a click or a drag does to a bench and its layout. Each returns the new setup. dials.stet has
+// the bench's settings.
 import ../../share/bench { Bench }
 import ../../share/grid { Cell, Heading }
 import ../../share/parts { Kind, Part, Setup }
