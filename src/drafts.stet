@@ -118,7 +118,7 @@ export mutation save(
   claim if succeeds and tx.user_id == user.id { has_version(db, user, id, version) }
   claim only_drafts_differ(old db, db)
 
-  check_unchanged(db, user, id, seen, Version.of)
+  check_unchanged(seen, Version.of(access.draft(db, user, id)))
   db.drafts.put((tx.user_id, id), Private(tx.user_id, version.to_draft()))
 }
 
@@ -126,19 +126,13 @@ export mutation delete(user: User, edit db: State, edit tx: Tx, id: Text, seen: 
   claim succeeds == has_version(old db, user, id, seen.value)
   claim only_drafts_differ(old db, db)
 
-  check_unchanged(db, user, id, seen, Version.of)
+  check_unchanged(seen, Version.of(access.draft(db, user, id)))
   db.drafts.remove((tx.user_id, id))
 }
 
-// Refuses unless the user still has the draft that they saw. `as_shown` gives what they saw of it.
-pub fn check_unchanged<T: Equal>(
-  db: State,
-  user: User,
-  id: Str,
-  seen: Seen<T>,
-  as_shown: fn(Draft) -> T,
-) {
-  seen.check_unchanged(as_shown(access.draft(db, user, id)), message: changed_elsewhere)
+// Refuses a call whose caller saw something other than what the draft is now.
+pub fn check_unchanged<T: Equal>(seen: Seen<T>, current: T) {
+  seen.check_unchanged(current, message: changed_elsewhere)
 }
 
 // ## What the claims mean

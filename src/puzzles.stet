@@ -166,9 +166,9 @@ export mutation publish(
 
   // The stamp is ignored, since it's there to stop one save from undoing another. If the draft has
   // the design that the setter saw, publishing it loses nothing, whichever tab saved it last.
-  drafts.check_unchanged(db, user, draft_id, seen, Design.of)
-  design = seen.value
-  if not outcome.solves(design.setup.bench, design.setup.layout) {
+  draft = access.draft(db, user, draft_id)
+  drafts.check_unchanged(seen, Design.of(draft))
+  if not outcome.solves(draft.setup.bench, draft.setup.layout) {
     fail calls.invalid("Your own layout has to solve the bench before you can publish it.")
   }
 
@@ -181,13 +181,13 @@ export mutation publish(
   id = tx.new_id()
   db.puzzles.insert(id, Puzzle {
     setter_id: tx.user_id,
-    title: design.title,
-    note: design.note,
-    bench: design.setup.bench,
+    title: draft.title,
+    note: draft.note,
+    bench: draft.setup.bench,
     closes_at: tx.now + open_for.length,
   })
 
-  db.solutions.insert(id, Private(tx.user_id, Layout { parts: design.setup.layout }))
+  db.solutions.insert(id, Private(tx.user_id, Layout { parts: draft.setup.layout }))
   db.drafts.remove((tx.user_id, draft_id))
   id
 }
