@@ -19,7 +19,7 @@ None.
 8. A puzzle closes when its time is up, or earlier if it isn't a round and its setter closes it. It's never extended, and never opens again.
 9. Nobody copies an open round, or someone else's open puzzle. That goes for solvers, staff and admins too.
 10. A copy starts with exactly its puzzle's title, note, bench and setter's layout, and has no tie to it. Nothing that's done to either one changes the other, or its ranking.
-11. Only staff and admins take a puzzle down, and from then on nobody can open it or fire at it. Nobody is sent its title, note, bench, ranking or layouts again, and it's never put back.
+11. Only staff and admins take a puzzle down, and from then on nobody can open it or fire at it. Nobody is sent its title, note, bench, ranking or layouts again, and it's never put back. That doesn't reach copies already made, or puzzles published from them.
 
 ### Playing
 12. Nobody fires a shot with more parts than were supplied, or with a part off the bench or on a square that's taken.
