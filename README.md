@@ -51,8 +51,8 @@ The light and the server's main rules are proved, for every input. The page is o
 - Only its setter can change a draft, and nobody gets more than 50.
 - The server accepts a save or a deletion just when it names the version that the server has. A save, or work that's kept as a new draft, is stored as it was sent.
 - A bench is published only if its setter's layout solves it. It's published just as they saw it, for the time that they chose, and never changes afterwards. A solved draft is refused only if it has changed or gone, or its setter has 100 recent puzzles.
-- Nobody can copy an open round, someone else's open puzzle or one that's been taken down. Anyone with room can copy any other, and gets exactly its title, note, bench and setter's layout.
-- Nothing that's done to a draft or a copy changes an earlier puzzle, a shot, a score or a season.
+- Nobody can copy an open round, someone else's open puzzle or one that's been taken down. Anyone with fewer than 50 drafts can copy any other, and gets exactly its title, note, bench and setter's layout.
+- Copying a puzzle, or editing, deleting or publishing a draft, changes no earlier puzzle, shot, score or season.
 
 **Playing**
 - A puzzle is never extended or reopened. Only its setter can close it early, and not if it's a round.

@@ -4,7 +4,7 @@ import ../../share/parts { Setup }
 import ../../src/drafts { Design, Note, Title, Version }
 
 // What a tab shows of a draft. Unlike a Design's, its title and note may not be valid.
-pub data Work { title: Text, note: Text, setup: Setup }
+pub data ShownDraft { title: Text, note: Text, setup: Setup }
 
 // Each save draws one of this many stamps. That's enough that two won't draw the same, and few
 // enough that each is exact as a JavaScript number.
@@ -17,7 +17,7 @@ pub helper draft_saver(
   id: Text,
   first: Version,
   on_server: fn() -> Version?,
-  work: fn() -> Work,
+  on_screen: fn() -> ShownDraft,
   is_paused: fn() -> Bool,
   on.load: Design,
 ) {
@@ -32,13 +32,13 @@ pub helper draft_saver(
 
   // What's to be saved. Text that isn't valid stays in its field, and everything else still goes.
   pub live design = Design {
-    title: Title.of(work().title) else @own.confirmed.design.title,
-    note: Note.of(work().note) else @own.confirmed.design.note,
-    setup: work().setup,
+    title: Title.of(on_screen().title) else @own.confirmed.design.title,
+    note: Note.of(on_screen().note) else @own.confirmed.design.note,
+    setup: on_screen().setup,
   }
 
   live needs_saving = @own.all().map(it => it.design) != [@design]
-  pub live is_text_valid = @design.title == work().title and @design.note == work().note
+  pub live is_text_valid = @design.title == on_screen().title and @design.note == on_screen().note
   pub live has_unsaved_work = @needs_saving or not @is_text_valid
   pub live is_gone = on_server() is none
   pub live is_saved = not @has_unsaved_work and not @is_changed_elsewhere and not @is_gone

@@ -5,7 +5,7 @@ import widgets/dialog
 import ../../share/direction { isolated }
 import ../../src/drafts { Design, Note, Title, Version }
 import ./dial_panel { DialPanel }
-import ./draft_saver { Work, draft_saver }
+import ./draft_saver { ShownDraft, draft_saver }
 import ./layout { Shell }
 import ./live_bench { LiveBench, live_bench }
 import ./open_draft { open_draft }
@@ -29,8 +29,8 @@ view DraftEditor(id: Text, first: Version, on_server: fn() -> Version?) {
   var title: Text = first.design.title
   var note: Text = first.design.note
   live building = live_bench(first.design.setup, :setter, on.change: @draft.saver.save())
-  live work = Work { title: @title, note: @note, setup: @building.work.setup }
-  live draft = open_draft(id, first, on_server, () => @work, on.load: load(value))
+  live on_screen = ShownDraft { title: @title, note: @note, setup: @building.work.setup }
+  live draft = open_draft(id, first, on_server, () => @on_screen, on.load: load(value))
 
   fn load(design: Design) {
     (@title, @note) = (design.title, design.note)

@@ -1,7 +1,7 @@
 // What becomes of a draft that a tab has open, until it's published or deleted, here or elsewhere.
 import router
 import ../../src/drafts { Design, Version }
-import ./draft_saver { Work, draft_saver }
+import ./draft_saver { ShownDraft, draft_saver }
 
 pub type Stage =
   | catching_up  // The setter has come back before their last visit's saves have ended.
@@ -16,13 +16,13 @@ pub helper open_draft(
   id: Text,
   first: Version,
   on_server: fn() -> Version?,
-  work: fn() -> Work,
+  on_screen: fn() -> ShownDraft,
   on.load: Design,
 ) {
   pub var stage: Stage = if is_being_saved(id) { :catching_up } else { :editing }
 
   pub live saver =
-    draft_saver(id, first, on_server, work, () => @stage is :removing, on.load: on.load(value))
+    draft_saver(id, first, on_server, on_screen, () => @stage is :removing, on.load: on.load(value))
 
   pub live is_stranded = @stage is :stranded | :keeping
 
