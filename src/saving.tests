@@ -48,12 +48,19 @@ fn take_step(setter: TestClient, id: Str, tab: BrowserTab, step: Step) {
 
 // The tab says no if it's asked. So either the setter stays, or what they left has been saved.
 fn leave_and_return(tab: BrowserTab, id: Str) {
-  left = Work.shown_in(tab)
+  left = own_work(tab)
   tab.set_network(:ok)
   tab.click("Learn")
   wait(5s)
   if tab.address() == "/learn" { tab.visit("/workshop/{id}") }
-  expect Work.shown_in(tab) == left
+  expect own_work(tab) == left
+}
+
+// This leaves out the phone's mirror, which a tab that comes back catches up with.
+fn own_work(tab: BrowserTab) -> Work {
+  var work = Work.shown_in(tab)
+  work.squares.retain(label => not label.starts_with("E4:"))
+  work
 }
 
 // Only the setter's other device touches E4, and it never takes its mirror away.
