@@ -113,6 +113,7 @@ The log's `render:` lines about `drawn_queries` are expected, since screens that
 - site/ is the page, which starts in site/src/app.stet.
 - The scenes in src/*.tests run the real page against the real server, and share the helpers in src/helpers/.
 - share/proofs/ and src/proofs/ have lemmas, and proofs/ has what `stet prove` saves.
+- test/play.sh opens the built server's first screen in Chromium, which it starts through scripts/chromium.sh.
 - test/largest.py tries the largest benches, workshops and seasons on the built server. slow/season.py has 200 players fire at all 30 rounds, and waits an hour for their deadlines, so run it by hand.
 
 The page uses Stet's look, data table, undo, dialogs, toasts, tabs, tooltips and shortcuts. It leaves out extra/sortable, which orders lists, whereas parts go on fixed squares. It leaves out extra/zoomable, whose drags and double clicks already mean moving and turning a part, and extra/panes, since a bench's size follows from its shape.
